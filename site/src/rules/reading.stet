@@ -1,0 +1,32 @@
+// A reading is one timing of a step, a chore or an interruption.
+import json { Json }
+
+// A length of time, or a time on the clock since 1970, in hundredths of a second. The page shows
+// hundredths too, so the times that a person reads add up with nothing lost to rounding.
+pub type Centis = Int where 0 <= it <= 1_000_000_000_000
+
+// A step or a chore is known by the id of its task.
+pub type Activity = step(Int) | chore(Int) | interruption
+
+// A tap is the border between two readings, and `next` is the position of the one that took over.
+// A reading is `stopped` if the watch was stopped in the middle of it.
+pub type Ending = open | tap(next: Size, is_missed: Bool) | stopped
+
+// What the observer has said about a reading.
+pub type Mark = clean | fumble | left_out
+
+pub data Reading {
+  activity: Activity,
+  cycle: Size,
+  time: Centis = 0,
+  ending: Ending = :open,
+  mark: Mark = :clean,
+}
+
+pub Reading is Json
+
+pub fn Reading.is_step(self) -> Bool { @activity is :step(_) }
+pub fn Reading.is_chore(self) -> Bool { @activity is :chore(_) }
+pub fn Reading.is_interruption(self) -> Bool { @activity is :interruption }
+pub fn Reading.is_open(self) -> Bool { @ending is :open }
+pub fn Reading.has_missed_end(self) -> Bool { @ending is :tap(_, true) }

@@ -1,0 +1,100 @@
+// The tape is the record of all that the watch has timed. The watch never rests between readings:
+// each key first gives the time since the last key to the reading in hand, so none can go astray.
+import json { Json }
+import ./reading { Activity, Centis, Mark, Reading }
+
+// The readings are in the order that they began. A step stays open while a chore or an interruption
+// is timed, and the latest open reading is the one in hand.
+pub type Tape {
+  pub readonly readings: List<Reading> = [],
+  pub readonly observed_before_start: Centis = 0,
+  pub readonly started_at: Centis = 0,
+  pub readonly last_key_at: Centis = 0,
+}
+  claim @started_at <= @last_key_at
+  // The readings add up exactly to the time observed, which comes from the clock alone.
+  claim @readings.sum(it => it.time) == @observed_before_start + @last_key_at - @started_at
+  // The tap that ends a step always leads to the very next step that was timed.
+  claim every at in 0..@readings.size { leads_to_next_step(@readings, at) }
+
+pub Tape is Json
+
+fn leads_to_next_step(readings: [Reading], at: Size) -> Bool {
+  if not readings[at].is_step() { return true }
+  match readings[at].ending {
+    :open => has_no_step(readings, at + 1, readings.size)
+    :tap(next, _) =>
+      at < next < readings.size and readings[next].is_step() and has_no_step(readings, at + 1, next)
+    :stopped => true
+  }
+}
+
+fn has_no_step(readings: [Reading], from: Int, to: Int) -> Bool {
+  every at in from..to { not readings[at].is_step() }
+}
+
+pub fn Tape.new() -> Tape { Tape {} }
+
+// The time for which the watch has run, up to the last key.
+pub fn Tape.observed(self) -> Int { @observed_before_start + @last_key_at - @started_at }
+
+// The position of the reading that's being timed.
+pub fn Tape.in_hand(self) -> Size? { @readings.find_last_where(it => it.is_open()) }
+
+pub fn Tape.is_running(self) -> Bool { @in_hand() is not none }
+
+// The time that has run on the watch, and that no reading has been given yet.
+pub fn Tape.since_last_key(self, now: Centis) -> Int {
+  if @is_running() { max(0, now - @last_key_at) } else { 0 }
+}
+
+// Starts the watch at the top of a new cycle.
+pub fn Tape.start(edit self, first_step: Int, now: Centis) {
+  claim @is_running() and @observed() == old @observed()
+
+  if @is_running() { return }
+  @count_from(now)
+  cycle = (@readings.last()?.cycle else 0) + 1
+  @readings.push(Reading { activity: :step(first_step), cycle })
+}
+
+// Ends the step in hand, and begins `next_step`.
+pub fn Tape.end_step(edit self, next_step: Int, cycle: Size, is_missed: Bool, now: Centis) {
+  claim @observed() == old @observed() + old @since_last_key(now)
+
+  at = @catch_up(now) else return
+  if not @readings[at].is_step() { return }
+  @readings[at].ending = :tap(@readings.size, is_missed)
+  @readings.push(Reading { activity: :step(next_step), cycle })
+}
+
+// Stops the watch. Whatever was under way keeps its time, but is unfinished.
+pub fn Tape.stop(edit self, now: Centis) {
+  claim @observed() == old @observed() + old @since_last_key(now)
+  claim not @is_running()
+
+  _ = @catch_up(now)
+  @readings =
+    @readings.map(it => if it.is_open() { Reading { ..it, ending: :stopped } } else { it })
+}
+
+// Gives the time since the last key to the reading in hand, and returns its position.
+fn Tape.catch_up(edit self, now: Centis) -> Size? {
+  at = try @in_hand()
+  if now < @last_key_at {
+    // The device's clock has been put back, so nobody knows how long this reading took.
+    @readings[at].mark = :left_out
+    @count_from(now)
+  } else {
+    @readings[at].time += now - @last_key_at
+    @last_key_at = now
+  }
+
+  at
+}
+
+fn Tape.count_from(edit self, now: Centis) {
+  @observed_before_start = @observed()
+  @started_at = now
+  @last_key_at = now
+}

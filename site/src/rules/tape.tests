@@ -1,0 +1,32 @@
+fn times(tape: Tape) -> List<Int> { tape.readings.map(it => Int(it.time)) }
+
+test "each tap ends one step and begins the next" {
+  var tape = Tape()
+  tape.start(1, 1000)
+  tape.end_step(2, 1, false, 1400)
+  tape.end_step(1, 2, false, 2100)
+  expect times(tape) == [400, 700, 0]
+  expect tape.in_hand() == 2 and tape.observed() == 1100
+  expect tape.since_last_key(2150) == 50
+}
+
+test "the time between a stop and the next start isn't observed" {
+  var tape = Tape()
+  tape.start(1, 1000)
+  tape.stop(1300)
+  tape.end_step(2, 1, false, 5000)
+  tape.start(1, 9000)
+  tape.start(1, 9100)
+  tape.stop(9200)
+  expect times(tape) == [300, 200] and tape.observed() == 500
+  expect tape.readings.map(it => it.cycle) == [1, 2]
+}
+
+test "a clock that's put back spoils only the reading in hand" {
+  var tape = Tape()
+  tape.start(1, 9000)
+  tape.end_step(2, 1, false, 2000)
+  tape.end_step(1, 2, false, 2600)
+  expect times(tape) == [0, 600, 0] and tape.observed() == 600
+  expect tape.readings.map(it => it.mark) == [:left_out, :clean, :clean]
+}
