@@ -30,3 +30,16 @@ pub fn Reading.is_chore(self) -> Bool { @activity is :chore(_) }
 pub fn Reading.is_interruption(self) -> Bool { @activity is :interruption }
 pub fn Reading.is_open(self) -> Bool { @ending is :open }
 pub fn Reading.has_missed_end(self) -> Bool { @ending is :tap(_, true) }
+
+pub fn Reading.cut_short(self) -> Reading {
+  if @is_open() { Reading { ..self, ending: :stopped } } else { self }
+}
+
+// The key takes a fumble back as well as marking one, but never lets in a reading that's left out.
+pub fn Mark.after_fumble_key(self) -> Mark {
+  match self {
+    :clean => :fumble
+    :fumble => :clean
+    :left_out => :left_out
+  }
+}

@@ -41,6 +41,11 @@ pub fn Tape.observed(self) -> Int { @observed_before_start + @last_key_at - @sta
 // The position of the reading that's being timed.
 pub fn Tape.in_hand(self) -> Size? { @readings.find_last_where(it => it.is_open()) }
 
+// The position of the reading that will go on when a chore or an interruption is over.
+pub fn Tape.waiting(self) -> Size? {
+  @readings[..try @in_hand()].find_last_where(it => it.is_open())
+}
+
 pub fn Tape.is_running(self) -> Bool { @in_hand() is not none }
 
 // The time that has run on the watch, and that no reading has been given yet.
@@ -68,14 +73,56 @@ pub fn Tape.end_step(edit self, next_step: Int, cycle: Size, is_missed: Bool, no
   @readings.push(Reading { activity: :step(next_step), cycle })
 }
 
+// Begins a chore or an interruption. What was in hand waits, and gets none of its time.
+pub fn Tape.step_aside(edit self, activity: Activity, now: Centis) {
+  require activity is not :step(_)
+  claim @observed() == old @observed() + old @since_last_key(now)
+
+  at = @catch_up(now) else return
+  @readings.push(Reading { activity, cycle: @readings[at].cycle })
+}
+
+// Ends the chore or the interruption in hand, and goes back to what was waiting.
+pub fn Tape.resume(edit self, is_missed: Bool, now: Centis) {
+  claim @observed() == old @observed() + old @since_last_key(now)
+
+  at = @catch_up(now) else return
+  if @readings[at].is_step() { return }
+  @readings[at].ending = if @waiting() is some(next) { :tap(next, is_missed) } else { :stopped }
+}
+
+// Ends the chore or the interruption in hand, and goes straight on to a chore.
+pub fn Tape.switch_to_chore(edit self, chore: Int, now: Centis) {
+  claim @observed() == old @observed() + old @since_last_key(now)
+
+  at = @catch_up(now) else return
+  if @readings[at].is_step() { return }
+  @readings[at].ending = :tap(@readings.size, false)
+  @readings.push(Reading { activity: :chore(chore), cycle: @readings[at].cycle })
+}
+
 // Stops the watch. Whatever was under way keeps its time, but is unfinished.
 pub fn Tape.stop(edit self, now: Centis) {
   claim @observed() == old @observed() + old @since_last_key(now)
   claim not @is_running()
 
   _ = @catch_up(now)
-  @readings =
-    @readings.map(it => if it.is_open() { Reading { ..it, ending: :stopped } } else { it })
+  @readings = @readings.map(it => it.cut_short())
+}
+
+pub fn Tape.set_mark(edit self, at: Size, mark: Mark) {
+  require at < @readings.size
+  claim @observed() == old @observed()
+
+  @readings[at].mark = mark
+}
+
+// Says, after the event, whether the tap that ended a reading was missed.
+pub fn Tape.set_missed(edit self, at: Size, is_missed: Bool) {
+  require at < @readings.size
+  claim @observed() == old @observed()
+
+  if @readings[at].ending is :tap(next, _) { @readings[at].ending = :tap(next, is_missed) }
 }
 
 // Gives the time since the last key to the reading in hand, and returns its position.

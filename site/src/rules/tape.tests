@@ -30,3 +30,24 @@ test "a clock that's put back spoils only the reading in hand" {
   expect times(tape) == [0, 600, 0] and tape.observed() == 600
   expect tape.readings.map(it => it.mark) == [:left_out, :clean, :clean]
 }
+
+test "an interruption in the middle of a chore is kept out of the chore and the step" {
+  var tape = Tape()
+  tape.start(1, 0)
+  tape.step_aside(:chore(9), 100)
+  tape.step_aside(:interruption, 2100)
+  expect tape.waiting() == 1
+  tape.resume(false, 52100)
+  tape.resume(false, 53100)
+  tape.end_step(2, 1, false, 53400)
+  expect times(tape) == [400, 3000, 50000, 0]
+}
+
+test "stopping in the middle of a chore leaves the chore and its step unfinished" {
+  var tape = Tape()
+  tape.start(1, 0)
+  tape.step_aside(:chore(9), 100)
+  tape.stop(300)
+  expect times(tape) == [100, 200]
+  expect tape.readings.all(it => it.ending is :stopped)
+}

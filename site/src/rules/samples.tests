@@ -1,0 +1,24 @@
+// Studies for the tests of the rules.
+import ./reading { Centis }
+import ./study { Press, Study }
+
+// Its steps have the ids 1 to 3, and its chores 4 and 5.
+pub fn packing() -> Study {
+  var study = Study { created: Moment.epoch() }
+  for name in ["Fold", "Fill", "Tape"] { study.job.add(name, :step) }
+  study.job.add("Fetch cartons", :chore(20))
+  study.job.add("Change roll", :chore(100))
+  study
+}
+
+// Starts the watch on `packing`, and makes each press after a wait of so many seconds.
+pub fn timed(presses: [(Int, Press)]) -> Study {
+  var study = packing(), now: Centis = 5000
+  study.press(:tap, now)
+  for (seconds, press) in presses {
+    now += seconds * 100
+    study.press(press, now)
+  }
+
+  study
+}

@@ -1,0 +1,73 @@
+// A study is a job and its tape. This file says what each of the stopwatch's keys does to them.
+import json { Json }
+import ./job { Job, Task }
+import ./reading { Activity, Centis, Reading }
+import ./tape { Tape }
+
+pub data Study { name: Text = "", created: Moment, job: Job = Job {}, tape: Tape = Tape() }
+pub Study is Json
+
+// `tap` starts the watch, and after that ends whatever is in hand. `missed_tap` ends it too, and
+// says that it really ended some time ago.
+pub type Press = tap | missed_tap | fumble | interruption | chore(Int) | stop
+
+pub fn Study.press(edit self, press: Press, now: Centis) {
+  // The time observed is all the time for which the watch has run, and no more.
+  claim if press is not :fumble {
+    @tape.observed() == old @tape.observed() + old @tape.since_last_key(now)
+  }
+
+  claim if press is :fumble { @tape.observed() == old @tape.observed() }
+
+  at = @tape.in_hand() else {
+    if press is :tap and @job.steps().first() is some(first) { @tape.start(first.id, now) }
+    return
+  }
+
+  in_hand = @tape.readings[at]
+  match press {
+    :tap => @end(in_hand, false, now)
+    :missed_tap => @end(in_hand, true, now)
+    :fumble if in_hand.is_interruption() => {}
+    :fumble => @tape.set_mark(at, in_hand.mark.after_fumble_key())
+    :interruption if in_hand.is_interruption() => @tape.resume(false, now)
+    :interruption => @tape.step_aside(:interruption, now)
+    :chore(id) => @press_chore(in_hand, id, now)
+    :stop => @tape.stop(now)
+  }
+}
+
+fn Study.end(edit self, in_hand: Reading, is_missed: Bool, now: Centis) {
+  :step(id) = in_hand.activity else return @tape.resume(is_missed, now)
+  if @job.step_after(id) is some(next) {
+    @tape.end_step(next.id, in_hand.cycle, is_missed, now)
+  } else if @job.steps().first() is some(first) {
+    @tape.end_step(first.id, in_hand.cycle + 1, is_missed, now)
+  } else {
+    @tape.stop(now)
+  }
+}
+
+// A chore's key begins it and ends it. It also goes back to the chore after an interruption, so
+// that one trip isn't counted as two short ones.
+fn Study.press_chore(edit self, in_hand: Reading, id: Int, now: Centis) {
+  if in_hand.is_step() {
+    @tape.step_aside(:chore(id), now)
+  } else if in_hand.activity == :chore(id) or @up_next() == Activity.chore(id) {
+    @tape.resume(false, now)
+  } else {
+    @tape.switch_to_chore(id, now)
+  }
+}
+
+pub fn Study.in_hand(self) -> Reading? { @tape.readings[try @tape.in_hand()] }
+
+// What the next tap will go on to.
+pub fn Study.up_next(self) -> Activity? {
+  first = @job.steps().first()
+  match @in_hand()?.activity {
+    none => :step((try first).id)
+    some(:step(id)) => :step((@job.step_after(id) else try first).id)
+    some(_) => @tape.readings[try @tape.waiting()].activity
+  }
+}
