@@ -8,6 +8,13 @@ pub type Centis = Int where 0 <= it <= 1_000_000_000_000
 // A step or a chore is known by the id of its task.
 pub type Activity = step(Int) | chore(Int) | interruption
 
+pub fn Activity.task_id(self) -> Int? {
+  match self {
+    :step(id) | :chore(id) => id
+    :interruption => none
+  }
+}
+
 // A tap is the border between two readings, and `next` is the position of the one that took over.
 // A reading is `stopped` if the watch was stopped in the middle of it.
 pub type Ending = open | tap(next: Size, is_missed: Bool) | stopped

@@ -19,6 +19,11 @@ pub fn Study.press(edit self, press: Press, now: Centis) {
 
   claim if press is :fumble { @tape.observed() == old @tape.observed() }
 
+  // That time goes to the reading in hand, so a step that's waiting gets none of an interruption.
+  claim every position, earlier in old @tape.readings {
+    old @tape.in_hand() == position or @tape.readings.get(position)?.time == earlier.time
+  }
+
   at = @tape.in_hand() else {
     if press is :tap and @job.steps().first() is some(first) { @tape.start(first.id, now) }
     return

@@ -1,0 +1,110 @@
+// Which readings count toward the averages, and why the others don't.
+import ./job { Job }
+import ./reading { Activity, Reading }
+import ./study { Study }
+
+pub table Verdict | label: Str {
+  counted         | "Counted"
+  missed_tap      | "Missed tap"
+  fumble          | "Fumble"
+  left_out        | "Left out"
+  interruption    | "Set aside"
+  unfinished      | "Unfinished"
+  under_way       | "Under way"
+  removed         | "Removed from job"
+}
+
+pub data Judged { key position: Size, reading: Reading, verdict: Verdict }
+
+spec fn follows_missed_tap(readings: [Reading], at: Int) -> Bool {
+  any earlier in readings { earlier.ending is :tap(next, true) and next == at }
+}
+
+pub fn judge(study: Study) -> List<Judged> {
+  spec all = study.tape.readings
+  claim result.size == all.size
+  claim every at, it in result { it.position == at and it.reading == all[at] }
+
+  // A reading counts unless there's a reason against it.
+  claim every at, it in all {
+    is_finished_work =
+      it.activity.task_id() is some(id) and study.job.has_task(id) and it.ending is :tap(_, _)
+    has_true_taps = not it.has_missed_end() and not follows_missed_tap(all, at)
+    is_accepted = it.mark is :clean or (it.mark is :fumble and study.job.counts_fumbles)
+    (result[at].verdict == :counted) == (is_finished_work and has_true_taps and is_accepted)
+  }
+
+  readings = study.tape.readings
+  late_starts = find_late_starts(readings)
+  List.filled_by(readings.size, position => {
+    reading = readings[position]
+    Judged { position, reading, verdict: verdict_on(reading, late_starts.has(position), study.job) }
+  })
+}
+
+// If the tap at the end of a step was missed, neither that step nor the next one counts, whatever
+// chores and interruptions came between them.
+pub proof fn missed_tap_excludes_both_steps(study: Study, first: Size, second: Size) {
+  spec all = study.tape.readings
+
+  require first < second < all.size and all[first].is_step() and all[second].is_step()
+  require every between in first + 1..second { not all[between].is_step() }
+  require all[first].has_missed_end()
+
+  claim judge(study)[first].verdict != :counted and judge(study)[second].verdict != :counted
+
+  prove all[first].ending == :tap(second, true)
+}
+
+// Returns the positions of the readings that took over at a missed tap.
+fn find_late_starts(readings: [Reading]) -> Set<Size> {
+  claim every at: Size { result.has(at) == follows_missed_tap(readings, at) }
+
+  var positions = Set<Size>()
+  for reading in readings {
+    if reading.ending is :tap(next, true) { positions.add(next) }
+  }
+
+  positions
+}
+
+fn verdict_on(reading: Reading, has_late_start: Bool, job: Job) -> Verdict {
+  id = reading.activity.task_id() else return :interruption
+  if not job.has_task(id) { return :removed }
+  if reading.ending is :stopped { return :unfinished }
+  if reading.has_missed_end() or has_late_start { return :missed_tap }
+  if reading.mark is :left_out { return :left_out }
+  if reading.mark is :fumble and not job.counts_fumbles { return :fumble }
+  if reading.is_open() { :under_way } else { :counted }
+}
+
+// The times that go into the average of one step or chore.
+pub fn counted_times(judged: [Judged], activity: Activity) -> List<Int> {
+  judged
+    .filter(it => it.verdict == :counted and it.reading.activity == activity)
+    .map(it => Int(it.reading.time))
+}
+
+// Where the time observed went. `steps` and `chores` are the readings that count, and `not_counted`
+// is the rest of the work.
+pub data Ledger { steps: Int = 0, chores: Int = 0, not_counted: Int = 0, interruptions: Int = 0 }
+
+spec fn Ledger.total(self) -> Int { @steps + @chores + @not_counted + @interruptions }
+
+pub fn ledger_of(study: Study) -> Ledger {
+  claim result.total() == study.tape.observed()
+
+  var ledger = Ledger {}
+  for at, it in judge(study) {
+    invariant ledger.total() == study.tape.readings[..at].sum(reading => reading.time)
+
+    match it.verdict {
+      :counted if it.reading.is_step() => ledger.steps += it.reading.time
+      :counted => ledger.chores += it.reading.time
+      :interruption => ledger.interruptions += it.reading.time
+      else => ledger.not_counted += it.reading.time
+    }
+  }
+
+  ledger
+}

@@ -1,0 +1,41 @@
+import ./samples { timed }
+
+fn verdicts(study: Study) -> List<Verdict> { judge(study).map(it => it.verdict) }
+
+test "a missed tap excludes the steps on both sides of it, and no others" {
+  study = timed([(4, :tap), (11, :missed_tap), (1, :tap), (5, :tap)])
+  expect verdicts(study) == [:counted, :missed_tap, :missed_tap, :counted, :under_way]
+  expect counted_times(judge(study), :step(1)) == [400, 500]
+  expect counted_times(judge(study), :step(each(2, 3))).is_empty()
+}
+
+test "a missed tap reaches over a chore, and into the next cycle" {
+  study = timed([(4, :tap), (9, :tap), (1, :chore(4)), (30, :tap), (5, :missed_tap), (1, :tap)])
+  expect verdicts(study) == [:counted, :counted, :missed_tap, :counted, :missed_tap, :under_way]
+}
+
+test "missing the end of an interruption spoils the step that it broke into" {
+  study = timed([(1, :interruption), (60, :missed_tap), (1, :tap), (9, :tap)])
+  expect verdicts(study) == [:missed_tap, :interruption, :counted, :under_way]
+}
+
+test "a step between two missed taps stays out until both are taken back" {
+  var study = timed([(15, :missed_tap), (0, :missed_tap), (1, :tap), (1, :stop)])
+  study.tape.set_missed(0, false)
+  expect verdicts(study) == [:counted, :missed_tap, :missed_tap, :unfinished]
+  study.tape.set_missed(1, false)
+  expect verdicts(study) == [:counted, :counted, :counted, :unfinished]
+}
+
+test "a fumble counts only if the job says so" {
+  var study = timed([(2, :fumble), (6, :tap)])
+  expect verdicts(study)[0] == :fumble
+  study.job.counts_fumbles = true
+  expect counted_times(judge(study), :step(1)) == [800]
+}
+
+test "the ledger has a place for every second" {
+  study = timed([(1, :chore(4)), (30, :tap), (3, :tap), (2, :interruption), (60, :tap), (5, :stop)])
+  expect ledger_of(study)
+    == Ledger { steps: 400, chores: 3000, not_counted: 700, interruptions: 6000 }
+}
