@@ -1,5 +1,6 @@
 // A job is the work that's being studied: its steps, its chores, and how its time is judged.
 import json { Json }
+import ./reading { Activity }
 
 // A percentage of the pace that a trained worker can keep up all day.
 pub type Pace = Int where 10 <= it <= 200, "Give a pace from 10 to 200, where 100 is normal."
@@ -16,6 +17,10 @@ pub type Kind = step | chore(once_per: Pieces)
 pub data Task { key id: Int, name: Text, kind: Kind, pace: Pace? = none, is_removed: Bool = false }
 
 pub fn Task.is_step(self) -> Bool { @kind is :step }
+
+pub fn Task.activity(self) -> Activity {
+  if @is_step() { :step(@id) } else { :chore(@id) }
+}
 
 // `precision` is how close each average has to be before it's trusted.
 pub data Job {

@@ -1,6 +1,6 @@
 // Which readings count toward the averages, and why the others don't.
 import ./job { Job }
-import ./reading { Activity, Reading }
+import ./reading { Activity, Centis, Reading }
 import ./study { Study }
 
 pub table Verdict | label: Str {
@@ -79,10 +79,10 @@ fn verdict_on(reading: Reading, has_late_start: Bool, job: Job) -> Verdict {
 }
 
 // The times that go into the average of one step or chore.
-pub fn counted_times(judged: [Judged], activity: Activity) -> List<Int> {
+pub fn counted_times(judged: [Judged], activity: Activity) -> List<Centis> {
   judged
     .filter(it => it.verdict == :counted and it.reading.activity == activity)
-    .map(it => Int(it.reading.time))
+    .map(it => it.reading.time)
 }
 
 // Where the time observed went. `steps` and `chores` are the readings that count, and `not_counted`

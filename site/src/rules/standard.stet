@@ -1,0 +1,78 @@
+// The standard time for one piece: each task's average at a normal pace, shared among the pieces
+// that it serves, with the allowance for rest on top.
+import ./job { Job, Pace, Pieces, Task }
+import ./reading { Centis }
+import ./verdicts { Judged, counted_times }
+
+// A piece's share of a rare chore is tiny, and is then multiplied by a large order. So shares are
+// kept in millionths of a second.
+pub type Micros = Int where it >= 0
+
+// `times` are the task's readings that count. With none, its share is zero.
+pub data Share { task: Task, times: List<Centis>, per_piece: Micros }
+
+pub data Standard { shares: List<Share>, normal: Micros, rest: Micros, per_piece: Micros }
+
+// Whether `value` is `numerator / denominator`, to the nearest whole number.
+spec fn is_nearest(value: Int, numerator: Int, denominator: Int) -> Bool {
+  -denominator <= 2 * (value * denominator - numerator) <= denominator
+}
+
+pub fn standard_of(job: Job, judged: [Judged]) -> Standard {
+  claim result.shares.map(it => it.task) == job.steps() + job.chores()
+  claim every share in result.shares { is_fair_share(share, job, judged) }
+  claim result.normal == result.shares.sum(it => it.per_piece)
+  claim is_nearest(result.per_piece, result.normal * (100 + job.allowance), 100)
+
+  // The worker is never given less time than the work takes.
+  claim result.per_piece >= result.shares.sum(it => it.per_piece)
+
+  shares = (job.steps() + job.chores()).map(task => share_of(task, job, judged))
+  normal = shares.sum(it => it.per_piece)
+  rest = divide_rounding(normal * job.allowance, 100)
+  Standard { shares, normal, rest, per_piece: normal + rest }
+}
+
+// A task's share is the average of its counted times, times its pace, over the pieces that it
+// serves.
+spec fn is_fair_share(share: Share, job: Job, judged: [Judged]) -> Bool {
+  times = counted_times(judged, share.task.activity())
+  pace = share.task.pace else job.pace
+  pieces = if share.task.kind is :chore(once_per) { once_per } else { job.pieces_per_cycle }
+  if times.is_empty() { return share.per_piece == 0 }
+  is_nearest(share.per_piece, times.sum() * 10_000 * pace, times.size * 100 * pieces)
+}
+
+fn share_of(task: Task, job: Job, judged: [Judged]) -> Share {
+  claim result.task == task and is_fair_share(result, job, judged)
+
+  times = counted_times(judged, task.activity())
+  Share {
+    task,
+    times,
+    per_piece: time_per_piece(times, job.pace_of(task), job.pieces_served(task)),
+  }
+}
+
+const micros_per_centi = 10_000
+
+fn time_per_piece(times: [Centis], pace: Pace, pieces: Pieces) -> Micros {
+  // A chore that's done once per twenty pieces gives each of them exactly a twentieth of its time.
+  claim if times is [time] and pace == 100 and pieces == 20 { result * 20 == time * 10_000 }
+
+  if times.is_empty() { return 0 }
+  divide_rounding(times.sum() * micros_per_centi * pace, times.size * 100 * pieces)
+}
+
+fn divide_rounding(numerator: Int, denominator: Int) -> Micros {
+  require numerator >= 0 and denominator > 0
+  claim is_nearest(result, numerator, denominator)
+
+  (numerator + denominator / 2) / denominator
+}
+
+// Until every step has been timed, the total would be the time of only part of the job.
+pub fn Standard.covers_every_step(self) -> Bool {
+  steps = @shares.filter(it => it.task.is_step())
+  not steps.is_empty() and steps.all(it => not it.times.is_empty())
+}

@@ -1,0 +1,38 @@
+import ./samples { packing, timed }
+import ./study { Study }
+import ./verdicts { judge }
+
+// The steps take 4, 10 and 3 seconds, and fetching cartons takes 60.
+fn one_cycle() -> Study {
+  timed([(4, :tap), (10, :tap), (3, :tap), (0, :chore(4)), (60, :tap)])
+}
+
+fn standard(study: Study) -> Standard { standard_of(study.job, judge(study)) }
+
+test "a chore done once per twenty pieces adds a twentieth of its time" {
+  found = standard(one_cycle())
+  expect found.shares.map(it => it.per_piece / 1000) == [4000, 10000, 3000, 3000, 0]
+  expect found.normal == 20_000_000 and found.rest == 3_000_000 and found.per_piece == 23_000_000
+}
+
+test "a fast worker's times are lengthened, and a task can have its own pace" {
+  var study = one_cycle()
+  study.job.pace = 120
+  study.job.change_task(2, it => it.pace = 90)
+  expect standard(study).shares.map(it => it.per_piece / 1000) == [4800, 9000, 3600, 3600, 0]
+}
+
+test "a cycle that makes several pieces shares its steps, but not the chores again" {
+  var study = one_cycle()
+  study.job.pieces_per_cycle = 4
+  expect standard(study).shares.map(it => it.per_piece / 1000) == [1000, 2500, 750, 3000, 0]
+}
+
+test "there's no standard until every step has a reading that counts" {
+  expect standard(one_cycle()).covers_every_step()
+  expect not standard(packing()).covers_every_step()
+  expect not standard(timed([(4, :tap), (12, :missed_tap), (1, :tap)])).covers_every_step()
+  expect not standard_of(Job {}, []).covers_every_step()
+}
+
+expect time_per_piece([100, 100, 300], 100, 1) == 1_666_667
