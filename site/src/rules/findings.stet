@@ -1,0 +1,64 @@
+// What a study has found so far, and how much more has to be watched before it can be trusted.
+import ./job { Job, Task }
+import ./spread { Spread, spread_of }
+import ./standard { Share, Standard, standard_of }
+import ./study { Study }
+import ./verdicts { Judged, judge }
+
+// A few readings can agree by luck, so there have to be this many however close they are.
+pub const fewest_step_readings = 5
+pub const fewest_chore_readings = 3
+
+// What's known of one task. `spread` is none if it has no readings that count.
+pub data Evidence { task: Task, spread: Spread?, needed: Int }
+
+pub fn Evidence.count(self) -> Int { @spread?.count else 0 }
+pub fn Evidence.more(self) -> Int { max(0, @needed - @count()) }
+
+// `evidence` has the steps in order, and then the chores.
+pub data Findings { judged: List<Judged>, standard: Standard, evidence: List<Evidence> }
+
+pub fn findings_of(study: Study) -> Findings {
+  judged = judge(study)
+  standard = standard_of(study.job, judged)
+  steps = standard.shares.filter(it => it.task.is_step())
+  cycle_time = steps.sum(it => spread_of(it.times)?.mean else 0.0)
+  evidence = standard.shares.map(it => evidence_of(it, study.job, cycle_time))
+  Findings { judged, standard, evidence }
+}
+
+// A step's margin is measured against its own time. A chore is too rare to be timed that closely,
+// and matters less, so its margin is measured against the whole time of the pieces that it serves.
+fn evidence_of(share: Share, job: Job, cycle_time: F64) -> Evidence {
+  task = share.task
+  fewest = if task.is_step() { fewest_step_readings } else { fewest_chore_readings }
+  spread = spread_of(share.times) else return Evidence { task, spread: none, needed: fewest }
+  yardstick = match task.kind {
+    :step => spread.mean
+    :chore(once_per) => spread.mean + cycle_time * F64(once_per) / F64(job.pieces_per_cycle)
+  }
+
+  needed = spread.readings_needed(yardstick * F64(job.precision) / 100.0)
+  Evidence { task, spread, needed: max(fewest, needed) }
+}
+
+pub fn Findings.steps(self) -> List<Evidence> { @evidence.filter(it => it.task.is_step()) }
+pub fn Findings.chores(self) -> List<Evidence> { @evidence.filter(it => not it.task.is_step()) }
+
+// Each cycle gives every step one reading, so the step that's furthest behind decides.
+pub fn Findings.cycles_to_watch(self) -> Int {
+  claim every step in @steps() { step.count() + result >= step.needed }
+  claim result == 0 or any step in @steps() { step.count() + result == step.needed }
+
+  @steps().map(it => it.more()).max() else 0
+}
+
+pub fn Findings.is_trusted(self) -> Bool {
+  @standard.covers_every_step() and @evidence.all(it => it.more() == 0)
+}
+
+pub fn Findings.is_unusual(self, judged: Judged) -> Bool {
+  evidence = @evidence.first_where(it => it.task.activity() == judged.reading.activity)
+  spread = evidence?.spread else return false
+  judged.verdict is :counted and spread.is_unusual(judged.reading.time)
+}

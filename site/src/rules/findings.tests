@@ -1,0 +1,36 @@
+import ./samples { packing, timed }
+import ./study { Press }
+
+// Folding always takes 4 seconds and taping 3. The job's only chore is fetching cartons.
+fn watched(fills: [Int], fetches: [Int]) -> Study {
+  var presses = List<(Int, Press)>()
+  for fill in fills { presses.extend([(4, :tap), (fill, :tap), (3, :tap)]) }
+  for fetch in fetches { presses.extend([(0, :chore(4)), (fetch, :tap)]) }
+  var study = timed(presses)
+  study.job.change_task(5, it => it.is_removed = true)
+  study
+}
+
+fn more(study: Study) -> List<Int> { findings_of(study).evidence.map(it => it.more()) }
+
+expect more(packing()) == [5, 5, 5, 3, 3]
+expect more(watched([10, 10], [60])) == [3, 3, 3, 2]
+
+test "the step that varies most decides how many more cycles to watch" {
+  var study = watched([11, 9, 10, 11, 9], [60, 60, 60])
+  expect more(study) == [0, 13, 0, 0]
+  expect findings_of(study).cycles_to_watch() == 13 and not findings_of(study).is_trusted()
+  study.job.precision = 13
+  expect findings_of(study).is_trusted()
+}
+
+test "steady steps aren't enough while a chore hasn't been timed" {
+  findings = findings_of(watched([10, 10, 10, 10, 10], []))
+  expect findings.cycles_to_watch() == 0 and not findings.is_trusted()
+}
+
+// Twenty pieces take 20 × 17 + 60 seconds, and 5% of that is 20.
+test "a chore needs more readings only if its spread would show in the time per piece" {
+  expect more(watched([10], [52, 60, 68]))[3] == 0  // Its margin is 19.9 seconds.
+  expect more(watched([10], [51, 60, 69]))[3] == 1  // Its margin is 22.4 seconds.
+}

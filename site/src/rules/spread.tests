@@ -1,0 +1,34 @@
+fn is_close(a: F64, b: F64) -> Bool { (a - b).abs() < 0.001 }
+
+test "the spread of five readings, worked by hand" {
+  spread = spread_of([1100, 900, 1000, 1100, 900]) else panic("there are readings")
+  expect spread == Spread {
+    count: 5,
+    mean: 1000.0,
+    deviation: 100.0,
+    median: 1000.0,
+    shortest: 900,
+    longest: 1100,
+  }
+
+  // 2.776 × 100 / √5 is 124.146. With 17 readings the margin is 51.4, and with 18 it's 49.7.
+  expect is_close(spread.margin() else 0.0, 124.146)
+  expect spread.readings_needed(50.0) == 18
+}
+
+test "Student's t agrees with the printed tables" {
+  (freedom, printed) = each((11, 2.201), (17, 2.110), (30, 2.042), (120, 1.980))
+  expect is_close(student_t(freedom), printed)
+}
+
+test "there are enough readings just when the margin is within the tolerance" (times: List<u16>) {
+  spread = spread_of(times.map(it => Centis(it))) else return
+  margin = spread.margin() else return
+  tolerance = spread.mean * each(0.05, 0.5)
+  expect (spread.readings_needed(tolerance) <= spread.count) == (margin <= tolerance)
+}
+
+test "a reading is unusual beyond half of the median, either way" {
+  spread = spread_of([990, 20, 1010, 3000]) else panic("there are readings")
+  expect [499, 500, 1500, 1501].map(it => spread.is_unusual(it)) == [true, false, false, true]
+}
