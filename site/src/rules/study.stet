@@ -76,3 +76,7 @@ pub fn Study.up_next(self) -> Activity? {
     some(_) => @tape.readings[try @tape.waiting()].activity
   }
 }
+
+pub fn Study.title(self) -> Str {
+  if @name.is_blank() { "Untitled study" } else { @name }
+}

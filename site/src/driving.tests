@@ -1,0 +1,24 @@
+// The steps that the page tests share.
+import test_tabs { BrowserTab, open_tab }
+
+pub fn add_step(tab: BrowserTab, name: Str) {
+  tab.type("New step", name)
+  tab.click("Add step")
+}
+
+// Opens a new study with three steps, and a chore that's done once per twenty pieces.
+pub fn set_up_job() -> BrowserTab {
+  tab = open_tab("/")
+  tab.click("New study")
+  tab.type("Name of the job", "Mugs")
+  for name in ["Fold", "Fill", "Tape"] { add_step(tab, name) }
+  tab.type("New chore", "Fetch cartons")
+  tab.type("Pieces per new chore", "20")
+  tab.click("Add chore")
+  tab
+}
+
+pub fn enter(tab: BrowserTab, field: Str, text: Str) {
+  tab.type(field, text)
+  tab.press("enter")
+}

@@ -1,0 +1,144 @@
+// Where a job is split into its steps and chores.
+import icons { Icon }
+import extra/sortable { Sortable }
+import ./colors { Swatch }
+import ./library { change_job }
+import ./rules/job { Job, Pieces, Task }
+import ./rules/study { Study }
+
+pub view JobForm(study: Study) {
+  <div class="stack">
+    <section class="card pair">
+      <label>
+        "Name of the job"
+        <input
+          placeholder="Packing gift boxes"
+          autofocus={study.job.tasks.is_empty()}
+          value={study.name}
+          on.input={library.change(it => it.name = value)}
+        />
+      </label>
+      <label>
+        "Pieces finished in each cycle"
+        <input
+          class="count"
+          inputmode="numeric"
+          value={study.job.pieces_per_cycle}
+          on.change={change_job(job => job.pieces_per_cycle = value)}
+        />
+      </label>
+    </section>
+    <div class="pair"><Steps job={study.job}/><Chores job={study.job}/></div>
+  </div>
+}
+
+view Steps(job: Job) {
+  var name = ""
+
+  fn add() {
+    if @name.is_blank() { return }
+    change_job(it => it.add(@name.trim(), :step))
+    @name = ""
+  }
+
+  <section class="card stack">
+    <hgroup>
+      <h2>"Steps"</h2>
+      <p>
+        "What's done in every cycle, in order. End each at a moment that you can see or hear, such as the tape gun being put down."
+      </p>
+    </hgroup>
+    if not job.steps().is_empty() {
+      <Sortable
+        items={job.steps()}
+        id={step => step.id}
+        name={step => step.name}
+        label="Steps"
+        by_handle_only
+        on.move={change_job(it => value.apply(edit it.tasks, task => task.id))}
+      >
+        view row(step) { <TaskFields job={job} task={step}/> }
+      </Sortable>
+    }
+    <form class="task" on.submit={add()}>
+      <input
+        aria-label="New step"
+        placeholder="A step, such as Fold the carton"
+        required
+        value={edit @name}
+      />
+      <button>"Add step"</button>
+    </form>
+  </section>
+}
+
+view Chores(job: Job) {
+  var name = ""
+  var once_per: Pieces? = none
+
+  fn add() {
+    pieces = @once_per else return
+    if @name.is_blank() { return }
+    change_job(it => it.add(@name.trim(), :chore(pieces)))
+    (@name, @once_per) = ("", none)
+    Window.focus("new-chore")
+  }
+
+  <section class="card stack">
+    <hgroup>
+      <h2>"Occasional chores"</h2>
+      <p>
+        "Work that comes up now and then. A chore done once per 20 pieces adds a twentieth of its time to each piece."
+      </p>
+    </hgroup>
+    for chore in job.chores() { <TaskFields job={job} task={chore}/> }
+    <form class="task" on.submit={add()}>
+      <input
+        id="new-chore"
+        aria-label="New chore"
+        placeholder="Fetch cartons"
+        required
+        value={edit @name}
+      />
+      <span class="once-per">
+        "once per"
+        <input
+          class="count"
+          aria-label="Pieces per new chore"
+          inputmode="numeric"
+          placeholder="pieces"
+          required
+          value={edit @once_per}
+        />
+      </span>
+      <button>"Add chore"</button>
+    </form>
+  </section>
+}
+
+view TaskFields(job: Job, task: Task) {
+  fn rename(name: Str) {
+    if not name.is_blank() { library.change_task(task.id, it => it.name = name.trim()) }
+  }
+
+  <div class="task">
+    <Swatch job={job} activity={task.activity()}/>
+    <input aria-label="Name of {task.name}" value={task.name} on.change={rename(value)}/>
+    if task.kind is :chore(once_per) {
+      <span class="once-per">
+        "once per"
+        <input
+          class="count"
+          aria-label="Pieces per {task.name}"
+          inputmode="numeric"
+          value={once_per}
+          on.change={library.change_task(task.id, it => it.kind = :chore(value))}
+        />
+        "pieces"
+      </span>
+    }
+    <button class="ghost icon" aria-label="Remove {task.name}" on.click={library.remove_task(task)}>
+      <Icon name={icons.x}/>
+    </button>
+  </div>
+}

@@ -1,0 +1,49 @@
+import test_tabs { BrowserTab, css, open_tab }
+import ./driving { add_step, enter, set_up_job }
+
+with test_tabs
+
+fn step_names(tab: BrowserTab) -> List<Text> {
+  List.filled_by(tab.count(css("li input")), at => tab.value(css("li:nth-of-type({at + 1}) input")))
+}
+
+test "a job is still there after a reload, and is listed on the first screen" {
+  tab = set_up_job()
+  enter(tab, "Name of Fill", " Fill the box ")
+  enter(tab, "Pieces per Fetch cartons", "25")
+  tab.reload()
+  tab.click("All studies")
+  tab.click("Mugs")
+  expect step_names(tab) == ["Fold", "Fill the box", "Tape"]
+  expect tab.value("Pieces per Fetch cartons") == "25"
+}
+
+test "blank names and impossible counts are turned down" {
+  tab = set_up_job()
+  add_step(tab, "  ")
+  enter(tab, "Name of Fold", "")
+  enter(tab, "Pieces per Fetch cartons", "0")
+  tab.type("New chore", "Sweep")
+  tab.click("Add chore")
+  expect step_names(tab) == ["Fold", "Fill", "Tape"]
+  expect tab.value("Pieces per Fetch cartons") == "20" and not tab.is_visible("Remove Sweep")
+}
+
+test "a removed step can be put back in its place" {
+  tab = set_up_job()
+  tab.click("Remove Fill")
+  expect step_names(tab) == ["Fold", "Tape"]
+  tab.click("Put it back")
+  expect step_names(tab) == ["Fold", "Fill", "Tape"]
+}
+
+test "the steps can be put in another order" {
+  tab = set_up_job()
+  tab.focus(css("li:first-of-type > button"))
+  for key in ["space", "down", "down", "space"] { tab.press(key) }
+  expect step_names(tab) == ["Fill", "Tape", "Fold"]
+}
+
+test "a link to someone else's study says that it isn't here" {
+  expect open_tab("/?study=theirs").is_visible("That study isn't saved in this browser.")
+}
