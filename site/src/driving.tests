@@ -1,5 +1,5 @@
 // The steps that the page tests share.
-import test_tabs { BrowserTab, open_tab }
+import test_tabs { BrowserTab, open_tab, wait }
 
 pub fn add_step(tab: BrowserTab, name: Str) {
   tab.type("New step", name)
@@ -21,4 +21,19 @@ pub fn set_up_job() -> BrowserTab {
 pub fn enter(tab: BrowserTab, field: Str, text: Str) {
   tab.type(field, text)
   tab.press("enter")
+}
+
+// Presses each key after a wait of so many seconds.
+pub fn play(tab: BrowserTab, keys: [(Int, Str)]) {
+  for (seconds, key) in keys {
+    wait(1s * seconds)
+    tab.press(key)
+  }
+}
+
+pub fn start_watch() -> BrowserTab {
+  tab = set_up_job()
+  tab.click("Go to the stopwatch")
+  tab.press("space")
+  tab
 }

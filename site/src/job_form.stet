@@ -1,12 +1,22 @@
 // Where a job is split into its steps and chores.
 import icons { Icon }
 import extra/sortable { Sortable }
+import widgets/toasts
 import ./colors { Swatch }
 import ./library { change_job }
 import ./rules/job { Job, Pieces, Task }
 import ./rules/study { Study }
 
-pub view JobForm(study: Study) {
+pub view JobForm(study: Study, on.done) {
+  var new_step = ""
+  var new_chore = ""
+
+  fn finish() {
+    left_over = if @new_step.is_blank() { @new_chore } else { @new_step }
+    if left_over.is_blank() { return on.done() }
+    toasts.show("“{left_over}” hasn't been added yet. Add it or clear it.", kind: :warning)
+  }
+
   <div class="stack">
     <section class="card pair">
       <label>
@@ -28,13 +38,18 @@ pub view JobForm(study: Study) {
         />
       </label>
     </section>
-    <div class="pair"><Steps job={study.job}/><Chores job={study.job}/></div>
+    <div class="pair">
+      <Steps job={study.job} name={edit @new_step}/><Chores job={study.job} name={edit @new_chore}/>
+    </div>
+    <div class="row">
+      <button class="primary end" disabled={study.job.steps().is_empty()} on.click={finish()}>
+        "Go to the stopwatch" <Icon name={icons.arrow_right}/>
+      </button>
+    </div>
   </div>
 }
 
-view Steps(job: Job) {
-  var name = ""
-
+view Steps(job: Job, edit name: Text) {
   fn add() {
     if @name.is_blank() { return }
     change_job(it => it.add(@name.trim(), :step))
@@ -72,8 +87,7 @@ view Steps(job: Job) {
   </section>
 }
 
-view Chores(job: Job) {
-  var name = ""
+view Chores(job: Job, edit name: Text) {
   var once_per: Pieces? = none
 
   fn add() {

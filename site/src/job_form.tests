@@ -47,3 +47,11 @@ test "the steps can be put in another order" {
 test "a link to someone else's study says that it isn't here" {
   expect open_tab("/?study=theirs").is_visible("That study isn't saved in this browser.")
 }
+
+test "a step that's typed and not added isn't left behind unnoticed" {
+  tab = set_up_job()
+  tab.type("New step", "Label")
+  tab.click("Go to the stopwatch")
+  expect tab.is_visible("“Label” hasn't been added yet. Add it or clear it.")
+  expect tab.value("New step") == "Label"
+}

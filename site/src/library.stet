@@ -2,16 +2,29 @@
 import page
 import router
 import storage
+import extra/undo
 import widgets/toasts
 import ./rules/job { Job, Task }
 import ./rules/study { Study }
+import ./rules/tape { Tape }
 
-live saved = storage.records<Study>("studies")
+live saved = storage.records<Study>("studies", on.outside_change: @history.clear())
+
+// Undo covers the tape alone, so taking back a tap never loses a change to the job.
+var history = undo.History<Tape>.new(max_steps: 100)
+
+task forget_other_studies {
+  restart on @open_id
+
+  @history.clear()
+}
 
 pub live is_loading = @saved.is_loading
 pub live studies = @saved.all
 pub live open_id = router.query("study") else ""
 pub live open_study: Study? = @saved.all.get(@open_id)
+pub live can_undo = @history.can_undo()
+pub live can_redo = @history.can_redo()
 
 pub fn add_and_open(take study: Study) {
   id = page.uuid()
@@ -20,6 +33,26 @@ pub fn add_and_open(take study: Study) {
 }
 
 pub fn change(make_change: fn(edit Study)) { @saved.change(@open_id, make_change) }
+
+// Makes a change that Undo can take back.
+pub fn record(make_change: fn(edit Study)) {
+  before = @open_study else return
+  var after = before
+  make_change(edit after)
+  if after.tape == before.tape { return }
+  @history.record(before.tape)
+  @saved.set(@open_id, after)
+}
+
+pub fn undo_last() {
+  var study = @open_study else return
+  if @history.undo(edit study.tape) { @saved.set(@open_id, study) }
+}
+
+pub fn redo_last() {
+  var study = @open_study else return
+  if @history.redo(edit study.tape) { @saved.set(@open_id, study) }
+}
 
 pub fn change_job(make_change: fn(edit Job)) { change(study => make_change(edit study.job)) }
 

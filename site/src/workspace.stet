@@ -1,10 +1,34 @@
-// The frame round an open study.
+// The frame round an open study, which also hears the stopwatch's keys.
 import icons { Icon }
+import widgets/shortcuts
+import widgets/tabs
 import ./job_form { JobForm }
 import ./rules/study { Study }
+import ./stopwatch { Stopwatch }
+import ./watch
+
+table Part  | label: Str {
+  job       | "Job"
+  stopwatch | "Stopwatch"
+}
+
+fn part_to_open(study: Study) -> Part {
+  if study.tape.readings.is_empty() { :job } else { :stopwatch }
+}
 
 pub view Workspace(study: Study) {
-  <main class="page">
+  var part = part_to_open(study)
+  var listener = shortcuts.Listener()
+
+  fn hear(key: KeyEvent) {
+    if @part != :stopwatch { return }
+    control = @listener.press(key, watch.commands_for(study)) else return
+
+    // A key that's held down would otherwise race through the steps.
+    if not key.repeat { watch.run(control) }
+  }
+
+  <main class="page" on.keydown={hear(event)}>
     <title>"{study.title()} · Work Cycle Stopwatch"</title>
     <header>
       <a class="button ghost icon" href="?" aria-label="All studies">
@@ -12,6 +36,27 @@ pub view Workspace(study: Study) {
       </a>
       <h1>{study.title()}</h1>
     </header>
-    <JobForm study={study}/>
+    <tabs.Tabs
+      id="parts"
+      aria-label="Parts of the study"
+      items={Part.all}
+      selected={@part}
+      on.select={@part = value}
+    >
+      view label(item) { {item.label} }
+    </tabs.Tabs>
+    if @part != :stopwatch and study.in_hand() is some(reading) {
+      <p class="alert warning">
+        <span>
+          "The watch is still timing “{study.job.name_of(reading.activity)}”. Its keys work under Stopwatch."
+        </span>
+      </p>
+    }
+    <tabs.Panel id="parts" class="stack">
+      match @part {
+        :job => <JobForm study={study} on.done={@part = :stopwatch}/>
+        :stopwatch => <Stopwatch study={study}/>
+      }
+    </tabs.Panel>
   </main>
 }

@@ -44,6 +44,11 @@ pub fn Job.task(self, id: Int) -> Task? { @tasks.first_where(it => it.id == id) 
 
 pub fn Job.has_task(self, id: Int) -> Bool { @tasks.any(it => it.id == id and not it.is_removed) }
 
+pub fn Job.name_of(self, activity: Activity) -> Text {
+  id = activity.task_id() else return "Interruption"
+  @task(id)?.name else "Unknown task"
+}
+
 pub fn Job.pace_of(self, task: Task) -> Pace { task.pace else @pace }
 
 // How many pieces share the time of doing a task once.

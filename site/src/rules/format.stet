@@ -1,0 +1,20 @@
+// How times are written on the page.
+
+// A time in hundredths, as "12.30".
+pub fn seconds(centis: Int) -> Text { "{centis / 100}.{(centis % 100).zero_pad(2)}" }
+
+// As "2:05" or "1:02:05", without the fraction.
+pub fn clock(centis: Int) -> Text {
+  (minutes, rest) = (centis / 6000, (centis / 100 % 60).zero_pad(2))
+  if minutes < 60 { return "{minutes}:{rest}" }
+  "{minutes / 60}:{(minutes % 60).zero_pad(2)}:{rest}"
+}
+
+// What the watch's face shows, which is tenths for the first minute.
+pub fn running(centis: Int) -> Text {
+  if centis < 6000 { "{centis / 100}.{centis / 10 % 10}" } else { clock(centis) }
+}
+
+expect seconds(5) == "0.05" and seconds(12_340) == "123.40"
+expect clock(12_599) == "2:05" and clock(372_500) == "1:02:05"
+expect running(5999) == "59.9" and running(6000) == "1:00"

@@ -1,0 +1,67 @@
+// The stopwatch: its face, and a button for each key.
+import widgets/shortcuts { KeyCaps }
+import ./dial { Dial }
+import ./library
+import ./rules/format
+import ./rules/study { Study }
+import ./watch { Control }
+
+pub view Stopwatch(study: Study) {
+  live in_hand = study.in_hand()
+  live is_stopped = @in_hand is none
+  live is_interrupted = @in_hand?.activity is some(:interruption)
+  live observed = study.tape.observed() + study.tape.since_last_key(watch.now)
+
+  <section class="stopwatch dark" aria-label="The watch">
+    <header>
+      <p class="cycle">
+        if @in_hand is some(reading) { "Cycle " <b>{reading.cycle}</b> } else { "Stopped" }
+      </p>
+      <p class="observed">"Observed " <b>{format.clock(@observed)}</b></p>
+    </header>
+    <Dial study={study}/>
+    <KeyButton
+      study={study}
+      control={:press(:tap)}
+      class="tap"
+      disabled={@is_stopped and study.job.steps().is_empty()}
+    />
+    <div class="keys">
+      <KeyButton
+        study={study}
+        control={:press(:fumble)}
+        disabled={@is_stopped or @is_interrupted}
+        aria-pressed={@in_hand?.mark is some(:fumble)}
+      />
+      <KeyButton
+        study={study}
+        control={:press(:interruption)}
+        disabled={@is_stopped}
+        aria-pressed={@is_interrupted}
+      />
+      <KeyButton study={study} control={:press(:missed_tap)} disabled={@is_stopped}/>
+      for chore in study.job.chores() {
+        <KeyButton
+          study={study}
+          control={:press(:chore(chore.id))}
+          class="chore"
+          disabled={@is_stopped}
+          aria-pressed={@in_hand?.activity == chore.activity()}
+        />
+      }
+    </div>
+    <footer>
+      <KeyButton study={study} control={:undo} class="ghost" disabled={not library.can_undo}/>
+      <KeyButton study={study} control={:redo} class="ghost" disabled={not library.can_redo}/>
+      <KeyButton study={study} control={:press(:stop)} class="ghost end" disabled={@is_stopped}/>
+    </footer>
+  </section>
+}
+
+view KeyButton(study: Study, control: Control, ...button) {
+  command = watch.commands_for(study).first_where(it => it.id == control) else return
+  <button type="button" on.click={watch.run(control)} ...>
+    <span class="name">{command.label}</span>
+    <span class="cap" aria-hidden="true"><KeyCaps keys={command.keys}/></span>
+  </button>
+}

@@ -1,0 +1,98 @@
+import test_tabs { BrowserTab, css, open_tab, wait }
+import ./driving { play, set_up_job, start_watch }
+
+with test_tabs
+
+fn face(tab: BrowserTab) -> List<Text> { tab.texts(css(".face p")) }
+
+test "Space starts the watch, and goes round the steps" {
+  tab = set_up_job()
+  tab.click("Stopwatch")
+  expect face(tab) == ["Ready", "0.0", "First: Fold"] and tab.is_disabled("Missed tap")
+  play(tab, [(30, "space"), (4, "space"), (10, "space"), (3, "space"), (4, "space")])
+  wait(2s)
+  expect face(tab) == ["Fill", "2.0", "Next: Tape"]
+  expect tab.texts(css(".stopwatch header p")) == ["Cycle 2", "Observed 0:23"]
+  expect tab.attribute(css(".arc.current"), "stroke-dashoffset") == "-121.5"
+}
+
+test "a step waits through an interruption and a chore" {
+  tab = start_watch()
+  play(tab, [(2, "i")])
+  wait(7s)
+  expect face(tab) == ["Interruption", "7.0", "Then back to: Fold"] and tab.is_disabled("Fumble")
+  tab.click("Back to work")
+  play(tab, [(1, "1")])
+  wait(5s)
+  expect face(tab) == ["Fetch cartons", "5.0", "Then back to: Fold"]
+  tab.click("End chore")
+  expect face(tab) == ["Fold", "3.0", "Next: Fill"]
+}
+
+test "Space ends the step even when another button has the focus" {
+  tab = start_watch()
+  tab.click("Fumble")
+  expect tab.attribute("Fumble", "aria-pressed") == "true"
+  tab.press("space")
+  expect face(tab)[0] == "Fill" and tab.attribute("Fumble", "aria-pressed") == "false"
+}
+
+test "a key that's held down counts once" {
+  tab = start_watch()
+  tab.key_down("space")
+  tab.key_repeat("space")
+  tab.key_up("space")
+  expect face(tab)[0] == "Fill"
+}
+
+test "Undo gives an early tap's time back, and Redo restores the tap where it was" {
+  tab = start_watch()
+  play(tab, [(4, "space"), (2, "z")])
+  expect face(tab) == ["Fold", "6.0", "Next: Fill"]
+  play(tab, [(1, "y")])
+  expect face(tab) == ["Fill", "3.0", "Next: Tape"]
+}
+
+test "after a click on Stop, Space starts a new cycle, and the break isn't observed" {
+  tab = start_watch()
+  play(tab, [(4, "space")])
+  tab.click("Stop")
+  play(tab, [(600, "space")])
+  expect face(tab)[0] == "Fold"
+  expect tab.texts(css(".stopwatch header p")) == ["Cycle 2", "Observed 0:04"]
+}
+
+test "the watch runs on through a reload" {
+  tab = start_watch()
+  play(tab, [(4, "space")])
+  wait(2s)
+  tab.reload()
+  wait(1s)
+  expect face(tab) == ["Fill", "3.0", "Next: Tape"]
+}
+
+test "the keys do nothing under Job, which says that the watch is running" {
+  tab = start_watch()
+  tab.click("Job")
+  tab.press("space")
+  expect tab.is_visible("The watch is still timing “Fold”. Its keys work under Stopwatch.")
+}
+
+test "two tabs work one watch, and neither can undo over the other's taps" {
+  first = start_watch()
+  second = open_tab(first.address())
+  play(second, [(4, "space")])
+  wait(1s)
+  expect face(first) == ["Fill", "1.0", "Next: Tape"] and first.is_disabled("Undo")
+  first.press("space")
+  wait(1s)
+  expect face(second) == ["Tape", "1.0", "Next: Fold"] and second.is_disabled("Undo")
+}
+
+test "Undo doesn't reach into the study that was open before" {
+  tab = start_watch()
+  play(tab, [(4, "space")])
+  for control in ["All studies", "New study", "Stopwatch"] { tab.click(control) }
+  tab.press("z")
+  expect face(tab) == ["Ready", "0.0", "Add a step under Job"]
+}

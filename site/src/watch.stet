@@ -1,0 +1,62 @@
+// The watch's clock, and its keys.
+import widgets/shortcuts { Command, Keys }
+import ./library
+import ./rules/reading { Centis }
+import ./rules/study { Press, Study }
+
+// The time that's drawn. A key reads the clock afresh.
+pub var now = read_clock()
+
+task keep_time {
+  run while library.open_study is some(study) and study.tape.is_running()
+
+  loop {
+    @now = read_clock()
+    await sleep(50ms)
+  }
+}
+
+// This is the wall clock, since the monotonic one starts over at a reload, and may stand still
+// while a phone's screen is locked.
+fn read_clock() -> Centis { Clock.now().ms() / 10 }
+
+pub type Control = press(Press) | undo | redo
+
+pub fn run(control: Control) {
+  now_exactly = read_clock()
+  @now = now_exactly
+  match control {
+    :press(press) => library.record(study => study.press(press, now_exactly))
+    :undo => library.undo_last()
+    :redo => library.redo_last()
+  }
+}
+
+// The keyboard and the buttons both go by this list, so they can't disagree.
+pub fn commands_for(study: Study) -> List<Command<Control>> {
+  var commands: List<Command<Control>> = [
+    Command { id: :press(:tap), label: tap_label(study), keys: "space" },
+    Command { id: :press(:fumble), label: "Fumble", keys: "f" },
+    Command { id: :press(:interruption), label: "Interruption", keys: "i" },
+    Command { id: :press(:missed_tap), label: "Missed tap", keys: "m" },
+    Command { id: :press(:stop), label: "Stop", keys: "s" },
+    Command { id: :undo, label: "Undo", keys: "z" },
+    Command { id: :redo, label: "Redo", keys: "y" },
+  ]
+  for at, chore in study.job.chores() {
+    // There's no key for a tenth chore.
+    keys = Keys.of("{at + 1}") else ""
+    commands.push(Command { id: :press(:chore(chore.id)), label: chore.name, keys })
+  }
+
+  commands
+}
+
+fn tap_label(study: Study) -> Text {
+  match study.in_hand()?.activity {
+    none => "Start the watch"
+    some(:step(_)) => "End step"
+    some(:chore(_)) => "End chore"
+    some(:interruption) => "Back to work"
+  }
+}
