@@ -22,6 +22,9 @@ body {
   outline: none;
 }
 
+/* Gaps space the page, in place of the margins that the look gives to prose. */
+:where(.page) :where(h1, h2, p, ul, dl, figure) { margin: 0 }
+
 .card { min-width: 0 }
 .card hgroup p { max-width: 48rem }
 

@@ -18,6 +18,8 @@ svg {
   stroke-width: 3;
 }
 
+.hand { fill: #f3f7f5 }
+
 .arc {
   stroke: var(--color);
   stroke-width: 4;

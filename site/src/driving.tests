@@ -37,3 +37,8 @@ pub fn start_watch() -> BrowserTab {
   tab.press("space")
   tab
 }
+
+// Folding takes 4 seconds, taping takes 3, and filling takes what's given.
+pub fn play_cycles(tab: BrowserTab, fills: [Int]) {
+  for fill in fills { play(tab, [(4, "space"), (fill, "space"), (3, "space")]) }
+}

@@ -2,6 +2,7 @@
 import icons { Icon }
 import locale
 import ./library
+import ./rules/example { example_study }
 import ./rules/study { Study }
 
 pub view Home() {
@@ -20,6 +21,9 @@ pub view Home() {
         <div class="row">
           <button class="primary" on.click={library.add_and_open(Study { created: Clock.now() })}>
             <Icon name={icons.plus}/>"New study"
+          </button>
+          <button on.click={library.add_and_open(example_study(Clock.now()))}>
+            "Try the example"
           </button>
         </div>
       </div>

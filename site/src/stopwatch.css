@@ -72,3 +72,20 @@ header b { color: #f3f7f5 }
 @media (max-width: 30rem) {
   .cap { display: none }
 }
+
+.guide {
+  display: grid;
+  grid-template-columns: repeat(auto-fit, minmax(14rem, 1fr));
+  gap: 1rem 1.5rem;
+  padding: 0.5rem;
+  font-size: 0.9rem;
+}
+
+.guide div { display: block }
+
+.guide dt {
+  color: var(--foreground);
+  font-weight: 700;
+}
+
+.guide dd { color: var(--muted-foreground) }

@@ -65,3 +65,32 @@ view KeyButton(study: Study, control: Control, ...button) {
     <span class="cap" aria-hidden="true"><KeyCaps keys={command.keys}/></span>
   </button>
 }
+
+pub view KeyGuide() {
+  <dl class="guide">
+    <div>
+      <dt>"Fumble"</dt>
+      <dd>
+        "Marks what's being timed now. For a step that's over, use its menu under Latest readings."
+      </dd>
+    </div>
+    <div>
+      <dt>"Interruptions and chores"</dt>
+      <dd>
+        "Press the key as one begins, and again as it ends. The step waits, and gets none of that time."
+      </dd>
+    </div>
+    <div>
+      <dt>"Missed tap"</dt>
+      <dd>
+        "The worker has moved on without you. This moves on one step too, and excludes both steps."
+      </dd>
+    </div>
+    <div>
+      <dt>"Undo"</dt>
+      <dd>
+        "Takes back a key that you pressed too soon. The watch has kept running, so no time is lost."
+      </dd>
+    </div>
+  </dl>
+}

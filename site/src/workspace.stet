@@ -3,8 +3,11 @@ import icons { Icon }
 import widgets/shortcuts
 import widgets/tabs
 import ./job_form { JobForm }
+import ./progress { Advice, Meters }
+import ./reading_parts { LatestReadings }
+import ./rules/findings { Findings, findings_of }
 import ./rules/study { Study }
-import ./stopwatch { Stopwatch }
+import ./stopwatch { KeyGuide, Stopwatch }
 import ./watch
 
 table Part  | label: Str {
@@ -19,6 +22,7 @@ fn part_to_open(study: Study) -> Part {
 pub view Workspace(study: Study) {
   var part = part_to_open(study)
   var listener = shortcuts.Listener()
+  live findings = findings_of(study)
 
   fn hear(key: KeyEvent) {
     if @part != :stopwatch { return }
@@ -55,8 +59,22 @@ pub view Workspace(study: Study) {
     <tabs.Panel id="parts" class="stack">
       match @part {
         :job => <JobForm study={study} on.done={@part = :stopwatch}/>
-        :stopwatch => <Stopwatch study={study}/>
+        :stopwatch => <Timing study={study} findings={@findings}/>
       }
     </tabs.Panel>
   </main>
+}
+
+view Timing(study: Study, findings: Findings) {
+  <div class="pair">
+    <Stopwatch study={study}/>
+    <div class="stack">
+      <section class="card stack">
+        <Advice job={study.job} findings={findings}/>
+        <Meters job={study.job} findings={findings}/>
+      </section>
+      <LatestReadings job={study.job} findings={findings}/>
+    </div>
+  </div>
+  <KeyGuide/>
 }

@@ -1,0 +1,63 @@
+// How far a study is from being trusted, for each task and as a whole.
+import icons { Icon }
+import locale
+import ./colors { color_of }
+import ./rules/findings { Evidence, Findings }
+import ./rules/job { Job }
+
+pub view Advice(job: Job, findings: Findings) {
+  <div class="advice" class.trusted={findings.is_trusted()}>
+    <Icon name={if findings.is_trusted() { icons.circle_check } else { icons.eye }}/>
+    <div><h2>{headline(findings)}</h2><p>{reasons(job, findings)}</p></div>
+  </div>
+}
+
+pub fn headline(findings: Findings) -> Text {
+  if findings.steps().is_empty() { return "No steps yet" }
+  if findings.is_trusted() { return "You've watched enough" }
+  cycles = findings.cycles_to_watch()
+  if cycles == 0 { return "Keep watching for chores" }
+  if findings.judged.is_empty() { return "Watch at least {cycles} cycles" }
+  "Watch {cycles.with_noun("more cycle")}"
+}
+
+fn reasons(job: Job, findings: Findings) -> Text {
+  if findings.steps().is_empty() { return "Split the job into steps under Job." }
+  if findings.judged.is_empty() {
+    return "The more a step varies, the more readings it will need."
+  }
+
+  if findings.is_trusted() {
+    return "Every step's average is within ±{job.precision}%, at 95% confidence."
+  }
+
+  names = findings.evidence.filter(it => it.more() > 0).map(it => "“{it.task.name}”")
+  if names.size > 3 {
+    return "The count is an estimate, and moves as readings come in."
+  }
+
+  "{locale.list(names)} {if names.size == 1 { "needs" } else { "need" }} more readings."
+}
+
+pub view Meters(job: Job, findings: Findings) {
+  <ul class="meters">
+    for it in findings.evidence key it.task.id {
+      <li class={color_of(job, it.task.activity())}>
+        <span class="name">{it.task.name}</span>
+        <span class="track">
+          <span style.width="{min(100, it.count() * 100 / it.needed)}%"></span>
+        </span>
+        <span class="count muted">"{it.count()} counted"</span>
+        <NeedBadge evidence={it}/>
+      </li>
+    }
+  </ul>
+}
+
+pub view NeedBadge(evidence: Evidence) {
+  if evidence.more() == 0 {
+    <span class="badge success">"Enough"</span>
+  } else {
+    <span class="badge warning">"{evidence.more()} more"</span>
+  }
+}

@@ -1,0 +1,83 @@
+// A reading's verdict and its corrections, and the list of the latest readings beside the watch.
+import icons { Icon }
+import widgets/menus
+import ./colors { Swatch }
+import ./library
+import ./rules/findings { Findings }
+import ./rules/format
+import ./rules/job { Job }
+import ./rules/reading { Mark }
+import ./rules/verdicts { Judged }
+
+const latest_shown = 6
+
+pub view LatestReadings(job: Job, findings: Findings) {
+  live finished = findings.judged.filter(it => not it.reading.is_open())
+  live latest = @finished[max(0, @finished.size - latest_shown)..].reversed()
+
+  <section class="card latest">
+    <h2>"Latest readings"</h2>
+    if @latest.is_empty() { <p class="muted">"Each step appears here as you end it."</p> }
+    <ul>
+      for it in @latest {
+        <li>
+          <span class="name">
+            <Swatch job={job} activity={it.reading.activity}/>{job.name_of(it.reading.activity)}
+          </span>
+          <VerdictBadge judged={it} is_unusual={findings.is_unusual(it)}/>
+          <b>"{format.seconds(it.reading.time)} s"</b>
+          <Corrections job={job} judged={it}/>
+        </li>
+      }
+    </ul>
+  </section>
+}
+
+pub fn verdict_text(judged: Judged, is_unusual: Bool) -> Text {
+  if judged.verdict is :counted and judged.reading.mark is :fumble { return "Counted fumble" }
+  if is_unusual { "Counted, unusual" } else { judged.verdict.label }
+}
+
+pub view VerdictBadge(judged: Judged, is_unusual: Bool) {
+  <span
+    class="badge"
+    class.warning={is_unusual}
+    class.danger={judged.verdict is :missed_tap | :fumble | :left_out}
+  >
+    {verdict_text(judged, is_unusual)}
+  </span>
+}
+
+pub view Corrections(job: Job, judged: Judged) {
+  live reading = judged.reading
+
+  fn set_mark(mark: Mark) {
+    library.record(it => it.tape.set_mark(judged.position, mark))
+  }
+
+  fn set_missed(is_missed: Bool) {
+    library.record(it => it.tape.set_missed(judged.position, is_missed))
+  }
+
+  <menus.Menu
+    class="ghost icon small"
+    aria-label="Correct {job.name_of(@reading.activity)} in cycle {@reading.cycle}"
+    disabled={@reading.is_interruption() and @reading.ending is not :tap(_, _)}
+  >
+    view label() { <Icon name={icons.ellipsis}/> }
+    if @reading.ending is :tap(_, is_missed) {
+      <menus.MenuItem on.click={set_missed(not is_missed)}>
+        if is_missed { "The tap at its end was on time" } else { "I missed the tap at its end" }
+      </menus.MenuItem>
+    }
+    for mark in Mark.all if mark != @reading.mark and not @reading.is_interruption() {
+      <menus.MenuItem on.click={set_mark(mark)}>{mark_label(mark)}</menus.MenuItem>
+    }
+  </menus.Menu>
+}
+
+table mark_label(mark: Mark) -> Str {
+  :clean    => "It was ordinary work"
+  :fumble   => "It was a fumble"
+  :left_out => "Leave it out"
+}
