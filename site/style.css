@@ -55,3 +55,39 @@ body {
   border-radius: 0.2em;
   background: var(--color);
 }
+
+/* A whole and its parts, each of which is sized by its flex-grow. */
+.bar {
+  display: flex;
+  gap: 2px;
+  height: 1.25rem;
+  overflow: hidden;
+  border-radius: 0.4rem;
+}
+
+.bar > * { background-color: var(--color) }
+
+/* A field for a short number. */
+.short { width: 6rem }
+
+/* Figures in a column, the last of which is their total. */
+.sum { display: block }
+
+.sum > div {
+  display: flex;
+  gap: 1rem;
+  justify-content: space-between;
+  padding-block: 0.25rem;
+}
+
+.sum dd { white-space: nowrap }
+
+.sum > :last-child {
+  margin-top: 0.25rem;
+  border-top: 2px solid var(--foreground);
+}
+
+.sum > :last-child > * {
+  color: var(--foreground);
+  font-weight: 700;
+}

@@ -1,4 +1,5 @@
 import widgets/toasts
+import widgets/tooltips
 import ./home { Home }
 import ./library
 import ./workspace { Workspace }
@@ -10,4 +11,5 @@ view Page() {
     <Home/>
   }
   <toasts.ToastList/>
+  <tooltips.Tooltips/>
 }

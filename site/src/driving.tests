@@ -1,5 +1,8 @@
 // The steps that the page tests share.
+import json
 import test_tabs { BrowserTab, open_tab, wait }
+import ./rules/samples { timed }
+import ./rules/study { Study }
 
 pub fn add_step(tab: BrowserTab, name: Str) {
   tab.type("New step", name)
@@ -41,4 +44,25 @@ pub fn start_watch() -> BrowserTab {
 // Folding takes 4 seconds, taping takes 3, and filling takes what's given.
 pub fn play_cycles(tab: BrowserTab, fills: [Int]) {
   for fill in fills { play(tab, [(4, "space"), (fill, "space"), (3, "space")]) }
+}
+
+// Opens a study that was saved earlier, which is quicker than waiting through its readings.
+pub fn open_saved(study: Study) -> BrowserTab {
+  tab = open_tab("/")
+  tab.store_file("studies/saved", json.encode(study).bytes)
+  tab.visit("/?study=saved")
+  tab
+}
+
+// Opens the results of three cycles. The readings that count are 4 and 6 seconds for Fold, 10 and
+// 12 for Fill, 3 and 3 for Tape, and 20 for the chore. The watch ran for 99 seconds.
+pub fn eventful_results() -> BrowserTab {
+  var study = timed([
+    (4, :tap), (2, :interruption), (15, :tap), (8, :tap), (3, :tap),
+    (8, :fumble), (1, :tap), (13, :missed_tap), (2, :tap),
+    (0, :chore(4)), (20, :tap), (6, :tap), (12, :tap), (3, :tap), (2, :stop),
+  ])
+  study.name = "Mugs"
+  study.job.change_task(5, it => it.is_removed = true)
+  open_saved(study)
 }

@@ -18,5 +18,3 @@
   align-items: center;
   color: var(--muted-foreground);
 }
-
-.count { width: 5rem }

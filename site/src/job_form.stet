@@ -31,7 +31,7 @@ pub view JobForm(study: Study, on.done) {
       <label>
         "Pieces finished in each cycle"
         <input
-          class="count"
+          class="short"
           inputmode="numeric"
           value={study.job.pieces_per_cycle}
           on.change={change_job(job => job.pieces_per_cycle = value)}
@@ -117,7 +117,7 @@ view Chores(job: Job, edit name: Text) {
       <span class="once-per">
         "once per"
         <input
-          class="count"
+          class="short"
           aria-label="Pieces per new chore"
           inputmode="numeric"
           placeholder="pieces"
@@ -142,7 +142,7 @@ view TaskFields(job: Job, task: Task) {
       <span class="once-per">
         "once per"
         <input
-          class="count"
+          class="short"
           aria-label="Pieces per {task.name}"
           inputmode="numeric"
           value={once_per}

@@ -5,6 +5,7 @@ import widgets/tabs
 import ./job_form { JobForm }
 import ./progress { Advice, Meters }
 import ./reading_parts { LatestReadings }
+import ./results { Results }
 import ./rules/findings { Findings, findings_of }
 import ./rules/study { Study }
 import ./stopwatch { KeyGuide, Stopwatch }
@@ -13,10 +14,12 @@ import ./watch
 table Part  | label: Str {
   job       | "Job"
   stopwatch | "Stopwatch"
+  results   | "Results"
 }
 
 fn part_to_open(study: Study) -> Part {
-  if study.tape.readings.is_empty() { :job } else { :stopwatch }
+  if study.tape.is_running() { return :stopwatch }
+  if study.tape.readings.is_empty() { :job } else { :results }
 }
 
 pub view Workspace(study: Study) {
@@ -60,6 +63,7 @@ pub view Workspace(study: Study) {
       match @part {
         :job => <JobForm study={study} on.done={@part = :stopwatch}/>
         :stopwatch => <Timing study={study} findings={@findings}/>
+        :results => <Results study={study} findings={@findings}/>
       }
     </tabs.Panel>
   </main>

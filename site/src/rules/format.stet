@@ -18,3 +18,16 @@ pub fn running(centis: Int) -> Text {
 expect seconds(5) == "0.05" and seconds(12_340) == "123.40"
 expect clock(12_599) == "2:05" and clock(372_500) == "1:02:05"
 expect running(5999) == "59.9" and running(6000) == "1:00"
+
+// An average of times in hundredths, as "12.30 s".
+pub fn average(centis: F64) -> Text { "{(centis.round() / 100.0).to_fixed(2)} s" }
+
+// A time in millionths, to the nearest hundredth, as "12.30 s".
+pub fn per_piece(micros: Int) -> Text {
+  // Small parts, made by the hundred in each cycle, would all come out as 0.01 s.
+  if 0 < micros < 100_000 { return "{(F64(micros) / 1e6).to_fixed(4)} s" }
+  "{seconds((micros + 5000) / 10_000)} s"
+}
+
+expect average(1234.5) == "12.35 s"
+expect per_piece(1_666_667) == "1.67 s" and per_piece(12_340) == "0.0123 s"
