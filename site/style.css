@@ -91,3 +91,18 @@ body {
   color: var(--foreground);
   font-weight: 700;
 }
+
+.legend {
+  display: flex;
+  flex-wrap: wrap;
+  gap: 0.25rem 1.25rem;
+  padding: 0;
+  color: var(--muted-foreground);
+  font-size: 0.85rem;
+}
+
+.legend li {
+  display: flex;
+  align-items: center;
+  margin: 0;
+}

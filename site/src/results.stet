@@ -7,9 +7,11 @@ import ./rules/findings { Findings }
 import ./rules/format
 import ./rules/job { Job }
 import ./rules/study { Study }
+import ./spreads { Spreads }
 
 pub view Results(study: Study, findings: Findings) {
   <StandardTime job={study.job} findings={findings}/>
+  <Spreads job={study.job} findings={findings}/>
   <BuildUp job={study.job} standard={findings.standard}/>
 }
 

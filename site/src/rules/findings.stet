@@ -9,8 +9,9 @@ import ./verdicts { Judged, judge }
 pub const fewest_step_readings = 5
 pub const fewest_chore_readings = 3
 
-// What's known of one task. `spread` is none if it has no readings that count.
-pub data Evidence { task: Task, spread: Spread?, needed: Int }
+// What's known of one task. `spread` is none if it has no readings that count, and `tolerance` is
+// the widest margin that can be trusted.
+pub data Evidence { task: Task, spread: Spread?, tolerance: F64 = 0.0, needed: Int }
 
 pub fn Evidence.count(self) -> Int { @spread?.count else 0 }
 pub fn Evidence.more(self) -> Int { max(0, @needed - @count()) }
@@ -38,8 +39,8 @@ fn evidence_of(share: Share, job: Job, cycle_time: F64) -> Evidence {
     :chore(once_per) => spread.mean + cycle_time * F64(once_per) / F64(job.pieces_per_cycle)
   }
 
-  needed = spread.readings_needed(yardstick * F64(job.precision) / 100.0)
-  Evidence { task, spread, needed: max(fewest, needed) }
+  tolerance = yardstick * F64(job.precision) / 100.0
+  Evidence { task, spread, tolerance, needed: max(fewest, spread.readings_needed(tolerance)) }
 }
 
 pub fn Findings.steps(self) -> List<Evidence> { @evidence.filter(it => it.task.is_step()) }

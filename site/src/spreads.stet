@@ -1,0 +1,89 @@
+// How much each task varies, and how many more readings it needs.
+import extra/data_table
+import ./colors { Swatch }
+import ./library { change_job }
+import ./progress { NeedBadge }
+import ./rules/findings { Evidence, Findings }
+import ./rules/format
+import ./rules/job { Job }
+import ./rules/spread { Spread }
+import ./strip { Strip, StripLegend }
+import ./tables { drawn, every_row, task_rows, words }
+
+pub view Spreads(job: Job, findings: Findings) {
+  live columns = [
+    words("name", "Step or chore"),
+    drawn("strip", "Spread, from half the average to 1½ times", numeric: false),
+    drawn("average", "Average"),
+    drawn("range", "Range"),
+    drawn("margin", "Margin"),
+    drawn("count", "Counted"),
+    drawn("more", "Needs"),
+  ]
+  live table = data_table.table(task_rows(job), row => "{row.id}", @columns, every_row)
+
+  <section class="card stack spreads">
+    <h2>"How much each step varies"</h2>
+    <data_table.Table table={@table} label="Spread" empty="There are no steps yet.">
+      view cell(row, field) {
+        evidence = findings.evidence.first_where(it => it.task.id == row.id) else return
+        match field {
+          "name" => <span><Swatch job={job} activity={evidence.task.activity()}/>{row.name}</span>
+          "strip" => <Strip job={job} evidence={evidence} judged={findings.judged}/>
+          "more" => <NeedBadge evidence={evidence}/>
+          else => "{figure(evidence, field)}"
+        }
+      }
+    </data_table.Table>
+    <StripLegend/>
+    <Strictness job={job}/>
+  </section>
+}
+
+fn figure(evidence: Evidence, field: Str) -> Text {
+  match (field, evidence.spread) {
+    ("count", _) => "{evidence.count()}"
+    ("average", some(spread)) => format.average(spread.mean)
+    ("range", some(spread)) =>
+      "{format.seconds(spread.shortest)}–{format.seconds(spread.longest)} s"
+    ("margin", some(spread)) => margin_text(spread)
+    else => "–"
+  }
+}
+
+fn margin_text(spread: Spread) -> Text {
+  margin = spread.margin() else return "–"
+  if spread.mean == 0.0 { "–" } else { "±{(100.0 * margin / spread.mean).to_fixed(1)}%" }
+}
+
+view Strictness(job: Job) {
+  <div class="pair">
+    <label>
+      "Trust a step when its margin is within"
+      <span class="input short">
+        "±"
+        <input
+          aria-label="Margin to trust"
+          inputmode="numeric"
+          value={job.precision}
+          on.change={change_job(it => it.precision = value)}
+        />
+        "%"
+      </span>
+      <small>
+        "A chore's margin is measured against the whole time of the pieces that share it."
+      </small>
+    </label>
+    <label>
+      <input
+        type="checkbox"
+        role="switch"
+        aria-label="Count fumbles"
+        checked={job.counts_fumbles}
+        on.change={change_job(it => it.counts_fumbles = checked)}
+      />
+      "Count fumbles"
+      <small>"Turn this on if fumbles come with the job, as with flimsy cartons."</small>
+    </label>
+  </div>
+}
