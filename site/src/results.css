@@ -6,3 +6,5 @@
   line-height: 1;
   letter-spacing: -0.03em;
 }
+
+.answer { align-items: stretch }

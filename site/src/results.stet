@@ -3,6 +3,7 @@ import locale
 import ./build_up { BuildUp }
 import ./colors { color_of }
 import ./progress { Advice }
+import ./quote { Quote }
 import ./rules/findings { Findings }
 import ./rules/format
 import ./rules/job { Job }
@@ -10,7 +11,10 @@ import ./rules/study { Study }
 import ./spreads { Spreads }
 
 pub view Results(study: Study, findings: Findings) {
-  <StandardTime job={study.job} findings={findings}/>
+  <div class="pair answer">
+    <StandardTime job={study.job} findings={findings}/>
+    <Quote order={study.order} standard={findings.standard}/>
+  </div>
   <Spreads job={study.job} findings={findings}/>
   <BuildUp job={study.job} standard={findings.standard}/>
 }

@@ -1,5 +1,6 @@
 // A study that's part of the way through, made by pressing the same keys that a person would.
 import random
+import ./order { Order }
 import ./reading { Centis }
 import ./study { Press, Study }
 
@@ -24,6 +25,7 @@ pub fn example_study(created: Moment) -> Study {
   study.job.add("Carry to the pallet", :chore(4))
   study.job.add("Fetch cartons", :chore(20))
   study.job.pace = 105
+  study.order = Order { pieces: 5000, hourly_rate: 21.50 }
 
   var now: Centis = 0
   for (wait, press) in script() {

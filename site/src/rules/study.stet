@@ -1,10 +1,18 @@
 // A study is a job and its tape. This file says what each of the stopwatch's keys does to them.
 import json { Json }
 import ./job { Job, Task }
+import ./order { Order }
 import ./reading { Activity, Centis, Reading }
 import ./tape { Tape }
 
-pub data Study { name: Text = "", created: Moment, job: Job = Job {}, tape: Tape = Tape() }
+pub data Study {
+  name: Text = "",
+  created: Moment,
+  job: Job = Job {},
+  tape: Tape = Tape(),
+  order: Order = Order {},
+}
+
 pub Study is Json
 
 // `tap` starts the watch, and after that ends whatever is in hand. `missed_tap` ends it too, and
