@@ -9,6 +9,7 @@ import ./rules/format
 import ./rules/job { Job }
 import ./rules/study { Study }
 import ./spreads { Spreads }
+import ./timeline { Cycles, TimeObserved }
 
 pub view Results(study: Study, findings: Findings) {
   <div class="pair answer">
@@ -17,6 +18,11 @@ pub view Results(study: Study, findings: Findings) {
   </div>
   <Spreads job={study.job} findings={findings}/>
   <BuildUp job={study.job} standard={findings.standard}/>
+  if study.tape.observed() > 0 {
+    <div class="pair">
+      <Cycles job={study.job} judged={findings.judged}/><TimeObserved study={study}/>
+    </div>
+  }
 }
 
 pub view StandardTime(job: Job, findings: Findings) {
