@@ -80,7 +80,12 @@ body {
   padding-block: 0.25rem;
 }
 
-.sum dd { white-space: nowrap }
+.sum dt { font-size: inherit }
+
+.sum dd {
+  margin: 0;
+  white-space: nowrap;
+}
 
 .sum > :last-child {
   margin-top: 0.25rem;

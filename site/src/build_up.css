@@ -13,4 +13,4 @@
 .own-pace input { text-align: end }
 .own-pace input:not(:placeholder-shown) { font-weight: 700 }
 
-.sum { padding: 0.75rem 0.75rem 0 }
+.sum { padding-top: 0.75rem }

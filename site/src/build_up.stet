@@ -59,7 +59,7 @@ view Judgments(job: Job) {
           value={job.pace}
           on.change={change_job(it => it.pace = value)}
         />
-        "%"
+        <span>"%"</span>
       </span>
       <small>
         "100 is a pace that a trained worker can keep up all day. Rate a brisker worker higher. Any row can have its own."
@@ -74,7 +74,7 @@ view Judgments(job: Job) {
           value={job.allowance}
           on.change={change_job(it => it.allowance = value)}
         />
-        "%"
+        <span>"%"</span>
       </span>
       <small>"Added to the normal time, for breaks and tiredness."</small>
     </label>
@@ -90,7 +90,7 @@ view OwnPace(job: Job, task: Task) {
       value={task.pace}
       on.change={change_task(task.id, it => it.pace = value)}
     />
-    "%"
+    <span>"%"</span>
   </span>
 }
 

@@ -1,6 +1,7 @@
 .figure { color: var(--muted-foreground) }
 
 .figure b {
+  margin-inline-end: 0.25rem;
   color: var(--foreground);
   font-size: 3.25rem;
   line-height: 1;

@@ -61,14 +61,14 @@ view Strictness(job: Job) {
     <label>
       "Trust a step when its margin is within"
       <span class="input short">
-        "±"
+        <span>"±"</span>
         <input
           aria-label="Margin to trust"
           inputmode="numeric"
           value={job.precision}
           on.change={change_job(it => it.precision = value)}
         />
-        "%"
+        <span>"%"</span>
       </span>
       <small>
         "A chore's margin is measured against the whole time of the pieces that share it."
