@@ -33,18 +33,13 @@ pub view LatestReadings(job: Job, findings: Findings) {
   </section>
 }
 
-pub fn verdict_text(judged: Judged, is_unusual: Bool) -> Text {
-  if judged.verdict is :counted and judged.reading.mark is :fumble { return "Counted fumble" }
-  if is_unusual { "Counted, unusual" } else { judged.verdict.label }
-}
-
 pub view VerdictBadge(judged: Judged, is_unusual: Bool) {
   <span
     class="badge"
     class.warning={is_unusual}
     class.danger={judged.verdict is :missed_tap | :fumble | :left_out}
   >
-    {verdict_text(judged, is_unusual)}
+    {judged.status(is_unusual)}
   </span>
 }
 

@@ -5,6 +5,7 @@ import widgets/tabs
 import ./job_form { JobForm }
 import ./progress { Advice, Meters }
 import ./reading_parts { LatestReadings }
+import ./readings { Readings }
 import ./results { Results }
 import ./rules/findings { Findings, findings_of }
 import ./rules/study { Study }
@@ -15,6 +16,7 @@ table Part  | label: Str {
   job       | "Job"
   stopwatch | "Stopwatch"
   results   | "Results"
+  readings  | "Readings"
 }
 
 fn part_to_open(study: Study) -> Part {
@@ -64,6 +66,7 @@ pub view Workspace(study: Study) {
         :job => <JobForm study={study} on.done={@part = :stopwatch}/>
         :stopwatch => <Timing study={study} findings={@findings}/>
         :results => <Results study={study} findings={@findings}/>
+        :readings => <Readings study={study} findings={@findings}/>
       }
     </tabs.Panel>
   </main>

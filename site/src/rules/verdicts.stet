@@ -16,6 +16,11 @@ pub table Verdict | label: Str {
 
 pub data Judged { key position: Size, reading: Reading, verdict: Verdict }
 
+pub fn Judged.status(self, is_unusual: Bool) -> Text {
+  if @verdict is :counted and @reading.mark is :fumble { return "Counted fumble" }
+  if is_unusual { "Counted, unusual" } else { @verdict.label }
+}
+
 spec fn follows_missed_tap(readings: [Reading], at: Int) -> Bool {
   any earlier in readings { earlier.ending is :tap(next, true) and next == at }
 }

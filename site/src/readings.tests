@@ -1,0 +1,41 @@
+import test_tabs { BrowserTab, css, role }
+import ./driving { eventful_results }
+
+with test_tabs
+
+fn open_readings() -> BrowserTab {
+  tab = eventful_results()
+  tab.click("Readings")
+  tab
+}
+
+test "every reading is listed in the order that it began" {
+  tab = open_readings()
+  times = [4, 10, 15, 3, 9, 13, 2, 6, 20, 12, 3, 2]
+  expect tab.texts(css("tbody tr > :nth-child(4)")) == times.map(it => "{it}.00")
+  expect tab.texts(css("tbody .badge")).filter(it => it != "Counted")
+    == ["Set aside", "Fumble", "Missed tap", "Missed tap", "Unfinished"]
+}
+
+test "a correction in a sorted table changes its own reading, and the results" {
+  tab = open_readings()
+  tab.click(role(:button, "Seconds"))
+  for control in ["Correct Fill in cycle 3", "Leave it out", "Results"] { tab.click(control) }
+  expect tab.is_visible("21.85 s per piece")
+}
+
+test "taking back a missed tap lets both steps count" {
+  tab = open_readings()
+  tab.click("Correct Fill in cycle 2")
+  tab.click("The tap at its end was on time")
+  expect tab.texts(css("tbody .badge"))[5..7] == ["Counted", "Counted"]
+}
+
+test "the CSV file has a line for each reading" {
+  tab = open_readings()
+  tab.click("Download all as CSV")
+  [file] = tab.downloads() else panic("one file was asked for")
+  text = file.text()
+  expect file.name == "Mugs.csv" and text.lines().size == 13
+  expect text.lines()[6].replace("\"", "") == "6,2,Fill,13.00,Missed tap"
+}
