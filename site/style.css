@@ -111,3 +111,9 @@ body {
   align-items: center;
   margin: 0;
 }
+
+@media print {
+  body { background: none; print-color-adjust: exact }
+  [role="tablist"], .page > header :is(a, button) { display: none }
+  .card { break-inside: avoid }
+}

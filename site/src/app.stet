@@ -1,3 +1,4 @@
+import widgets/dialog
 import widgets/toasts
 import widgets/tooltips
 import ./home { Home }
@@ -10,6 +11,7 @@ view Page() {
   } else if not library.is_loading {
     <Home/>
   }
+  <dialog.ConfirmDialog/>
   <toasts.ToastList/>
   <tooltips.Tooltips/>
 }

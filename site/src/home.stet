@@ -1,6 +1,7 @@
 // The first screen, which says what the page is for and lists the saved studies.
 import icons { Icon }
 import locale
+import uploads
 import ./library
 import ./rules/example { example_study }
 import ./rules/study { Study }
@@ -25,6 +26,14 @@ pub view Home() {
           <button on.click={library.add_and_open(example_study(Clock.now()))}>
             "Try the example"
           </button>
+          <uploads.FileButton
+            class="ghost"
+            accept=".json"
+            multiple={false}
+            on.files={for file in value { library.open_file(file) }}
+          >
+            "Open a file"
+          </uploads.FileButton>
         </div>
       </div>
     </header>

@@ -6,6 +6,7 @@ import extra/undo
 import widgets/toasts
 import ./rules/job { Job, Task }
 import ./rules/study { Study }
+import ./rules/study_file { read_study }
 import ./rules/tape { Tape }
 
 live saved = storage.records<Study>("studies", on.outside_change: @history.clear())
@@ -30,6 +31,21 @@ pub fn add_and_open(take study: Study) {
   id = page.uuid()
   @saved.set(id, study)
   router.push("?study={id}")
+}
+
+pub action open_file(file: File) {
+  queue if running
+
+  if await Files.read_text(file) is some(text) and read_study(text) is some(study) {
+    add_and_open(study)
+  } else {
+    toasts.show("That file isn't a study from this page, or it has been damaged.", kind: :error)
+  }
+}
+
+pub fn delete(id: Str) {
+  @saved.remove(id)
+  router.replace("?")
 }
 
 pub fn change(make_change: fn(edit Study)) { @saved.change(@open_id, make_change) }

@@ -10,6 +10,7 @@ import ./results { Results }
 import ./rules/findings { Findings, findings_of }
 import ./rules/study { Study }
 import ./stopwatch { KeyGuide, Stopwatch }
+import ./study_menu { StudyMenu }
 import ./watch
 
 table Part  | label: Str {
@@ -37,6 +38,14 @@ pub view Workspace(study: Study) {
     if not key.repeat { watch.run(control) }
   }
 
+  action print_results() {
+    skip if running
+
+    @part = :results
+    await next_draw()
+    Window.print()
+  }
+
   <main class="page" on.keydown={hear(event)}>
     <title>"{study.title()} · Work Cycle Stopwatch"</title>
     <header>
@@ -44,6 +53,7 @@ pub view Workspace(study: Study) {
         <Icon name={icons.arrow_left}/>
       </a>
       <h1>{study.title()}</h1>
+      <StudyMenu study={study} on.print={print_results()}/>
     </header>
     <tabs.Tabs
       id="parts"

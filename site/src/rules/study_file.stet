@@ -1,0 +1,16 @@
+// A study as a file, to keep or to open on another device.
+import json
+import ./study { Study }
+
+// The file's watch is stopped at its last key, or it would time the days until the file is opened.
+pub fn write_study(take study: Study) -> Text {
+  study.press(:stop, study.tape.last_key_at)
+  json.encode(study)
+}
+
+// Decoding refuses a tape that breaks its claims, such as one whose times don't add up.
+pub fn read_study(text: Str) -> Study? {
+  study = try json.try_decode<Study>(text)
+  ids = study.job.tasks.map(it => it.id)
+  if Set.of(ids).size == ids.size { study } else { none }
+}

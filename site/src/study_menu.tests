@@ -1,0 +1,67 @@
+import test_tabs { BrowserTab, css, open_tab, wait }
+import ./driving { eventful_results, play_cycles, start_watch }
+
+with test_tabs
+
+fn choose(tab: BrowserTab, item: Str) {
+  tab.click("Study")
+  tab.click(item)
+}
+
+fn open_elsewhere(contents: [u8]) -> BrowserTab {
+  tab = open_tab("/", browser: "office")
+  tab.add_file("study.json", "application/json", contents)
+  tab.type(css("input[type=file]"), "study.json")
+  tab
+}
+
+test "a study saved while its watch runs opens on another device with the watch stopped" {
+  tab = start_watch()
+  play_cycles(tab, [3])
+  choose(tab, "Save as a file")
+  expect tab.is_visible("End step")
+  other = open_elsewhere(tab.downloads()[0].body)
+  expect other.is_visible("11.50 s per piece")
+  other.click("Stopwatch")
+  expect other.texts(css(".stopwatch header p")) == ["Stopped", "Observed 0:10"]
+}
+
+test "a file that isn't a study is refused" {
+  tab = open_elsewhere(`{"name":"some-package"}`)
+  expect tab.is_visible("That file isn't a study from this page, or it has been damaged.")
+}
+
+test "a new study of a job has its steps and no readings, and leaves the first alone" {
+  tab = eventful_results()
+  choose(tab, "New study of this job")
+  tab.click("Stopwatch")
+  expect tab.texts(css(".meters .count")) == List.filled(4, "0 counted")
+  tab.back()
+  expect tab.is_visible("23.00 s per piece")
+}
+
+test "a study is deleted only once that's confirmed" {
+  tab = eventful_results()
+  choose(tab, "Delete…")
+  tab.click("Cancel")
+  expect tab.is_visible("Mugs")
+  choose(tab, "Delete…")
+  tab.click("Delete")
+  tab.reload()
+  expect tab.is_visible("New study") and not tab.is_visible("Mugs")
+}
+
+test "keys pressed in a menu or a dialog don't reach the watch" {
+  tab = start_watch()
+  tab.click("Study")
+  for key in ["s", "m"] { tab.press(key) }
+  tab.click("Delete…")
+  for key in ["s", "escape"] { tab.press(key) }
+  expect tab.texts(css(".doing")) == ["Fold"]
+}
+
+test "printing turns to the results" {
+  tab = start_watch()
+  choose(tab, "Print the results")
+  expect tab.is_visible("Standard time")
+}
