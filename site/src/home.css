@@ -28,3 +28,31 @@ h1 {
 }
 
 .hero button { min-height: 2.75rem }
+
+figure { --gap: 0.6rem }
+figcaption { margin: 0; text-align: center }
+
+.studies b { white-space: nowrap }
+
+.how {
+  display: grid;
+  grid-template-columns: repeat(auto-fit, minmax(15rem, 1fr));
+  gap: 1.5rem 2.5rem;
+  margin: 0;
+  padding: 0;
+  list-style: none;
+}
+
+.how li {
+  margin: 0;
+  padding-top: 0.9rem;
+  border-top: 2px solid var(--border);
+}
+
+.how h2::before {
+  content: counter(list-item);
+  margin-inline-end: 0.6rem;
+  color: var(--primary-text);
+}
+
+.how p { color: var(--muted-foreground) }

@@ -3,7 +3,11 @@ import icons { Icon }
 import locale
 import uploads
 import ./library
+import ./progress { Meters }
+import ./results { StandardTime, TrustBadge }
 import ./rules/example { example_study }
+import ./rules/findings { findings_of }
+import ./rules/format
 import ./rules/study { Study }
 
 pub view Home() {
@@ -36,9 +40,44 @@ pub view Home() {
           </uploads.FileButton>
         </div>
       </div>
+      if library.studies.is_empty() { <Preview/> } else { <SavedStudies/> }
     </header>
-    if not library.studies.is_empty() { <SavedStudies/> }
+    <HowItWorks/>
   </main>
+}
+
+view Preview() {
+  live example = example_study(Moment.epoch())
+  live findings = findings_of(@example)
+
+  <figure class="stack">
+    <StandardTime job={@example.job} findings={@findings}/>
+    <div class="card"><Meters job={@example.job} findings={@findings}/></div>
+    <figcaption class="muted">
+      "The example: packing gift boxes, part of the way through."
+    </figcaption>
+  </figure>
+}
+
+view HowItWorks() {
+  <ol class="how">
+    <li>
+      <h2>"Split the job"</h2>
+      <p>"List the steps of one cycle, and the chores that come up now and then."</p>
+    </li>
+    <li>
+      <h2>"Keep your eyes on the work"</h2>
+      <p>
+        "Space ends each step. Other keys mark a fumble, an interruption, a chore or a missed tap."
+      </p>
+    </li>
+    <li>
+      <h2>"Set a fair time"</h2>
+      <p>
+        "Rate the worker's pace, allow for rest, and quote the order. It all stays in this browser."
+      </p>
+    </li>
+  </ol>
 }
 
 view SavedStudies() {
@@ -50,13 +89,29 @@ view SavedStudies() {
     <ul class="list studies">
       for id in @newest_first {
         study = library.studies.get(id) else continue
-        <li>
-          <div>
-            <a href="?study={id}">{study.title()}</a>
-            <small>{locale.moment_date(study.created)}</small>
-          </div>
-        </li>
+        <SavedStudy id={id} study={study}/>
       }
     </ul>
   </section>
+}
+
+view SavedStudy(id: Str, study: Study) {
+  live findings = findings_of(study)
+
+  <li>
+    <div>
+      <a href="?study={id}">{study.title()}</a>
+      <small>
+        "{locale.moment_date(study.created)} · {study.tape.readings.size.with_noun("reading")}"
+      </small>
+    </div>
+    if @findings.standard.covers_every_step() {
+      <b>{format.per_piece(@findings.standard.per_piece)}</b>
+    }
+    if study.tape.is_running() {
+      <span class="badge danger">"Watch running"</span>
+    } else {
+      <TrustBadge findings={@findings}/>
+    }
+  </li>
 }

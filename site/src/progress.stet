@@ -12,7 +12,7 @@ pub view Advice(job: Job, findings: Findings) {
   </div>
 }
 
-pub fn headline(findings: Findings) -> Text {
+fn headline(findings: Findings) -> Text {
   if findings.steps().is_empty() { return "No steps yet" }
   if findings.is_trusted() { return "You've watched enough" }
   cycles = findings.cycles_to_watch()

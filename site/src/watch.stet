@@ -7,8 +7,10 @@ import ./rules/study { Press, Study }
 // The time that's drawn. A key reads the clock afresh.
 pub var now = read_clock()
 
+live is_running = library.open_study is some(study) and study.tape.is_running()
+
 task keep_time {
-  run while library.open_study is some(study) and study.tape.is_running()
+  run while @is_running
 
   loop {
     @now = read_clock()

@@ -1,0 +1,22 @@
+import test_tabs { css, open_tab, wait }
+import ./driving { eventful_results }
+
+with test_tabs
+
+test "the first screen's preview is the example that it offers" {
+  tab = open_tab("/")
+  preview = tab.texts(css(".standard"))
+  tab.click("Try the example")
+  expect preview.size == 1 and tab.texts(css(".standard")) == preview
+}
+
+test "studies are listed newest first, and one whose watch was left running says so" {
+  tab = eventful_results()
+  for control in ["All studies", "Try the example", "Stopwatch", "Start the watch", "All studies"] {
+    tab.click(control)
+  }
+
+  expect tab.texts(css(".studies a")) == ["Example: packing gift boxes", "Mugs"]
+  expect tab.texts(css(".studies .badge")) == ["Watch running", "Provisional"]
+  expect tab.texts(css(".studies b"))[1] == "23.00 s"
+}
