@@ -7,7 +7,7 @@
   --font-size: 15px;
 }
 
-body {
+html, body {
   background: var(--sidebar);
   font-variant-numeric: tabular-nums;
 }
@@ -113,7 +113,7 @@ body {
 }
 
 @media print {
-  body { background: none; print-color-adjust: exact }
+  html, body { background: none; print-color-adjust: exact }
   [role="tablist"], .page > header :is(a, button) { display: none }
   .card { break-inside: avoid }
 }

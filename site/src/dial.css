@@ -2,7 +2,7 @@
   position: relative;
   width: clamp(14rem, 100vh - 28rem, 22rem);
   max-width: 90%;
-  margin: -0.75rem auto 0.5rem;
+  margin: 0 auto 0.5rem;
   container-type: inline-size;
 }
 

@@ -13,7 +13,7 @@
   grid-template-columns: repeat(auto-fit, minmax(min(22rem, 100%), 1fr));
   gap: 2rem 3.5rem;
   align-items: center;
-  padding-block: clamp(0rem, 3vw, 2.5rem);
+  padding-block: 0.5rem;
 }
 
 h1 {
@@ -29,10 +29,16 @@ h1 {
 
 .hero button { min-height: 2.75rem }
 
+.hero button:not(.primary, .ghost) {
+  border: 1px solid var(--input);
+  background: var(--card);
+}
+
 figure { --gap: 0.6rem }
 figcaption { margin: 0; text-align: center }
 
 .studies b { white-space: nowrap }
+.studies small { white-space: normal }
 
 .how {
   display: grid;

@@ -76,12 +76,7 @@ view Steps(job: Job, edit name: Text) {
       </Sortable>
     }
     <form class="task" on.submit={add()}>
-      <input
-        aria-label="New step"
-        placeholder="A step, such as Fold the carton"
-        required
-        value={edit @name}
-      />
+      <input aria-label="New step" placeholder="Name a step" required value={edit @name}/>
       <button>"Add step"</button>
     </form>
   </section>
@@ -102,7 +97,7 @@ view Chores(job: Job, edit name: Text) {
     <hgroup>
       <h2>"Occasional chores"</h2>
       <p>
-        "Work that comes up now and then. A chore done once per 20 pieces adds a twentieth of its time to each piece."
+        "Work that comes up now and then, such as fetching cartons. A chore done once per 20 pieces adds a twentieth of its time to each piece."
       </p>
     </hgroup>
     for chore in job.chores() { <TaskFields job={job} task={chore}/> }
@@ -110,7 +105,7 @@ view Chores(job: Job, edit name: Text) {
       <input
         id="new-chore"
         aria-label="New chore"
-        placeholder="Fetch cartons"
+        placeholder="Name a chore"
         required
         value={edit @name}
       />

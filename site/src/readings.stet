@@ -11,7 +11,7 @@ import ./rules/study { Study }
 pub view Readings(study: Study, findings: Findings) {
   live columns = [
     column("activity", "Activity", filter: true, cell_class: "wrap"),
-    column("number", "Reading"),
+    column("number", "Reading", cell_class: "wide-only"),
     column("cycle", "Cycle"),
     column("seconds", "Seconds"),
     column("status", "Status", filter: true),
@@ -20,7 +20,8 @@ pub view Readings(study: Study, findings: Findings) {
   live rows = sheet_of(study.job, findings)
   live table = data_table.table(@rows, row => "{row.number}", @columns, default_sort: "number")
 
-  <section class="card">
+  <div class="card stack">
+    <h2>"Every reading"</h2>
     <DataTable
       table={@table}
       label="All readings"
@@ -46,5 +47,5 @@ pub view Readings(study: Study, findings: Findings) {
         }
       }
     </DataTable>
-  </section>
+  </div>
 }

@@ -13,7 +13,7 @@ import ./tables { drawn, every_row, task_rows, words }
 pub view Spreads(job: Job, findings: Findings) {
   live columns = [
     words("name", "Step or chore"),
-    drawn("strip", "Spread, from half the average to 1½ times", numeric: false),
+    drawn("strip", "Spread", numeric: false),
     drawn("average", "Average"),
     drawn("range", "Range"),
     drawn("margin", "Margin"),
@@ -23,7 +23,12 @@ pub view Spreads(job: Job, findings: Findings) {
   live table = data_table.table(task_rows(job), row => "{row.id}", @columns, every_row)
 
   <section class="card stack spreads">
-    <h2>"How much each step varies"</h2>
+    <hgroup>
+      <h2>"How much each step varies"</h2>
+      <p>
+        "Each dot is a reading. A line runs from half of its average to one and a half times it."
+      </p>
+    </hgroup>
     <data_table.Table table={@table} label="Spread" empty="There are no steps yet.">
       view cell(row, field) {
         evidence = findings.evidence.first_where(it => it.task.id == row.id) else return

@@ -1,0 +1,24 @@
+import test_tabs { css, open_tab }
+import ./driving { eventful_results }
+
+with test_tabs
+
+test "every screen fits a phone, where the watch's buttons need no scrolling" {
+  tab = open_tab("/")
+  tab.resize(360, 740)
+  expect not tab.overflows_horizontally(css("html"))
+  for control in ["Try the example", "Job", "Readings", "Stopwatch"] {
+    tab.click(control)
+    expect not tab.overflows_horizontally(css("html"))
+  }
+
+  last_chore = tab.bounding_box(css(".keys button:last-of-type"))
+  expect last_chore.y + last_chore.height <= 740.0
+}
+
+test "nothing that's clicked or typed at random breaks the page" {
+  set_time_limit(120s)
+  tab = eventful_results()
+  tab.click(each("Job", "Stopwatch", "Results", "Readings"))
+  tab.run_random_steps(40)
+}
