@@ -6,9 +6,17 @@ import ./rules/findings { Evidence, Findings }
 import ./rules/job { Job }
 
 pub view Advice(job: Job, findings: Findings) {
+  live unusual = findings.judged.count(it => findings.is_unusual(it))
+
   <div class="advice" class.trusted={findings.is_trusted()}>
     <Icon name={if findings.is_trusted() { icons.circle_check } else { icons.eye }}/>
-    <div><h2>{headline(findings)}</h2><p>{reasons(job, findings)}</p></div>
+    <div>
+      <h2>{headline(findings)}</h2>
+      <p>{reasons(job, findings)}</p>
+      if @unusual > 0 {
+        <p>"The averages include {@unusual.with_noun("unusual reading")}. Check under Readings."</p>
+      }
+    </div>
   </div>
 }
 

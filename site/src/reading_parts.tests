@@ -27,7 +27,9 @@ test "a double tap is pointed out, and counts until it's left out" {
   play_cycles(tab, [2, 2, 2])
   tab.press("space")
   expect tab.texts(css(".latest .badge"))[0] == "Counted, unusual"
+  warning = "The averages include 1 unusual reading. Check under Readings."
+  expect tab.is_visible(warning)
   tab.click("Correct Fold in cycle 4")
   tab.click("Leave it out")
-  expect tab.texts(css(".meters .count"))[0] == "3 counted"
+  expect tab.texts(css(".meters .count"))[0] == "3 counted" and not tab.is_visible(warning)
 }

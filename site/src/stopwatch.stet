@@ -77,7 +77,7 @@ pub view KeyGuide() {
     <div>
       <dt>"Interruptions and chores"</dt>
       <dd>
-        "Press the key as one begins, and again as it ends. The step waits, and gets none of that time."
+        "Press the key as one begins, and again as it ends. The step waits meanwhile, so end it first if it's done."
       </dd>
     </div>
     <div>

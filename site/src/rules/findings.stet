@@ -58,8 +58,11 @@ pub fn Findings.is_trusted(self) -> Bool {
   @standard.covers_every_step() and @evidence.all(it => it.more() == 0)
 }
 
+// Whether a reading that counts is far from the others, with no fumble to explain it.
 pub fn Findings.is_unusual(self, judged: Judged) -> Bool {
   evidence = @evidence.first_where(it => it.task.activity() == judged.reading.activity)
   spread = evidence?.spread else return false
-  judged.verdict is :counted and spread.is_unusual(judged.reading.time)
+  judged.verdict is :counted
+    and judged.reading.mark is :clean
+    and spread.is_unusual(judged.reading.time)
 }
