@@ -1,4 +1,5 @@
 // The watch's clock, and its keys.
+import browser
 import widgets/shortcuts { Command, Keys }
 import ./library
 import ./rules/reading { Centis }
@@ -15,6 +16,28 @@ task keep_time {
   loop {
     @now = read_clock()
     await sleep(50ms)
+  }
+}
+
+var screen_lock: WakeLockSentinel? = none
+
+// A phone that locked itself during a long step would cost a tap. The browser lets go of the lock
+// when the page is hidden, so it's asked for again each time that the page comes back.
+task keep_screen_on {
+  run while @is_running
+
+  if not navigator.supports("wakeLock") { return }
+  loop {
+    @screen_lock = await navigator.wake_lock.request(:screen) catch _ { none }
+    await Window.wait_for(["visibilitychange"])
+  }
+}
+
+task let_screen_sleep {
+  run while not @is_running
+
+  if @screen_lock.take() is some(lock) {
+    await lock.release() catch _ {}
   }
 }
 
