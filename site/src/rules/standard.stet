@@ -36,7 +36,9 @@ pub fn standard_of(job: Job, judged: [Judged]) -> Standard {
 // A task's share is the average of its counted times, times its pace, over the pieces that it
 // serves.
 spec fn is_fair_share(share: Share, job: Job, judged: [Judged]) -> Bool {
-  times = counted_times(judged, share.task.activity())
+  counted =
+    judged.filter(it => it.verdict == :counted and it.reading.activity == share.task.activity())
+  times = counted.map(it => it.reading.time)
   pace = share.task.pace else job.pace
   pieces = if share.task.kind is :chore(once_per) { once_per } else { job.pieces_per_cycle }
   if times.is_empty() { return share.per_piece == 0 }

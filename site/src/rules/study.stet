@@ -32,6 +32,13 @@ pub fn Study.press(edit self, press: Press, now: Centis) {
     old @tape.in_hand() == position or @tape.readings.get(position)?.time == earlier.time
   }
 
+  // Missed tap marks the end of the step in hand, which is what excludes it and the next one.
+  claim if press is :missed_tap
+      and not @job.steps().is_empty()
+      and old @tape.in_hand() is some(held) {
+    not (old @tape.readings)[held].is_step() or @tape.readings[held].has_missed_end()
+  }
+
   at = @tape.in_hand() else {
     if press is :tap and @job.steps().first() is some(first) { @tape.start(first.id, now) }
     return
