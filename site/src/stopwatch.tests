@@ -1,5 +1,6 @@
 import test_tabs { BrowserTab, css, open_tab, wait }
-import ./driving { play, set_up_job, start_watch }
+import ./driving { open_saved, play, set_up_job, start_watch }
+import ./rules/samples { timed }
 
 with test_tabs
 
@@ -95,4 +96,19 @@ test "Undo doesn't reach into the study that was open before" {
   for control in ["All studies", "New study", "Stopwatch"] { tab.click(control) }
   tab.press("z")
   expect face(tab) == ["Ready", "0.0", "Add a step under Job"]
+}
+
+test "a second press takes a fumble back, even as a capital letter" {
+  tab = start_watch()
+  tab.press("f")
+  tab.press("F")
+  expect tab.attribute("Fumble", "aria-pressed") == "false"
+}
+
+test "a tenth chore has a button, though it has no key" {
+  var study = timed([(4, :stop)])
+  for number in 3..=10 { study.job.add("Chore {number}", :chore(50)) }
+  tab = open_saved(study)
+  for control in ["Stopwatch", "Start the watch", "Chore 10"] { tab.click(control) }
+  expect face(tab)[0] == "Chore 10"
 }

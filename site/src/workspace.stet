@@ -32,7 +32,10 @@ pub view Workspace(study: Study) {
 
   fn hear(key: KeyEvent) {
     if @part != :stopwatch { return }
-    control = @listener.press(key, watch.commands_for(study)) else return
+
+    // The observer's eyes are on the work, so a stray Shift mustn't cost a tap.
+    control =
+      @listener.press(KeyEvent { ..key, shift: false }, watch.commands_for(study)) else return
 
     // A key that's held down would otherwise race through the steps.
     if not key.repeat { watch.run(control) }
