@@ -1,6 +1,6 @@
 import test_tabs { BrowserTab, css }
 import ./driving { enter, eventful_results, open_saved, play, play_cycles, start_watch }
-import ./rules/samples { timed }
+import ./rules/samples { after_cycles, timed }
 
 with test_tabs
 
@@ -68,4 +68,14 @@ test "a long job has all of its rows on one page" {
   var study = timed([(4, :stop)])
   for number in 6..=30 { study.job.add("Step {number}", :step) }
   expect column(open_saved(study), 1).size == 30
+}
+
+test "the standard is provisional for as long as any chore needs readings" {
+  tab = open_saved(after_cycles([10, 10, 10, 10, 10]))
+  expect tab.texts(css(".standard .badge")) == ["Provisional"]
+  for control in ["Job", "Remove Fetch cartons", "Remove Change roll", "Results"] {
+    tab.click(control)
+  }
+
+  expect tab.texts(css(".standard .badge")) == ["Trusted"]
 }

@@ -1,5 +1,6 @@
 import test_tabs { BrowserTab, css }
-import ./driving { enter, eventful_results }
+import ./driving { enter, eventful_results, open_saved }
+import ./rules/samples { after_cycles }
 
 with test_tabs
 
@@ -35,4 +36,11 @@ test "fumbles can be counted, but missed taps never are" {
   tab = eventful_results()
   tab.click("Count fumbles")
   expect figures(tab, 1)[0] == "6.33 s" and figures(tab, 2)[0] == "11.00 s"
+}
+
+// Fills of 11, 9, 10, 11 and 9 seconds have a margin of 12.4%.
+test "the line under the dots reaches as far as the margin" {
+  tab = open_saved(after_cycles([11, 9, 10, 11, 9]))
+  line = css(".spreads tbody tr:nth-of-type(2) .margin")
+  expect tab.attribute(line, "x1") == "37.6%" and tab.attribute(line, "x2") == "62.4%"
 }

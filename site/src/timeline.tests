@@ -27,3 +27,8 @@ test "a very long cycle runs off the end of its row" {
   tab = open_saved(timed(presses))
   expect tab.texts(css(".runs-off + .total")) == ["1800.00 s"]
 }
+
+test "the ledger's bar is split as its figures are" {
+  widths = eventful_results().bounding_boxes(css(".ledger .bar span")).map(it => it.width)
+  expect widths.map(it => (it / widths.sum() * 99.0).round()) == [38.0, 20.0, 26.0, 15.0]
+}

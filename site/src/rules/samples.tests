@@ -22,3 +22,11 @@ pub fn timed(presses: [(Int, Press)]) -> Study {
 
   study
 }
+
+// Folding takes 4 seconds, taping takes 3, and filling takes what's given. The watch is then
+// stopped.
+pub fn after_cycles(fills: [Int]) -> Study {
+  var presses = List<(Int, Press)>()
+  for fill in fills { presses.extend([(4, :tap), (fill, :tap), (3, :tap)]) }
+  timed(presses + [(0, Press.stop)])
+}
