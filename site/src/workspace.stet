@@ -28,6 +28,7 @@ fn part_to_open(study: Study) -> Part {
 pub view Workspace(study: Study) {
   var part = part_to_open(study)
   var listener = shortcuts.Listener()
+  var is_watch_key_down = false
   live findings = findings_of(study)
 
   fn hear(key: KeyEvent) {
@@ -36,9 +37,15 @@ pub view Workspace(study: Study) {
     // The observer's eyes are on the work, so a stray Shift mustn't cost a tap.
     control =
       @listener.press(KeyEvent { ..key, shift: false }, watch.commands_for(study)) else return
+    @is_watch_key_down = true
 
     // A key that's held down would otherwise race through the steps.
     if not key.repeat { watch.run(control) }
+  }
+
+  // Some browsers click the focused button when Space comes up, which would be a second tap.
+  fn hear_release(key: KeyEvent) {
+    if replace(edit @is_watch_key_down, false) { key.prevent_default() }
   }
 
   action print_results() {
@@ -49,7 +56,7 @@ pub view Workspace(study: Study) {
     Window.print()
   }
 
-  <main class="page" on.keydown={hear(event)}>
+  <main class="page" on.keydown={hear(event)} on.keyup={hear_release(event)}>
     <title>"{study.title()} · Work Cycle Stopwatch"</title>
     <header>
       <a class="button ghost icon" href="?" aria-label="All studies">
