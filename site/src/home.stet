@@ -17,6 +17,11 @@ pub view Home() {
     if not library.open_id.is_empty() {
       <p class="alert warning">"That study isn't saved in this browser."</p>
     }
+    if library.unreadable > 0 {
+      <p class="alert warning">
+        "{library.unreadable.with_noun("saved study", "saved studies")} couldn't be read."
+      </p>
+    }
     <header class="hero">
       <div class="stack">
         <h1>"How long does one piece really take?"</h1>

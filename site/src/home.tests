@@ -1,4 +1,4 @@
-import test_tabs { css, open_tab, wait }
+import test_tabs { css, open_tab }
 import ./driving { eventful_results }
 
 with test_tabs
@@ -19,4 +19,11 @@ test "studies are listed newest first, and one whose watch was left running says
   expect tab.texts(css(".studies a")) == ["Example: packing gift boxes", "Mugs"]
   expect tab.texts(css(".studies .badge")) == ["Watch running", "Provisional"]
   expect tab.texts(css(".studies b"))[1] == "23.00 s"
+}
+
+test "a damaged study is reported, and the others still open" {
+  tab = eventful_results()
+  tab.store_file("studies/damaged", "not JSON".bytes)
+  tab.visit("/")
+  expect tab.is_visible("1 saved study couldn't be read.") and tab.is_visible("Mugs")
 }

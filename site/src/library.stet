@@ -22,6 +22,7 @@ task forget_other_studies {
 
 pub live is_loading = @saved.is_loading
 pub live studies = @saved.all
+pub live unreadable = @saved.unreadable.size
 pub live open_id = router.query("study") else ""
 pub live open_study: Study? = @saved.all.get(@open_id)
 pub live can_undo = @history.can_undo()

@@ -1,4 +1,4 @@
-import test_tabs { BrowserTab, css, open_tab, wait }
+import test_tabs { BrowserTab, css, open_tab }
 import ./driving { eventful_results, play_cycles, start_watch }
 
 with test_tabs
