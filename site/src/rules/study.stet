@@ -29,7 +29,8 @@ pub fn Study.press(edit self, press: Press, now: Centis) {
 
   // That time goes to the reading in hand, so a step that's waiting gets none of an interruption.
   claim every position, earlier in old @tape.readings {
-    old @tape.in_hand() == position or @tape.readings.get(position)?.time == earlier.time
+    gain = if old @tape.in_hand() == position { @tape.observed() - old @tape.observed() } else { 0 }
+    position < @tape.readings.size and @tape.readings[position].time == earlier.time + gain
   }
 
   // Missed tap marks the end of the step in hand, which is what excludes it and the next one.

@@ -58,6 +58,7 @@ pub proof fn missed_tap_excludes_both_steps(study: Study, first: Size, second: S
 
   claim judge(study)[first].verdict != :counted and judge(study)[second].verdict != :counted
 
+  // The tape's own claim says where a step's tap leads.
   prove all[first].ending == :tap(second, true)
 }
 
