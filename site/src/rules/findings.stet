@@ -1,7 +1,8 @@
 // What a study has found so far, and how much more has to be watched before it can be trusted.
 import ./job { Job, Task }
+import ./reading { Centis }
 import ./spread { Spread, spread_of }
-import ./standard { Share, Standard, standard_of }
+import ./standard { Share, Standard, standard_of, times_that_count }
 import ./study { Study }
 import ./verdicts { Judged, judge }
 
@@ -20,6 +21,13 @@ pub fn Evidence.more(self) -> Int { max(0, @needed - @count()) }
 pub data Findings { judged: List<Judged>, standard: Standard, evidence: List<Evidence> }
 
 pub fn findings_of(study: Study) -> Findings {
+  claim result.judged == judge(study)
+  claim result.standard == standard_of(study.job, result.judged)
+
+  // Each row of spreads and counts comes from the same times as that task's share.
+  claim result.evidence.size == result.standard.shares.size
+  claim every at, share in result.standard.shares { describes(result.evidence[at], share) }
+
   judged = judge(study)
   standard = standard_of(study.job, judged)
   steps = standard.shares.filter(it => it.task.is_step())
@@ -28,9 +36,44 @@ pub fn findings_of(study: Study) -> Findings {
   Findings { judged, standard, evidence }
 }
 
+spec fn describes(evidence: Evidence, share: Share) -> Bool {
+  evidence.task == share.task
+    and evidence.count() == share.times.size
+    and identical(evidence.spread, spread_of(share.times))
+}
+
+// Every time in an average is that of a whole reading, with a true tap at each end.
+pub proof fn no_average_has_a_missed_tap(study: Study, share: Share, time: Centis) {
+  spec all = study.tape.readings
+
+  require findings_of(study).standard.shares.has(share) and share.times.has(time)
+
+  claim any at, it in all {
+    it.activity.task_id() == share.task.id
+      and it.time == time
+      and it.ending is :tap(_, false)
+      and every other in all { other.ending != :tap(at, true) }
+  }
+
+  spec judged = judge(study)
+  prove share.times == times_that_count(share.task, judged)
+  spec source = judged.find_where(
+    it => it.verdict == :counted
+      and it.reading.activity == share.task.activity()
+      and it.reading.time == time
+  )
+  prove source is not none
+  if source is some(at) {
+    prove all[at].ending is :tap(_, false)
+    prove every other in all { other.ending != :tap(at, true) }
+  }
+}
+
 // A step's margin is measured against its own time. A chore is too rare to be timed that closely,
 // and matters less, so its margin is measured against the whole time of the pieces that it serves.
 fn evidence_of(share: Share, job: Job, cycle_time: F64) -> Evidence {
+  claim describes(result, share)
+
   task = share.task
   fewest = if task.is_step() { fewest_step_readings } else { fewest_chore_readings }
   spread = spread_of(share.times) else return Evidence { task, spread: none, needed: fewest }

@@ -34,9 +34,15 @@ pub data Job {
 
 pub Job is Json
 
-pub fn Job.steps(self) -> List<Task> { @tasks.filter(it => it.is_step() and not it.is_removed) }
+pub fn Job.steps(self) -> List<Task> {
+  claim result == @tasks.filter(it => it.kind is :step and not it.is_removed)
+
+  @tasks.filter(it => it.is_step() and not it.is_removed)
+}
 
 pub fn Job.chores(self) -> List<Task> {
+  claim result == @tasks.filter(it => it.kind is :chore(_) and not it.is_removed)
+
   @tasks.filter(it => not it.is_step() and not it.is_removed)
 }
 

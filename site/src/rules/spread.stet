@@ -5,6 +5,17 @@ import ./reading { Centis }
 pub data Spread { count: Int, mean: F64, deviation: F64, median: F64, shortest: Int, longest: Int }
 
 pub fn spread_of(times: [Centis]) -> Spread? {
+  claim (result is none) == times.is_empty()
+  claim if result is some(spread) {
+    spread.count == times.size and spread.mean == F64(times.sum()) / F64(times.size)
+  }
+
+  claim if result is some(spread) {
+    times.all(it => spread.shortest <= it <= spread.longest)
+      and times.any(it => it == spread.shortest)
+      and times.any(it => it == spread.longest)
+  }
+
   in_order = times.sorted()
   (shortest, longest) = (try in_order.first(), try in_order.last())
   count = times.size

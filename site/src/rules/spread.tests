@@ -16,6 +16,19 @@ test "the spread of five readings, worked by hand" {
   expect spread.readings_needed(50.0) == 18
 }
 
+// The variance is also half of the average squared difference between two readings.
+test "the deviation and the median agree with plainer definitions" (times: List<u16>) {
+  spread = spread_of(times.map(it => Centis(it))) else return
+  differences = times.sum(a => times.sum(b => (Int(a) - b).pow(2)))
+  pairs = max(1, times.size * (times.size - 1))
+  expect is_close(spread.deviation, (F64(differences) / F64(2 * pairs)).sqrt())
+
+  var middle = times.sorted()
+  while middle.size > 2 { middle = middle[1..middle.size - 1] }
+
+  expect spread.median == F64(middle.sum(it => Int(it))) / F64(middle.size)
+}
+
 test "Student's t agrees with the printed tables" {
   (freedom, printed) = each((11, 2.201), (17, 2.110), (30, 2.042), (120, 1.980))
   expect is_close(student_t(freedom), printed)

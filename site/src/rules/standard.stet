@@ -1,7 +1,7 @@
 // The standard time for one piece: each task's average at a normal pace, shared among the pieces
 // that it serves, with the allowance for rest on top.
 import ./job { Job, Pace, Pieces, Task }
-import ./reading { Centis }
+import ./reading { Activity, Centis }
 import ./verdicts { Judged, counted_times }
 
 // A piece's share of a rare chore is tiny, and is then multiplied by a large order. So shares are
@@ -20,8 +20,11 @@ spec fn is_nearest(value: Int, numerator: Int, denominator: Int) -> Bool {
 
 pub fn standard_of(job: Job, judged: [Judged]) -> Standard {
   claim result.shares.map(it => it.task) == job.steps() + job.chores()
+  claim every share in result.shares { share.times == times_that_count(share.task, judged) }
   claim every share in result.shares { is_fair_share(share, job, judged) }
   claim result.normal == result.shares.sum(it => it.per_piece)
+  claim is_nearest(result.rest, result.normal * job.allowance, 100)
+  claim result.per_piece == result.normal + result.rest
   claim is_nearest(result.per_piece, result.normal * (100 + job.allowance), 100)
 
   // The worker is never given less time than the work takes.
@@ -33,12 +36,17 @@ pub fn standard_of(job: Job, judged: [Judged]) -> Standard {
   Standard { shares, normal, rest, per_piece: normal + rest }
 }
 
+pub spec fn times_that_count(task: Task, judged: [Judged]) -> [Centis] {
+  activity: Activity = if task.kind is :step { :step(task.id) } else { :chore(task.id) }
+  judged
+    .filter(it => it.verdict == :counted and it.reading.activity == activity)
+    .map(it => it.reading.time)
+}
+
 // A task's share is the average of its counted times, times its pace, over the pieces that it
 // serves.
 spec fn is_fair_share(share: Share, job: Job, judged: [Judged]) -> Bool {
-  counted =
-    judged.filter(it => it.verdict == :counted and it.reading.activity == share.task.activity())
-  times = counted.map(it => it.reading.time)
+  times = times_that_count(share.task, judged)
   pace = share.task.pace else job.pace
   pieces = if share.task.kind is :chore(once_per) { once_per } else { job.pieces_per_cycle }
   if times.is_empty() { return share.per_piece == 0 }
@@ -47,6 +55,7 @@ spec fn is_fair_share(share: Share, job: Job, judged: [Judged]) -> Bool {
 
 fn share_of(task: Task, job: Job, judged: [Judged]) -> Share {
   claim result.task == task and is_fair_share(result, job, judged)
+  claim result.times == times_that_count(task, judged)
 
   times = counted_times(judged, task.activity())
   Share {
