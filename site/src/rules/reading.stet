@@ -38,6 +38,11 @@ pub fn Reading.is_interruption(self) -> Bool { @activity is :interruption }
 pub fn Reading.is_open(self) -> Bool { @ending is :open }
 pub fn Reading.has_missed_end(self) -> Bool { @ending is :tap(_, true) }
 
+// Whether it ended with a tap that leads to one of the positions `from..to`.
+pub fn Reading.leads_into(self, from: Int, to: Int) -> Bool {
+  @ending is :tap(next, _) and from <= next < to
+}
+
 pub fn Reading.cut_short(self) -> Reading {
   if @is_open() { Reading { ..self, ending: :stopped } } else { self }
 }

@@ -72,6 +72,8 @@ fn Study.end(edit self, in_hand: Reading, is_missed: Bool, now: Centis) {
 // A chore's key begins it and ends it. It also goes back to the chore after an interruption, so
 // that one trip isn't counted as two short ones.
 fn Study.press_chore(edit self, in_hand: Reading, id: Int, now: Centis) {
+  proved require @in_hand() == in_hand
+
   if in_hand.is_step() {
     @tape.step_aside(:chore(id), now)
   } else if in_hand.activity == :chore(id) or @up_next() == Activity.chore(id) {

@@ -1,9 +1,20 @@
 import ./example { example_study }
 import ./samples { timed }
+import ./study { Press }
 
 test "a study is read back as it was written" {
   study = example_study(Moment.epoch())
   expect read_study(write_study(study)) == study
+}
+
+test "whatever keys were pressed, a study is read back, with its watch running or not" (
+  presses: List<(u8, Press)>,
+) {
+  var study = timed(presses.map(((gap, press)) => (Int(gap), press)))
+  expect read_study(json.encode(study)) == study
+  text = write_study(study)
+  study.press(:stop, study.tape.last_key_at)
+  expect read_study(text) == study
 }
 
 test "a file whose times, taps, counts or ids have been broken is refused" {
@@ -15,4 +26,24 @@ test "a file whose times, taps, counts or ids have been broken is refused" {
     (`"id":2`, `"id":1`),
   )
   expect text.contains(good) and read_study(text.replace(good, bad)) is none
+}
+
+// The readings are Fold, Fill, a chore, an interruption of it, the chore that it gave way to, an
+// interruption of Fill, Tape and an unfinished chore. Number 1 is Fill, which the missed tap led
+// to.
+test "a file is refused if a missed end of a chore leads anywhere but back to its step" {
+  text = write_study(timed([
+    (4, :tap), (1, :chore(4)), (5, :interruption), (5, :tap), (5, :chore(5)), (30, :missed_tap),
+    (1, :interruption), (5, :tap), (1, :tap), (1, :chore(4)),
+  ]))
+  next = each(0..10)
+  expect text.contains("[1,true]")
+  expect (read_study(text.replace("[1,true]", "[{next},true]")) is none) == (next != 1)
+}
+
+test "a file is refused if its chore has no step to go back to" {
+  text = json.encode(timed([(1, :chore(4))]))
+  (before, some(after)) = text.cut_text(`"open"`) else panic("the step is open")
+  expect read_study(text) is not none
+  expect read_study("{before}\"stopped\"{after}") is none
 }

@@ -16,6 +16,11 @@ pub type Tape {
   claim @readings.sum(it => it.time) == @observed_before_start + @last_key_at - @started_at
   // The tap that ends a step always leads to the very next step that was timed.
   claim every at in 0..@readings.size { leads_to_next_step(@readings, at) }
+  // The tap that ends a chore or an interruption leads back to what it broke into, or else straight
+  // on to a chore that began with that tap.
+  claim every at in 0..@readings.size { leads_to_what_took_over(@readings, at) }
+  // Whatever is open can still be gone back to.
+  claim every at in 0..@readings.size { is_still_waiting(@readings, at) }
 
 pub Tape is Json
 
@@ -33,6 +38,41 @@ fn has_no_step(readings: [Reading], from: Int, to: Int) -> Bool {
   every at in from..to { not readings[at].is_step() }
 }
 
+fn leads_to_what_took_over(readings: [Reading], at: Size) -> Bool {
+  if readings[at].is_step() { return true }
+  :tap(next, _) = readings[at].ending else return true
+  if next < at { broke_into(readings, at, next) } else { gave_way_to(readings, at, next) }
+}
+
+// The earlier reading was work that hadn't ended, and all that had broken into it before was over.
+fn broke_into(readings: [Reading], at: Size, earlier: Size) -> Bool {
+  not readings[earlier].is_interruption()
+    and not readings[earlier].leads_into(earlier, at + 1)
+    and every between in earlier + 1..at {
+      not readings[between].is_step() and readings[between].leads_into(earlier, at + 1)
+    }
+}
+
+// All that had broken into this reading was over, and no later tap comes back to it or to those.
+fn gave_way_to(readings: [Reading], at: Size, chore: Size) -> Bool {
+  at < chore < readings.size
+    and readings[chore].is_chore()
+    and every between in at + 1..chore {
+      not readings[between].is_step() and readings[between].leads_into(at, chore)
+    }
+    and every later in chore..readings.size { not readings[later].leads_into(at, chore) }
+}
+
+// No later reading has been stopped or has gone back past an open one, and a step is beneath them.
+fn is_still_waiting(readings: [Reading], at: Size) -> Bool {
+  if not readings[at].is_open() { return true }
+  if readings[at].is_interruption() and at != readings.size - 1 { return false }
+  (any step in 0..=at { readings[step].is_step() and readings[step].is_open() })
+    and every later in at + 1..readings.size {
+      readings[later].ending is not :stopped and not readings[later].leads_into(0, at)
+    }
+}
+
 pub fn Tape.new() -> Tape { Tape {} }
 
 // The time for which the watch has run, up to the last key.
@@ -43,6 +83,13 @@ pub fn Tape.in_hand(self) -> Size? { @readings.find_last_where(it => it.is_open(
 
 // The position of the reading that will go on when a chore or an interruption is over.
 pub fn Tape.waiting(self) -> Size? {
+  claim if @in_hand() is some(held) and not @readings[held].is_step() {
+    result is some(earlier)
+      and earlier < held
+      and @readings[earlier].is_open()
+      and broke_into(@readings, held, earlier)
+  }
+
   @readings[..try @in_hand()].find_last_where(it => it.is_open())
 }
 
@@ -76,6 +123,7 @@ pub fn Tape.end_step(edit self, next_step: Int, cycle: Size, is_missed: Bool, no
 // Begins a chore or an interruption. What was in hand waits, and gets none of its time.
 pub fn Tape.step_aside(edit self, activity: Activity, now: Centis) {
   require activity is not :step(_)
+  proved require if @in_hand() is some(held) { not @readings[held].is_interruption() }
   claim @observed() == old @observed() + old @since_last_key(now)
 
   at = @catch_up(now) else return
