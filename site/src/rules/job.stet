@@ -67,6 +67,12 @@ pub fn Job.pieces_served(self, task: Task) -> Pieces {
 
 // Returns the step that follows another, or none at the end of the cycle.
 pub fn Job.step_after(self, id: Int) -> Task? {
+  claim match @tasks.find_where(it => it.id == id) {
+    some(from) =>
+      result == @tasks[from + 1..].filter(it => it.kind is :step and not it.is_removed).first()
+    none => result is none
+  }
+
   at = try @tasks.find_where(it => it.id == id)
   @tasks[at + 1..].first_where(it => it.is_step() and not it.is_removed)
 }

@@ -1,6 +1,7 @@
 // A study is a job and its tape. This file says what each of the stopwatch's keys does to them.
 import json { Json }
 import ./job { Job, Task }
+import ./keys { does_its_job, keeps_earlier_readings }
 import ./order { Order }
 import ./reading { Activity, Centis, Reading }
 import ./tape { Tape }
@@ -27,6 +28,13 @@ pub fn Study.press(edit self, press: Press, now: Centis) {
 
   claim if press is :fumble { @tape.observed() == old @tape.observed() }
 
+  // The next key's time is counted from this one, so no time is counted twice.
+  claim if press is :fumble {
+    @tape.last_key_at == old @tape.last_key_at
+  } else if @tape.is_running() {
+    @tape.last_key_at == now
+  }
+
   // That time goes to the reading in hand, so a step that's waiting gets none of an interruption.
   claim every position, earlier in old @tape.readings {
     gain = if old @tape.in_hand() == position { @tape.observed() - old @tape.observed() } else { 0 }
@@ -39,6 +47,11 @@ pub fn Study.press(edit self, press: Press, now: Centis) {
       and old @tape.in_hand() is some(held) {
     not (old @tape.readings)[held].is_step() or @tape.readings[held].has_missed_end()
   }
+
+  // A key changes nothing but the tape, and there it does its own job and no other.
+  claim identical(self, Study { ..old self, tape: @tape })
+  claim keeps_earlier_readings(old @tape, @tape, press, now)
+  claim does_its_job(old self, @tape, press)
 
   at = @tape.in_hand() else {
     if press is :tap and @job.steps().first() is some(first) { @tape.start(first.id, now) }
@@ -59,6 +72,8 @@ pub fn Study.press(edit self, press: Press, now: Centis) {
 }
 
 fn Study.end(edit self, in_hand: Reading, is_missed: Bool, now: Centis) {
+  proved require @in_hand() == in_hand
+
   :step(id) = in_hand.activity else return @tape.resume(is_missed, now)
   if @job.step_after(id) is some(next) {
     @tape.end_step(next.id, in_hand.cycle, is_missed, now)

@@ -65,3 +65,16 @@ test "any presses share out the time as three plain stopwatches would" (
   expect readings.filter(it => it.is_interruption()).sum(it => it.time) == interrupted
   expect study.tape.observed() == on_steps + on_chores + interrupted
 }
+
+test "a chore that's begun during an interruption goes back to the chore that was waiting" {
+  study =
+    timed([(1, :chore(4)), (10, :interruption), (60, :chore(5)), (7, :tap), (20, :tap), (3, :stop)])
+  expect seconds(study) == [(:step(1), 4), (:chore(4), 30), (:interruption, 60), (:chore(5), 7)]
+}
+
+test "a tap stops the watch if every step has been removed" {
+  var study = timed([])
+  for edit task in study.job.tasks { task.is_removed = true }
+  study.press(each(Press.tap, :missed_tap), 5300)
+  expect seconds(study) == [(:step(1), 3)] and study.tape.readings[0].ending == :stopped
+}

@@ -79,7 +79,14 @@ pub fn Tape.new() -> Tape { Tape {} }
 pub fn Tape.observed(self) -> Int { @observed_before_start + @last_key_at - @started_at }
 
 // The position of the reading that's being timed.
-pub fn Tape.in_hand(self) -> Size? { @readings.find_last_where(it => it.is_open()) }
+pub fn Tape.in_hand(self) -> Size? {
+  claim if result is some(held) { @readings[held].ending is :open }
+  claim every at, it in @readings {
+    it.ending is not :open or (result is some(held) and at <= held)
+  }
+
+  @readings.find_last_where(it => it.is_open())
+}
 
 // The position of the reading that will go on when a chore or an interruption is over.
 pub fn Tape.waiting(self) -> Size? {

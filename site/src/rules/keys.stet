@@ -1,0 +1,142 @@
+// What each key has to do to the tape. None of this runs: `Study.press` is proved to agree with it.
+import ./reading { Activity, Centis, Ending, Mark, Reading }
+import ./study { Press, Study }
+import ./tape { Tape }
+
+// No key changes what an earlier reading was of, or touches one that's over. Only the reading in
+// hand can get a new mark, and only the Missed tap key can say that its end was missed.
+pub spec fn keeps_earlier_readings(before: Tape, after: Tape, press: Press, now: Centis) -> Bool {
+  before.readings.size <= after.readings.size and every at, was in before.readings {
+    it = after.readings[at]
+    is_held = before.in_hand() == at
+    it.activity == was.activity
+      and it.cycle == was.cycle
+      and (was.ending is :open or it == was)
+      and it.mark
+        == (if is_held { mark_after(was, press, now < before.last_key_at) } else { was.mark })
+      and ((is_held and press is :missed_tap)
+        or (it.ending is :tap(_, true)) == (was.ending is :tap(_, true)))
+  }
+}
+
+spec fn mark_after(held: Reading, press: Press, is_clock_put_back: Bool) -> Mark {
+  if press is not :fumble {
+    return if is_clock_put_back { :left_out } else { held.mark }
+  }
+
+  if held.activity is :interruption or held.mark is :left_out { return held.mark }
+  if held.mark is :fumble { :clean } else { :fumble }
+}
+
+// What a key does with the reading in hand.
+spec type Move =
+  | stay
+  | start(Activity)
+  | break_in(Activity)
+  | go_on(Activity, is_new_cycle: Bool)
+  | go_back
+  | stop
+
+spec fn move_for(study: Study, press: Press) -> Move {
+  all = study.tape.readings
+  first = study.job.steps().first()
+  held = study.tape.in_hand() else {
+    return if press is :tap and first is some(step) { :start(:step(step.id)) } else { :stay }
+  }
+
+  match (press, all[held].activity) {
+    (:fumble, _) => :stay
+    (:stop, _) => :stop
+    (:tap | :missed_tap, :step(id)) => match (study.job.step_after(id), first) {
+      (some(next), _) => :go_on(:step(next.id), false)
+      (none, some(step)) => :go_on(:step(step.id), true)
+      (none, none) => :stop
+    }
+    (:tap | :missed_tap, _) => :go_back
+    (:interruption, :interruption) => :go_back
+    (:interruption, _) => :break_in(:interruption)
+    (:chore(id), :step(_)) => :break_in(:chore(id))
+    (:chore(id), in_hand) => {
+      is_waiting = study.tape.waiting() is some(at) and all[at].activity == :chore(id)
+      if in_hand == :chore(id) or is_waiting { :go_back } else { :go_on(:chore(id), false) }
+    }
+  }
+}
+
+pub spec fn does_its_job(study: Study, after: Tape, press: Press) -> Bool {
+  before = study.tape
+  (size, is_missed) = (before.readings.size, press is :missed_tap)
+  match (move_for(study, press), before.in_hand()) {
+    (:stay, _) => after.readings.size == size and ends_nothing(before, after)
+    (:start(activity), _) => ends_nothing(before, after)
+      and begins(before, after, activity, (before.readings.last()?.cycle else 0) + 1)
+    (:break_in(activity), some(held)) =>
+      ends_nothing(before, after) and begins(before, after, activity, before.readings[held].cycle)
+    (:go_on(activity, is_new_cycle), some(held)) => {
+      cycle = before.readings[held].cycle + if is_new_cycle { 1 } else { 0 }
+      ends_only(before, after, held, :tap(size, is_missed))
+        and begins(before, after, activity, cycle)
+    }
+    (:go_back, some(held)) => after.readings.size == size
+      and before.waiting() is some(next)
+      and ends_only(before, after, held, :tap(next, is_missed))
+      and after.in_hand() == next
+    (:stop, _) => after.readings.size == size and every at, was in before.readings {
+      was.ending is not :open or after.readings[at].ending is :stopped
+    }
+    else => false
+  }
+}
+
+spec fn begins(before: Tape, after: Tape, activity: Activity, cycle: Int) -> Bool {
+  at = before.readings.size
+  if after.readings.size != at + 1 or after.in_hand() != at { return false }
+  it = after.readings[at]
+  it.activity == activity and it.cycle == cycle and it.time == 0 and it.mark is :clean
+}
+
+spec fn ends_nothing(before: Tape, after: Tape) -> Bool {
+  every at, was in before.readings { after.readings.get(at)?.ending == was.ending }
+}
+
+spec fn ends_only(before: Tape, after: Tape, held: Size, ending: Ending) -> Bool {
+  every at, was in before.readings {
+    after.readings.get(at)?.ending == if at == held { ending } else { was.ending }
+  }
+}
+
+// The study as a key leaves it. To a proof, that's none if the call panics.
+pub fn pressed(take study: Study, press: Press, now: Centis) -> Study? {
+  study.press(press, now)
+  study
+}
+
+// What the observer counts on while the watch runs, said without the moves above.
+pub proof fn keys_do_what_they_say(
+  study: Study,
+  held: Reading,
+  press: Press,
+  now: Centis,
+  after: Study,
+) {
+  spec timing = after.in_hand()?.activity
+
+  require study.in_hand() == held and pressed(study, press, now) == after
+
+  // The Interruption key and a chore's key each begin their own activity, or end it.
+  claim if press is :interruption {
+    (timing == Activity.interruption) == (held.activity != :interruption)
+  }
+
+  claim if press is :chore(id) and held.activity != :chore(id) { timing == Activity.chore(id) }
+
+  // While the job has a step, only Stop stops the watch, so no work goes untimed.
+  claim if not study.job.steps().is_empty() { (timing is none) == (press is :stop) }
+
+  // A tap is never marked as missed unless the observer says so.
+  claim if press is not :missed_tap {
+    every at, it in after.tape.readings {
+      it.ending is not :tap(_, true) or study.tape.readings.get(at) == it
+    }
+  }
+}
