@@ -31,6 +31,25 @@ test "taking back a missed tap lets both steps count" {
   expect tab.texts(css("tbody .badge"))[5..7] == ["Counted", "Counted"]
 }
 
+test "owning up to a late end of an interruption excludes the step that it broke into" {
+  tab = open_readings()
+  for control in ["Correct Interruption in cycle 1", "I missed the tap at its end"] {
+    tab.click(control)
+  }
+
+  expect tab.texts(css("tbody .badge"))[..4] == ["Counted", "Missed tap", "Set aside", "Counted"]
+  tab.click("Results")
+  expect tab.is_visible("24.15 s per piece")
+}
+
+test "a fumble can be marked afterward, and another taken back" {
+  tab = open_readings()
+  for control in ["Correct Fold in cycle 1", "It was a fumble"] { tab.click(control) }
+  for control in ["Correct Fold in cycle 2", "It was ordinary work"] { tab.click(control) }
+  expect tab.texts(css("tbody .badge"))[..5]
+    == ["Fumble", "Counted", "Set aside", "Counted", "Counted"]
+}
+
 test "the CSV file has a line for each reading" {
   tab = open_readings()
   tab.click("Download all as CSV")

@@ -168,6 +168,8 @@ pub fn Tape.stop(edit self, now: Centis) {
 pub fn Tape.set_mark(edit self, at: Size, mark: Mark) {
   require at < @readings.size
   claim @observed() == old @observed()
+  claim changes_only(old self, self, at)
+  claim @readings[at] == Reading { ..old @readings[at], mark }
 
   @readings[at].mark = mark
 }
@@ -176,8 +178,21 @@ pub fn Tape.set_mark(edit self, at: Size, mark: Mark) {
 pub fn Tape.set_missed(edit self, at: Size, is_missed: Bool) {
   require at < @readings.size
   claim @observed() == old @observed()
+  claim changes_only(old self, self, at)
+  claim @readings[at] == match old @readings[at].ending {
+    :tap(next, _) => Reading { ..old @readings[at], ending: :tap(next, is_missed) }
+    :open | :stopped => old @readings[at]
+  }
 
   if @readings[at].ending is :tap(next, _) { @readings[at].ending = :tap(next, is_missed) }
+}
+
+// Whether the clock, and every reading but one, are as they were.
+spec fn changes_only(before: Tape, after: Tape, at: Size) -> Bool {
+  after.started_at == before.started_at
+    and after.last_key_at == before.last_key_at
+    and after.readings.size == before.readings.size
+    and every other, was in before.readings { other == at or after.readings[other] == was }
 }
 
 // Gives the time since the last key to the reading in hand, and returns its position.

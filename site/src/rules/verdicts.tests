@@ -19,6 +19,22 @@ test "missing the end of an interruption spoils the step that it broke into" {
   expect verdicts(study) == [:missed_tap, :interruption, :counted, :under_way]
 }
 
+test "missing the end of a chore spoils the chore and its step" {
+  study = timed([(1, :chore(4)), (60, :missed_tap), (1, :tap), (9, :tap)])
+  expect verdicts(study) == [:missed_tap, :missed_tap, :counted, :under_way]
+}
+
+test "missing the end of an interruption of a chore spoils the chore, and not the step" {
+  study = timed([(1, :chore(4)), (5, :interruption), (60, :missed_tap), (5, :tap), (3, :tap)])
+  expect verdicts(study) == [:counted, :missed_tap, :interruption, :under_way]
+}
+
+test "a tap that's missed between two chores spoils both, and not the step that waited" {
+  var study = timed([(1, :chore(4)), (30, :chore(5)), (50, :tap), (3, :tap)])
+  study.tape.set_missed(1, true)
+  expect verdicts(study) == [:counted, :missed_tap, :missed_tap, :under_way]
+}
+
 test "a step between two missed taps stays out until both are taken back" {
   var study = timed([(15, :missed_tap), (0, :missed_tap), (1, :tap), (1, :stop)])
   study.tape.set_missed(0, false)
