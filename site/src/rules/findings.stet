@@ -69,6 +69,29 @@ pub proof fn no_average_has_a_missed_tap(study: Study, share: Share, time: Centi
   }
 }
 
+// A reading that the table and the ledger call counted is in an average.
+pub proof fn every_counted_reading_is_averaged(study: Study, findings: Findings, at: Size) {
+  spec all = study.tape.readings
+  spec shares = findings.standard.shares
+
+  require findings_of(study) returns _ and identical(findings_of(study), findings)
+  require at < all.size and findings.judged[at].verdict == :counted
+
+  claim any share in shares {
+    share.task.activity() == all[at].activity and share.times.has(all[at].time)
+  }
+
+  spec tasks = study.job.steps() + study.job.chores()
+  spec row = tasks.find_where(it => it.activity() == all[at].activity)
+  prove row is not none
+  if row is some(index) {
+    prove shares.map(it => it.task)[index] == tasks[index]
+    prove shares[index].task.activity() == all[at].activity
+    prove times_that_count(shares[index].task, findings.judged).has(all[at].time)
+    prove shares[index].times.has(all[at].time)
+  }
+}
+
 // A step's margin is measured against its own time. A chore is too rare to be timed that closely,
 // and matters less, so its margin is measured against the whole time of the pieces that it serves.
 fn evidence_of(share: Share, job: Job, cycle_time: F64) -> Evidence {

@@ -48,7 +48,9 @@ pub fn Job.chores(self) -> List<Task> {
 
 pub fn Job.task(self, id: Int) -> Task? { @tasks.first_where(it => it.id == id) }
 
-pub fn Job.has_task(self, id: Int) -> Bool { @tasks.any(it => it.id == id and not it.is_removed) }
+pub fn Job.includes(self, activity: Activity) -> Bool {
+  @tasks.any(it => it.activity() == activity and not it.is_removed)
+}
 
 pub fn Job.name_of(self, activity: Activity) -> Text {
   id = activity.task_id() else return "Interruption"

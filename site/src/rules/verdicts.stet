@@ -25,6 +25,13 @@ spec fn follows_missed_tap(readings: [Reading], at: Int) -> Bool {
   any earlier in readings { earlier.ending is :tap(next, true) and next == at }
 }
 
+spec fn is_part_of(job: Job, activity: Activity) -> Bool {
+  any task in job.tasks {
+    not task.is_removed
+      and activity == if task.kind is :step { :step(task.id) } else { :chore(task.id) }
+  }
+}
+
 pub fn judge(study: Study) -> List<Judged> {
   spec all = study.tape.readings
   claim result.size == all.size
@@ -32,11 +39,19 @@ pub fn judge(study: Study) -> List<Judged> {
 
   // A reading counts unless there's a reason against it.
   claim every at, it in all {
-    is_finished_work =
-      it.activity.task_id() is some(id) and study.job.has_task(id) and it.ending is :tap(_, _)
-    has_true_taps = not it.has_missed_end() and not follows_missed_tap(all, at)
+    is_finished_work = is_part_of(study.job, it.activity) and it.ending is :tap(_, _)
+    has_true_taps = it.ending is not :tap(_, true) and not follows_missed_tap(all, at)
     is_accepted = it.mark is :clean or (it.mark is :fumble and study.job.counts_fumbles)
     (result[at].verdict == :counted) == (is_finished_work and has_true_taps and is_accepted)
+  }
+
+  // What's set aside is the interruptions, and only the two sides of a missed tap are called that.
+  claim every at, it in all {
+    (result[at].verdict == :interruption) == (it.activity is :interruption)
+  }
+
+  claim every at, it in all {
+    result[at].verdict != :missed_tap or it.ending is :tap(_, true) or follows_missed_tap(all, at)
   }
 
   readings = study.tape.readings
@@ -75,8 +90,8 @@ fn find_late_starts(readings: [Reading]) -> Set<Size> {
 }
 
 fn verdict_on(reading: Reading, has_late_start: Bool, job: Job) -> Verdict {
-  id = reading.activity.task_id() else return :interruption
-  if not job.has_task(id) { return :removed }
+  if reading.is_interruption() { return :interruption }
+  if not job.includes(reading.activity) { return :removed }
   if reading.ending is :stopped { return :unfinished }
   if reading.has_missed_end() or has_late_start { return :missed_tap }
   if reading.mark is :left_out { return :left_out }
@@ -97,12 +112,35 @@ pub data Ledger { steps: Int = 0, chores: Int = 0, not_counted: Int = 0, interru
 
 spec fn Ledger.total(self) -> Int { @steps + @chores + @not_counted + @interruptions }
 
+spec fn has_each_in_its_line(ledger: Ledger, judged: [Judged]) -> Bool {
+  ledger.steps == judged.sum(it => time_in(:steps, it))
+    and ledger.chores == judged.sum(it => time_in(:chores, it))
+    and ledger.not_counted == judged.sum(it => time_in(:not_counted, it))
+    and ledger.interruptions == judged.sum(it => time_in(:interruptions, it))
+}
+
+spec type Line = steps | chores | not_counted | interruptions
+
+// The time that one reading gives to one line.
+spec fn time_in(line: Line, judged: Judged) -> Int {
+  own_line: Line = match (judged.reading.activity, judged.verdict) {
+    (:interruption, _) => :interruptions
+    (:step(_), :counted) => :steps
+    (:chore(_), :counted) => :chores
+    else => :not_counted
+  }
+
+  if line == own_line { judged.reading.time } else { 0 }
+}
+
 pub fn ledger_of(study: Study) -> Ledger {
   claim result.total() == study.tape.observed()
+  claim has_each_in_its_line(result, judge(study))
 
   var ledger = Ledger {}
   for at, it in judge(study) {
     invariant ledger.total() == study.tape.readings[..at].sum(reading => reading.time)
+    invariant has_each_in_its_line(ledger, judge(study)[..at])
 
     match it.verdict {
       :counted if it.reading.is_step() => ledger.steps += it.reading.time

@@ -55,3 +55,11 @@ test "the ledger has a place for every second" {
   expect ledger_of(study)
     == Ledger { steps: 400, chores: 3000, not_counted: 700, interruptions: 6000 }
 }
+
+// Only a file that was edited can do this.
+test "a chore's reading doesn't count once its task has become a step" {
+  var study = timed([(1, :chore(4)), (30, :tap)])
+  study.job.change_task(4, it => it.kind = :step)
+  expect verdicts(study) == [:under_way, :removed]
+  expect ledger_of(study) == Ledger { not_counted: 3100 }
+}
