@@ -15,7 +15,12 @@ pub const fewest_chore_readings = 3
 pub data Evidence { task: Task, spread: Spread?, tolerance: F64 = 0.0, needed: Int }
 
 pub fn Evidence.count(self) -> Int { @spread?.count else 0 }
-pub fn Evidence.more(self) -> Int { max(0, @needed - @count()) }
+
+pub fn Evidence.more(self) -> Int {
+  claim if @count() >= @needed { result == 0 } else { @count() + result == @needed }
+
+  max(0, @needed - @count())
+}
 
 // `evidence` has the steps in order, and then the chores.
 pub data Findings { judged: List<Judged>, standard: Standard, evidence: List<Evidence> }
@@ -28,10 +33,15 @@ pub fn findings_of(study: Study) -> Findings {
   claim result.evidence.size == result.standard.shares.size
   claim every at, share in result.standard.shares { describes(result.evidence[at], share) }
 
+  // A row says "Enough" just when its task has enough readings.
+  claim every at, share in result.standard.shares {
+    (result.evidence[at].count() >= result.evidence[at].needed)
+      == has_enough(share, study.job, average_cycle(result.standard))
+  }
+
   judged = judge(study)
   standard = standard_of(study.job, judged)
-  steps = standard.shares.filter(it => it.task.is_step())
-  cycle_time = steps.sum(it => spread_of(it.times)?.mean else 0.0)
+  cycle_time = average_cycle(standard)
   evidence = standard.shares.map(it => evidence_of(it, study.job, cycle_time))
   Findings { judged, standard, evidence }
 }
@@ -40,6 +50,37 @@ spec fn describes(evidence: Evidence, share: Share) -> Bool {
   evidence.task == share.task
     and evidence.count() == share.times.size
     and identical(evidence.spread, spread_of(share.times))
+}
+
+// A step needs 5 readings, and a margin within the job's percentage of its average. A chore needs
+// 3, and a margin within that percentage of its own time and that of the cycles that share it.
+spec fn has_enough(share: Share, job: Job, cycle_time: F64) -> Bool {
+  spread = spread_of(share.times) else return false
+  (fewest, whole) = match share.task.kind {
+    :step => (5, spread.mean)
+    :chore(once_per) => (3, spread.mean + cycle_time * F64(once_per) / F64(job.pieces_per_cycle))
+  }
+
+  share.times.size >= fewest and spread.is_close_enough(whole * F64(job.precision) / 100.0)
+}
+
+// The prover can't compare two sums of floats, so the claims take this as given, and it's tested.
+fn average_cycle(standard: Standard) -> F64 {
+  standard.shares.filter(it => it.task.is_step()).sum(it => spread_of(it.times)?.mean else 0.0)
+}
+
+pub proof fn trusted_when_every_task_has_enough(study: Study, findings: Findings) {
+  spec standard = findings.standard
+
+  require findings_of(study) returns _ and identical(findings_of(study), findings)
+
+  claim findings.is_trusted()
+    == (not study.job.steps().is_empty()
+      and every share in standard.shares { has_enough(share, study.job, average_cycle(standard)) })
+
+  // A trusted standard never leaves out a task's time, or comes with advice to watch more cycles.
+  claim if findings.is_trusted() { standard.shares.all(it => not it.times.is_empty()) }
+  claim if findings.is_trusted() { findings.cycles_to_watch() == 0 }
 }
 
 // Every time in an average is that of a whole reading, with a true tap at each end.
@@ -96,6 +137,7 @@ pub proof fn every_counted_reading_is_averaged(study: Study, findings: Findings,
 // and matters less, so its margin is measured against the whole time of the pieces that it serves.
 fn evidence_of(share: Share, job: Job, cycle_time: F64) -> Evidence {
   claim describes(result, share)
+  claim (result.count() >= result.needed) == has_enough(share, job, cycle_time)
 
   task = share.task
   fewest = if task.is_step() { fewest_step_readings } else { fewest_chore_readings }
@@ -121,6 +163,9 @@ pub fn Findings.cycles_to_watch(self) -> Int {
 }
 
 pub fn Findings.is_trusted(self) -> Bool {
+  claim result
+    == (@standard.covers_every_step() and every it in @evidence { it.count() >= it.needed })
+
   @standard.covers_every_step() and @evidence.all(it => it.more() == 0)
 }
 

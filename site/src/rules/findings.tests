@@ -34,3 +34,12 @@ test "a chore needs more readings only if its spread would show in the time per 
   expect more(watched([10], [52, 60, 68]))[3] == 0  // Its margin is 19.9 seconds.
   expect more(watched([10], [51, 60, 69]))[3] == 1  // Its margin is 22.4 seconds.
 }
+
+// The steps take 17 seconds a cycle, so at four pieces a cycle, twenty take 5 × 17 + 60.
+test "a chore's tolerance goes by the cycles that share it, and a step's by its own average" {
+  var study = watched([9, 11], [50, 70])
+  study.job.pieces_per_cycle = 4
+  study.job.precision = 10
+  study.job.pace = 120
+  expect findings_of(study).evidence.map(it => it.tolerance) == [40.0, 100.0, 30.0, 1450.0]
+}

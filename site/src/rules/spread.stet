@@ -35,13 +35,25 @@ fn Spread.margin_with(self, count: Int) -> F64 {
   student_t(count - 1) * @deviation / F64(count).sqrt()
 }
 
+// Whether the readings all agree, or the margin that the page shows is within `tolerance`.
+pub spec fn Spread.is_close_enough(self, tolerance: F64) -> Bool {
+  @deviation == 0.0 or (@margin() is some(margin) and margin <= tolerance)
+}
+
 // The fewest readings that would bring the margin within `tolerance`, if they varied as these do.
 pub fn Spread.readings_needed(self, tolerance: F64) -> Int {
+  claim if @count >= 2 { (result <= @count) == @is_close_enough(tolerance) }
+
   if @deviation == 0.0 { return 1 }
 
   // The textbook's formula assumes a large sample, so it gives too few, and is a place to start.
   ratio = normal_z * @deviation / tolerance
-  var count = max(2, (ratio * ratio).to_int() else panic("readings that vary have a tolerance"))
+  estimate = max(2, (ratio * ratio).to_int() else panic("readings that vary have a tolerance"))
+
+  // The margin so far decides whether any more are needed, so that rounding can't make the two
+  // disagree.
+  is_enough = @margin() is some(margin) and margin <= tolerance
+  var count = if is_enough { min(estimate, @count) } else { max(estimate, @count + 1) }
   while @margin_with(count) > tolerance { count += 1 }
 
   count

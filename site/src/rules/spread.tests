@@ -1,3 +1,5 @@
+import math { pi }
+
 fn is_close(a: F64, b: F64) -> Bool { (a - b).abs() < 0.001 }
 
 test "the spread of five readings, worked by hand" {
@@ -34,11 +36,34 @@ test "Student's t agrees with the printed tables" {
   expect is_close(student_t(freedom), printed)
 }
 
+// With t = √freedom × tan(angle), the density of the angle goes as its cosine to the freedom - 1.
+fn area_up_to(angle: F64, freedom: Int) -> F64 {
+  width = angle / 2000.0
+  width * List.filled_by(2000, it => ((F64(it) + 0.5) * width).cos().pow(F64(freedom - 1))).sum()
+}
+
+test "Student's t takes in 95% of its distribution" {
+  freedom = each(1..=40)
+  angle = (student_t(freedom) / F64(freedom).sqrt()).atan()
+  share = area_up_to(angle, freedom) / area_up_to(pi / 2.0, freedom)
+  expect (share - 0.95).abs() < 0.0001
+}
+
 test "there are enough readings just when the margin is within the tolerance" (times: List<u16>) {
   spread = spread_of(times.map(it => Centis(it))) else return
   margin = spread.margin() else return
   tolerance = spread.mean * each(0.05, 0.5)
   expect (spread.readings_needed(tolerance) <= spread.count) == (margin <= tolerance)
+}
+
+test "the readings needed are the first number that would be enough" (times: List<u16>) {
+  spread = spread_of(times.map(it => Centis(it))) else return
+  if spread.shortest == spread.longest { return }
+  tolerance = spread.mean * each(0.05, 0.5)
+  var count = 2
+  while (Spread { ..spread, count }.margin() else panic("there are two")) > tolerance { count += 1 }
+
+  expect spread.readings_needed(tolerance) == count
 }
 
 test "a reading is unusual beyond half of the median, either way" {

@@ -84,6 +84,10 @@ fn divide_rounding(numerator: Int, denominator: Int) -> Micros {
 
 // Until every step has been timed, the total would be the time of only part of the job.
 pub fn Standard.covers_every_step(self) -> Bool {
+  spec has_a_step = any it in @shares { it.task.kind is :step }
+  claim result
+    == (has_a_step and every it in @shares { it.task.kind is not :step or it.times.size > 0 })
+
   steps = @shares.filter(it => it.task.is_step())
   not steps.is_empty() and steps.all(it => not it.times.is_empty())
 }
