@@ -26,7 +26,7 @@ pub view Quote(order: Order, standard: Standard) {
       </label>
     </div>
     if standard.covers_every_step() and standard.per_piece > 0 {
-      work = order.seconds_of_work(standard.per_piece).map(it => format.hours_and_minutes(it))
+      work = order.minutes_of_work(standard.per_piece).map(it => format.hours_and_minutes(it))
       cost = order.labor_cost(standard.per_piece).map(it => money_text(it))
       <dl>
         <div>

@@ -1,5 +1,6 @@
 import test_tabs { css }
-import ./driving { enter, eventful_results }
+import ./driving { enter, eventful_results, open_saved }
+import ./rules/samples { timed }
 
 test "an order is quoted at the standard time, rest included" with test_tabs {
   tab = eventful_results()
@@ -10,4 +11,17 @@ test "an order is quoted at the standard time, rest included" with test_tabs {
   expect tab.texts(css(".quote dd")) == ["156.5", "63 h 54 min", "1,181.94"]
   enter(tab, "Labor cost per hour", "")
   expect tab.texts(css(".quote dd")) == ["156.5", "63 h 54 min", "–"]
+}
+
+test "an order and a rate just under their limits are quoted to the cent" with test_tabs {
+  tab = eventful_results()
+  enter(tab, "Pieces in the order", "9999999")
+  enter(tab, "Labor cost per hour", "9999999.99")
+  expect tab.texts(css(".quote dd")) == ["156.5", "63,888 h 53 min", "638,888,824,361.11"]
+}
+
+test "half a cycle gets no quote" with test_tabs {
+  tab = open_saved(timed([(4, :tap), (1, :stop)]))
+  enter(tab, "Pieces in the order", "10000")
+  expect tab.count(css(".quote dd")) == 0
 }

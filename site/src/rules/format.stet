@@ -32,10 +32,9 @@ pub fn per_piece(micros: Int) -> Text {
 expect average(1234.5) == "12.35 s"
 expect per_piece(1_666_667) == "1.67 s" and per_piece(12_340) == "0.0123 s"
 
-// A time in seconds, rounded up to the minute, as "31 h 57 min".
-pub fn hours_and_minutes(total_seconds: Int) -> Text {
-  minutes = total_seconds.ceil_div(60)
+// As "31 h 57 min".
+pub fn hours_and_minutes(minutes: Int) -> Text {
   if minutes < 60 { "{minutes} min" } else { "{(minutes / 60).with_commas()} h {minutes % 60} min" }
 }
 
-expect hours_and_minutes(61) == "2 min" and hours_and_minutes(3599) == "1 h 0 min"
+expect hours_and_minutes(2) == "2 min" and hours_and_minutes(60) == "1 h 0 min"

@@ -14,7 +14,7 @@ pub data Share { task: Task, times: List<Centis>, per_piece: Micros }
 pub data Standard { shares: List<Share>, normal: Micros, rest: Micros, per_piece: Micros }
 
 // Whether `value` is `numerator / denominator`, to the nearest whole number.
-spec fn is_nearest(value: Int, numerator: Int, denominator: Int) -> Bool {
+pub spec fn is_nearest(value: Int, numerator: Int, denominator: Int) -> Bool {
   -denominator <= 2 * (value * denominator - numerator) <= denominator
 }
 
