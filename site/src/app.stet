@@ -5,6 +5,9 @@ import ./home { Home }
 import ./library
 import ./workspace { Workspace }
 
+// Nothing can bring a deleted study back.
+claim before library.delete(_) { dialog.confirm returned true }
+
 view Page() {
   if library.open_study is some(study) {
     <Workspace key={library.open_id} study={study}/>

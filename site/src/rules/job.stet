@@ -80,6 +80,11 @@ pub fn Job.step_after(self, id: Int) -> Task? {
 }
 
 pub fn Job.add(edit self, name: Str, kind: Kind) {
+  // A new task never has the id of another, even a removed one, whose readings it would take over.
+  claim @tasks.last() is some(added)
+    and @tasks == old @tasks + [Task { id: added.id, name, kind }]
+    and every other in old @tasks { other.id != added.id }
+
   id = (@tasks.map(it => it.id).max() else 0) + 1
   @tasks.push(Task { id, name, kind })
 }

@@ -10,6 +10,13 @@ pub fn write_study(take study: Study) -> Text {
 
 // Decoding refuses a tape that breaks its claims, such as one whose times don't add up.
 pub fn read_study(text: Str) -> Study? {
+  // Two tasks with one id would put the same readings into the standard twice.
+  claim if result is some(opened) {
+    every at, task in opened.job.tasks {
+      every earlier in 0..at { opened.job.tasks[earlier].id != task.id }
+    }
+  }
+
   study = try json.try_decode<Study>(text)
   ids = study.job.tasks.map(it => it.id)
   if Set.of(ids).size == ids.size { study } else { none }
