@@ -21,6 +21,7 @@ test "a steady job is trusted once its chore has been timed too" {
   expect tab.is_visible("Keep watching for chores")
   for _ in 0..3 { play(tab, [(0, "1"), (5, "1")]) }
   expect tab.is_visible("You've watched enough")
+  expect tab.is_visible("Every step's average is within ±5%, at 95% confidence.")
 }
 
 test "the example has had a fumble and a missed tap, and can be carried on" {

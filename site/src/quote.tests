@@ -9,6 +9,9 @@ test "an order is quoted at the standard time, rest included" with test_tabs {
   enter(tab, "Labor cost per hour", "18.50")
   tab.reload()
   expect tab.texts(css(".quote dd")) == ["156.5", "63 h 54 min", "1,181.94"]
+  expect tab.texts(css(".quote dt")) == ["Pieces an hour", "Work", "Labor cost"]
+  enter(tab, "Labor cost per hour", "18")
+  expect tab.texts(css(".quote dd"))[2] == "1,150.00"
   enter(tab, "Labor cost per hour", "")
   expect tab.texts(css(".quote dd")) == ["156.5", "63 h 54 min", "–"]
 }

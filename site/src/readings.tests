@@ -1,5 +1,6 @@
 import test_tabs { BrowserTab, css, role }
-import ./driving { eventful_results }
+import ./driving { eventful_results, open_saved }
+import ./rules/samples { after_cycles }
 
 with test_tabs
 
@@ -57,4 +58,15 @@ test "the CSV file has a line for each reading" {
   text = file.text()
   expect file.name == "Mugs.csv" and text.lines().size == 13
   expect text.lines()[6].replace("\"", "") == "6,2,Fill,13.00,Missed tap"
+}
+
+test "the CSV file points out an unusual reading, unless a fumble explains it" {
+  var study = after_cycles([10, 10, 10, 30, 40])
+  study.tape.set_mark(13, :fumble)
+  study.job.counts_fumbles = true
+  tab = open_saved(study)
+  for control in ["Readings", "Download all as CSV"] { tab.click(control) }
+  text = tab.downloads()[0].text().replace("\"", "")
+  expect text.lines()[11] == "11,4,Fill,30.00,Counted, unusual"
+  expect text.lines()[14] == "14,5,Fill,40.00,Counted fumble"
 }

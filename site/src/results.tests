@@ -19,6 +19,18 @@ test "the standard has a twentieth of the chore, and none of what was set aside"
   expect widths.map(it => (it / widths.sum() * 23.0).round()) == [5.0, 11.0, 3.0, 1.0, 3.0]
 }
 
+test "each part of the standard is shown under its own name" {
+  tab = eventful_results()
+  enter(tab, "Allowance for rest", "10")
+  tips = [1, 2, 3, 4, 5].map(
+    it => tab.attribute(css(".standard .bar span:nth-of-type({it})"), "data-tip") else ""
+  )
+  expect tips
+    == ["Fold: 5.00 s", "Fill: 11.00 s", "Tape: 3.00 s", "Fetch cartons: 1.00 s", "Rest: 2.00 s"]
+  expect tab.texts(css(".build-up dt"))
+    == ["Normal time (added before rounding)", "Rest, at 10%", "Standard time per piece"]
+}
+
 test "the pace and the allowance change the standard, and a row's own pace can be cleared" {
   tab = eventful_results()
   enter(tab, "Worker's pace", "120")

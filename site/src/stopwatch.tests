@@ -1,5 +1,5 @@
 import test_tabs { BrowserTab, css, open_tab, wait }
-import ./driving { open_saved, play, set_up_job, start_watch }
+import ./driving { enter, open_saved, play, set_up_job, start_watch }
 import ./rules/samples { timed }
 
 with test_tabs
@@ -111,4 +111,36 @@ test "a tenth chore has a button, though it has no key" {
   tab = open_saved(study)
   for control in ["Stopwatch", "Start the watch", "Chore 10"] { tab.click(control) }
   expect face(tab)[0] == "Chore 10"
+}
+
+test "the number keys go by the order of the chores" {
+  (key, chore) = each(("1", "Fetch cartons"), ("2", "Change roll"), ("3", "Fold"))
+  tab = open_saved(timed([(4, :stop)]))
+  for control in ["Stopwatch", "Start the watch"] { tab.click(control) }
+  tab.press(key)
+  expect face(tab)[0] == chore
+}
+
+test "a step is timed to the hundredth of a second" {
+  tab = start_watch()
+  wait(4370ms)
+  tab.press("space")
+  expect tab.texts(css(".latest b")) == ["4.37 s"]
+}
+
+test "Undo and Redo leave a later change to the job alone" {
+  tab = start_watch()
+  play(tab, [(4, "space")])
+  tab.click("Results")
+  enter(tab, "Allowance for rest", "10")
+  for control in ["Stopwatch", "Undo"] { tab.click(control) }
+  expect face(tab)[0] == "Fold"
+  for control in ["Redo", "Results"] { tab.click(control) }
+  expect tab.value("Allowance for rest") == "10"
+}
+
+test "Undo passes over a key that did nothing" {
+  tab = start_watch()
+  play(tab, [(2, "i"), (1, "f"), (1, "z")])
+  expect face(tab) == ["Fold", "4.0", "Next: Fill"]
 }

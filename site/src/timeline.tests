@@ -7,6 +7,13 @@ with test_tabs
 
 test "the ledger's lines add up to the time observed, even when a step is removed" {
   tab = eventful_results()
+  expect tab.texts(css(".ledger dt")) == [
+    "Steps that count",
+    "Chores that count",
+    "Excluded or unfinished",
+    "Interruptions",
+    "Time observed (1:39)",
+  ]
   expect tab.texts(css(".ledger dd")) == ["38.00 s", "20.00 s", "26.00 s", "15.00 s", "99.00 s"]
   for control in ["Job", "Remove Fill", "Results"] { tab.click(control) }
   expect tab.texts(css(".ledger dd")) == ["16.00 s", "20.00 s", "48.00 s", "15.00 s", "99.00 s"]
