@@ -43,3 +43,11 @@ test "a chore's tolerance goes by the cycles that share it, and a step's by its 
   study.job.pace = 120
   expect findings_of(study).evidence.map(it => it.tolerance) == [40.0, 100.0, 30.0, 1450.0]
 }
+
+test "a long reading isn't unusual if a fumble explains it" {
+  var study = watched([10, 10, 10, 30, 40], [])
+  study.tape.set_mark(13, :fumble)
+  study.job.counts_fumbles = true
+  findings = findings_of(study)
+  expect findings.judged.filter(it => findings.is_unusual(it)).map(it => it.reading.time) == [3000]
+}
