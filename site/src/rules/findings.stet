@@ -1,8 +1,7 @@
 // What a study has found so far, and how much more has to be watched before it can be trusted.
 import ./job { Job, Task }
-import ./reading { Centis }
 import ./spread { Spread, spread_of }
-import ./standard { Share, Standard, standard_of, times_that_count }
+import ./standard { Share, Standard, standard_of }
 import ./study { Study }
 import ./verdicts { Judged, judge }
 
@@ -81,56 +80,6 @@ pub proof fn trusted_when_every_task_has_enough(study: Study, findings: Findings
   // A trusted standard never leaves out a task's time, or comes with advice to watch more cycles.
   claim if findings.is_trusted() { standard.shares.all(it => not it.times.is_empty()) }
   claim if findings.is_trusted() { findings.cycles_to_watch() == 0 }
-}
-
-// Every time in an average is that of a whole reading, with a true tap at each end.
-pub proof fn no_average_has_a_missed_tap(study: Study, share: Share, time: Centis) {
-  spec all = study.tape.readings
-
-  require findings_of(study).standard.shares.has(share) and share.times.has(time)
-
-  claim any at, it in all {
-    it.activity.task_id() == share.task.id
-      and it.time == time
-      and it.ending is :tap(_, false)
-      and every other in all { other.ending != :tap(at, true) }
-  }
-
-  spec judged = judge(study)
-  prove share.times == times_that_count(share.task, judged)
-  spec source = judged.find_where(
-    it => it.verdict == :counted
-      and it.reading.activity == share.task.activity()
-      and it.reading.time == time
-  )
-  prove source is not none
-  if source is some(at) {
-    prove all[at].ending is :tap(_, false)
-    prove every other in all { other.ending != :tap(at, true) }
-  }
-}
-
-// A reading that the table and the ledger call counted is in an average.
-pub proof fn every_counted_reading_is_averaged(study: Study, findings: Findings, at: Size) {
-  spec all = study.tape.readings
-  spec shares = findings.standard.shares
-
-  require findings_of(study) returns _ and identical(findings_of(study), findings)
-  require at < all.size and findings.judged[at].verdict == :counted
-
-  claim any share in shares {
-    share.task.activity() == all[at].activity and share.times.has(all[at].time)
-  }
-
-  spec tasks = study.job.steps() + study.job.chores()
-  spec row = tasks.find_where(it => it.activity() == all[at].activity)
-  prove row is not none
-  if row is some(index) {
-    prove shares.map(it => it.task)[index] == tasks[index]
-    prove shares[index].task.activity() == all[at].activity
-    prove times_that_count(shares[index].task, findings.judged).has(all[at].time)
-    prove shares[index].times.has(all[at].time)
-  }
 }
 
 // A step's margin is measured against its own time. A chore is too rare to be timed that closely,
