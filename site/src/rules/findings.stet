@@ -100,7 +100,12 @@ fn evidence_of(share: Share, job: Job, cycle_time: F64) -> Evidence {
   Evidence { task, spread, tolerance, needed: max(fewest, spread.readings_needed(tolerance)) }
 }
 
-pub fn Findings.steps(self) -> List<Evidence> { @evidence.filter(it => it.task.is_step()) }
+pub fn Findings.steps(self) -> List<Evidence> {
+  claim identical(result, @evidence.filter(it => it.task.kind is :step))
+
+  @evidence.filter(it => it.task.is_step())
+}
+
 pub fn Findings.chores(self) -> List<Evidence> { @evidence.filter(it => not it.task.is_step()) }
 
 // Each cycle gives every step one reading, so the step that's furthest behind decides.
