@@ -33,3 +33,12 @@ test "a double tap is pointed out, and counts until it's left out" {
   tab.click("Leave it out")
   expect tab.texts(css(".meters .count"))[0] == "3 counted" and not tab.is_visible(warning)
 }
+
+test "Space picks a correction from its menu, and doesn't end the step" {
+  tab = start_watch()
+  play(tab, [(4, "space")])
+  tab.press_in("Correct Fold in cycle 1", "enter")
+  tab.press("space")
+  expect tab.texts(css(".doing")) == ["Fill"]
+  expect tab.texts(css(".latest .badge")) == ["Missed tap"]
+}
