@@ -144,3 +144,16 @@ test "Undo passes over a key that did nothing" {
   play(tab, [(2, "i"), (1, "f"), (1, "z")])
   expect face(tab) == ["Fold", "4.0", "Next: Fill"]
 }
+
+test "no key reaches the watch from an open menu or dialog, and the next key after it does" {
+  tab = start_watch()
+  play(tab, [(4, "space"), (1, "space"), (0, "z")])
+  openers: List<Text> = each(["Study"], ["Correct Fold in cycle 1"], ["Study", "Delete…"])
+  for control in openers { tab.press_in(control, "enter") }
+  tab.press("down")  // The Study menu's first item would turn to the results.
+  tab.press(each("space", "f", "i", "m", "s", "z", "y", "1"))
+  tab.press("escape")
+  expect face(tab)[0] == "Fill" and tab.attribute("Fumble", "aria-pressed") == "false"
+  tab.press("space")
+  expect face(tab)[0] == "Tape"
+}
