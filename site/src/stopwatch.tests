@@ -1,6 +1,6 @@
 import test_tabs { BrowserTab, css, open_tab, wait }
 import ./driving { enter, open_saved, play, set_up_job, start_watch }
-import ./rules/samples { timed }
+import ./rules/samples { packing, timed }
 
 with test_tabs
 
@@ -146,8 +146,9 @@ test "Undo passes over a key that did nothing" {
 }
 
 test "no key reaches the watch from an open menu or dialog, and the next key after it does" {
-  tab = start_watch()
-  play(tab, [(4, "space"), (1, "space"), (0, "z")])
+  tab = open_saved(packing())
+  tab.click("Stopwatch")
+  for key in ["space", "space", "space", "z"] { tab.press(key) }
   openers: List<Text> = each(["Study"], ["Correct Fold in cycle 1"], ["Study", "Delete…"])
   for control in openers { tab.press_in(control, "enter") }
   tab.press("down")  // The Study menu's first item would turn to the results.

@@ -1,4 +1,5 @@
 // The frame round an open study, which also hears the stopwatch's keys.
+import browser
 import icons { Icon }
 import widgets/shortcuts
 import widgets/tabs
@@ -25,6 +26,12 @@ fn part_to_open(study: Study) -> Part {
   if study.tape.readings.is_empty() { :job } else { :results }
 }
 
+// An open menu keeps letters to itself, but lets Space through, which should pick its item.
+fn is_in_menu(key: KeyEvent) -> Bool {
+  target = browser.event_of(key.handle)?.target?.as<Element>() else return false
+  target.closest("[role=menu]") is not none
+}
+
 pub view Workspace(study: Study) {
   var part = part_to_open(study)
   var listener = shortcuts.Listener()
@@ -32,7 +39,7 @@ pub view Workspace(study: Study) {
   live findings = findings_of(study)
 
   fn hear(key: KeyEvent) {
-    if @part != :stopwatch { return }
+    if @part != :stopwatch or is_in_menu(key) { return }
 
     // The observer's eyes are on the work, so a stray Shift mustn't cost a tap.
     control =
