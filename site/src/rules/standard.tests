@@ -36,3 +36,12 @@ test "there's no standard until every step has a reading that counts" {
 }
 
 expect time_per_piece([100, 100, 300], 100, 1) == 1_666_667
+
+// The worker fetches cartons for 10 seconds, changes the roll for 7, and fetches for 20 more.
+test "one trip is one reading, though another chore was begun and interrupted in the middle" {
+  study = timed([
+    (1, :chore(4)), (10, :interruption), (5, :chore(5)), (7, :interruption), (5, :chore(4)),
+    (20, :chore(4)), (0, :tap), (0, :tap),
+  ])
+  expect standard(study).shares[3].times == [3000]
+}
