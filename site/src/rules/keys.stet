@@ -130,6 +130,14 @@ pub proof fn keys_do_what_they_say(
 
   claim if press is :chore(id) and held.activity != :chore(id) { timing == Activity.chore(id) }
 
+  // No key begins work that's already under way, which would count it as two short readings.
+  claim every at, it in after.tape.readings {
+    at < study.tape.readings.size or every other in 0..at {
+      after.tape.readings[other].ending is not :open
+        or after.tape.readings[other].activity != it.activity
+    }
+  }
+
   // While the job has a step, only Stop stops the watch, so no work goes untimed.
   claim if not study.job.steps().is_empty() { (timing is none) == (press is :stop) }
 
