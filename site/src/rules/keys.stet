@@ -4,16 +4,19 @@ import ./study { Press, Study }
 import ./tape { Tape }
 
 // No key changes what an earlier reading was of, or touches one that's over. Only the reading in
-// hand can get a new mark, and only the Missed tap key can say that its end was missed.
+// hand can get a new mark, unless a chore's key ends one that was waiting. Only the Missed tap key
+// can say that an end was missed.
 pub spec fn keeps_earlier_readings(before: Tape, after: Tape, press: Press, now: Centis) -> Bool {
   before.readings.size <= after.readings.size and every at, was in before.readings {
     it = after.readings[at]
     is_held = before.in_hand() == at
+    is_passed_over = press is :chore(_) and was.ending is :open and it.ending is not :open
+    other_mark: Mark = if is_passed_over { :left_out } else { was.mark }
     it.activity == was.activity
       and it.cycle == was.cycle
       and (was.ending is :open or it == was)
       and it.mark
-        == (if is_held { mark_after(was, press, now < before.last_key_at) } else { was.mark })
+        == (if is_held { mark_after(was, press, now < before.last_key_at) } else { other_mark })
       and ((is_held and press is :missed_tap)
         or (it.ending is :tap(_, true)) == (was.ending is :tap(_, true)))
   }
@@ -35,6 +38,7 @@ spec type Move =
   | break_in(Activity)
   | go_on(Activity, is_new_cycle: Bool)
   | go_back
+  | return_to(Size)
   | stop
 
 spec fn move_for(study: Study, press: Press) -> Move {
@@ -56,9 +60,10 @@ spec fn move_for(study: Study, press: Press) -> Move {
     (:interruption, :interruption) => :go_back
     (:interruption, _) => :break_in(:interruption)
     (:chore(id), :step(_)) => :break_in(:chore(id))
-    (:chore(id), in_hand) => {
-      is_waiting = study.tape.waiting() is some(at) and all[at].activity == :chore(id)
-      if in_hand == :chore(id) or is_waiting { :go_back } else { :go_on(:chore(id), false) }
+    (:chore(id), in_hand) if in_hand == :chore(id) => :go_back
+    (:chore(id), _) => {
+      waiting = all.find_last_where(it => it.ending is :open and it.activity == :chore(id))
+      if waiting is some(at) { :return_to(at) } else { :go_on(:chore(id), false) }
     }
   }
 }
@@ -81,6 +86,12 @@ pub spec fn does_its_job(study: Study, after: Tape, press: Press) -> Bool {
       and before.waiting() is some(next)
       and ends_only(before, after, held, :tap(next, is_missed))
       and after.in_hand() == next
+    (:return_to(chore), some(held)) => after.readings.size == size
+      and after.in_hand() == chore
+      and every at, was in before.readings {
+        is_ended = chore < at <= held and was.ending is :open
+        after.readings[at].ending == if is_ended { :tap(chore, false) } else { was.ending }
+      }
     (:stop, _) => after.readings.size == size and every at, was in before.readings {
       was.ending is not :open or after.readings[at].ending is :stopped
     }

@@ -91,8 +91,10 @@ fn Study.press_chore(edit self, in_hand: Reading, id: Int, now: Centis) {
 
   if in_hand.is_step() {
     @tape.step_aside(:chore(id), now)
-  } else if in_hand.activity == :chore(id) or @up_next() == Activity.chore(id) {
+  } else if in_hand.activity == :chore(id) {
     @tape.resume(false, now)
+  } else if @tape.find_open(:chore(id)) is some(waiting) {
+    @tape.return_to(waiting, now)
   } else {
     @tape.switch_to_chore(id, now)
   }

@@ -1,7 +1,7 @@
 // The tape is the record of all that the watch has timed. The watch never rests between readings:
 // each key first gives the time since the last key to the reading in hand, so none can go astray.
 import json { Json }
-import ./reading { Activity, Centis, Mark, Reading }
+import ./reading { Activity, Centis, Ending, Mark, Reading }
 
 // The readings are in the order that they began. A step stays open while a chore or an interruption
 // is timed, and the latest open reading is the one in hand.
@@ -100,6 +100,11 @@ pub fn Tape.waiting(self) -> Size? {
   @readings[..try @in_hand()].find_last_where(it => it.is_open())
 }
 
+// The position of an activity's reading, if it's in hand or waiting.
+pub fn Tape.find_open(self, activity: Activity) -> Size? {
+  @readings.find_last_where(it => it.is_open() and it.activity == activity)
+}
+
 pub fn Tape.is_running(self) -> Bool { @in_hand() is not none }
 
 // The time that has run on the watch, and that no reading has been given yet.
@@ -144,6 +149,49 @@ pub fn Tape.resume(edit self, is_missed: Bool, now: Centis) {
   at = @catch_up(now) else return
   if @readings[at].is_step() { return }
   @readings[at].ending = if @waiting() is some(next) { :tap(next, is_missed) } else { :stopped }
+}
+
+// Ends the chore or the interruption in hand, and goes back to a chore that's waiting. Any chore
+// that's passed over on the way was never seen to finish, so it's left out.
+pub fn Tape.return_to(edit self, chore: Size, now: Centis) {
+  proved require @in_hand() is some(held) and chore < held
+  proved require @readings[chore].is_chore() and @readings[chore].is_open()
+  claim @observed() == old @observed() + old @since_last_key(now)
+
+  at = @catch_up(now) else return
+  spec before = @readings
+  @readings = List.filled_by(@readings.size, position => {
+    it = @readings[position]
+    if position <= chore or not it.is_open() { return it }
+    Reading {
+      ..it,
+      ending: :tap(chore, false),
+      mark: if position == at { it.mark } else { :left_out },
+    }
+  })
+
+  prove every position in 0..@readings.size { leads_to_what_took_over(@readings, position) } by {
+    returning_keeps_taps(before, @readings, chore, position)
+  }
+}
+
+proof fn returning_keeps_taps(before: [Reading], after: [Reading], chore: Size, at: Size) {
+  require chore < before.size and at < before.size and after.size == before.size
+  require before[chore].is_chore() and before[chore].is_open() and is_still_waiting(before, chore)
+  require has_no_step(before, chore, before.size)
+  require every other in 0..before.size { leads_to_what_took_over(before, other) }
+  require every other, was in before {
+    ending: Ending = if other > chore and was.is_open() { :tap(chore, false) } else { was.ending }
+    after[other].activity == was.activity and after[other].ending == ending
+  }
+
+  claim leads_to_what_took_over(after, at)
+
+  if at > chore and before[at].is_open() {
+    prove broke_into(after, at, chore)
+  } else if not before[at].is_step() and before[at].ending is :tap(next, _) {
+    if next < at { prove broke_into(after, at, next) } else { prove gave_way_to(after, at, next) }
+  }
 }
 
 // Ends the chore or the interruption in hand, and goes straight on to a chore.

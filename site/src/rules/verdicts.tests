@@ -35,6 +35,16 @@ test "a tap that's missed between two chores spoils both, and not the step that 
   expect verdicts(study) == [:counted, :missed_tap, :missed_tap, :under_way]
 }
 
+test "a chore that's passed over is left out, and the tap leads to the chore that took over" {
+  var study = timed([
+    (1, :chore(4)), (10, :interruption), (5, :chore(5)), (7, :interruption), (5, :chore(4)),
+    (20, :tap),
+  ])
+  expect verdicts(study) == [:under_way, :counted, :interruption, :left_out, :interruption]
+  study.tape.set_missed(4, true)
+  expect verdicts(study)[1] == :missed_tap
+}
+
 test "a step between two missed taps stays out until both are taken back" {
   var study = timed([(15, :missed_tap), (0, :missed_tap), (1, :tap), (1, :stop)])
   study.tape.set_missed(0, false)
