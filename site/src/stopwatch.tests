@@ -158,3 +158,9 @@ test "no key reaches the watch from an open menu or dialog, and the next key aft
   tab.press("space")
   expect face(tab)[0] == "Tape"
 }
+
+test "a chore's key is heard while Shift is held" {
+  tab = start_watch()
+  tab.press("shift+1")
+  expect face(tab)[0] == "Fetch cartons"
+}
