@@ -164,3 +164,21 @@ test "a chore's key is heard while Shift is held" {
   tab.press("shift+1")
   expect face(tab)[0] == "Fetch cartons"
 }
+
+// The job has nine chores, and there's a tap to undo and another to redo.
+fn screen_after(key: Str) -> Text {
+  var study = packing()
+  for number in 3..=9 { study.job.add("Chore {number}", :chore(50)) }
+  tab = open_saved(study)
+  tab.click("Stopwatch")
+  for earlier in ["space", "space", "z"] { tab.press(earlier) }
+  before = tab.screen()
+  tab.press(key)
+  expect tab.screen() != before
+  tab.screen()
+}
+
+test "every key does something, and does the same with Shift" {
+  key = each("space", "f", "i", "m", "s", "z", "y", "1", "2", "3", "4", "5", "6", "7", "8", "9")
+  expect screen_after("shift+{key}") == screen_after(key)
+}
