@@ -40,10 +40,7 @@ pub view Workspace(study: Study) {
 
   fn hear(key: KeyEvent) {
     if @part != :stopwatch or is_in_menu(key) { return }
-
-    // The observer's eyes are on the work, so a stray Shift mustn't cost a tap.
-    control =
-      @listener.press(KeyEvent { ..key, shift: false }, watch.commands_for(study)) else return
+    control = @listener.press(watch.as_meant(key), watch.commands_for(study)) else return
     @is_watch_key_down = true
 
     // A key that's held down would otherwise race through the steps.
