@@ -1,5 +1,5 @@
-import test_tabs { BrowserTab, css, open_tab }
-import ./driving { add_step, enter, set_up_job }
+import test_tabs { BrowserTab, css, open_tab, wait }
+import ./driving { add_step, enter, eventful_results, set_up_job }
 
 with test_tabs
 
@@ -54,4 +54,12 @@ test "a step that's typed and not added isn't left behind unnoticed" {
   tab.click("Go to the stopwatch")
   expect tab.is_visible("“Label” hasn't been added yet. Add it or clear it.")
   expect tab.value("New step") == "Label"
+}
+
+test "a step's readings aren't lost when the notice of its removal goes" {
+  tab = eventful_results()
+  for control in ["Job", "Remove Fill"] { tab.click(control) }
+  wait(15s)
+  for control in ["Put back Fill", "Results"] { tab.click(control) }
+  expect tab.is_visible("23.00 s per piece")
 }
