@@ -63,3 +63,21 @@ test "a step's readings aren't lost when the notice of its removal goes" {
   for control in ["Put back Fill", "Results"] { tab.click(control) }
   expect tab.is_visible("23.00 s per piece")
 }
+
+test "whichever timed tasks are removed, a later visit can get the same results back" {
+  names: List<Text> = ["Fold", "Fill", "Tape", "Fetch cartons"]
+  var removed = List<Text>()
+  for name in names {
+    if each(false, true) { removed.push(name) }
+  }
+
+  tab = eventful_results()
+  results = tab.texts(css(".card"))
+  tab.click("Job")
+  for name in removed { tab.press_in("Remove {name}", "enter") }
+  tab.reload()
+  tab.click("Job")
+  for name in removed { tab.press_in("Put back {name}", "enter") }
+  tab.click("Results")
+  expect tab.texts(css(".card")) == results
+}
