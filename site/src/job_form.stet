@@ -41,6 +41,7 @@ pub view JobForm(study: Study, on.done) {
     <div class="pair">
       <Steps job={study.job} name={edit @new_step}/><Chores job={study.job} name={edit @new_chore}/>
     </div>
+    <RemovedTasks study={study}/>
     <div class="row">
       <button class="primary end" disabled={study.job.steps().is_empty()} on.click={finish()}>
         "Go to the stopwatch" <Icon name={icons.arrow_right}/>
@@ -123,6 +124,33 @@ view Chores(job: Job, edit name: Text) {
       <button>"Add chore"</button>
     </form>
   </section>
+}
+
+// A task with no readings can just be added again, so it isn't listed.
+view RemovedTasks(study: Study) {
+  live removed = study.job.tasks.filter(
+    task => task.is_removed and study.tape.readings.any(it => it.activity == task.activity())
+  )
+
+  if not @removed.is_empty() {
+    <section class="card stack">
+      <hgroup>
+        <h2>"Removed from the job"</h2>
+        <p>"These have readings, which will count again if you put them back."</p>
+      </hgroup>
+      for task in @removed {
+        <div class="task">
+          <button
+            aria-label="Put back {task.name}"
+            on.click={library.change_task(task.id, it => it.is_removed = false)}
+          >
+            "Put back"
+          </button>
+          <span>{task.name}</span>
+        </div>
+      }
+    </section>
+  }
 }
 
 view TaskFields(job: Job, task: Task) {

@@ -32,7 +32,7 @@ test "blank names and impossible counts are turned down" {
 test "a removed step can be put back in its place" {
   tab = set_up_job()
   tab.click("Remove Fill")
-  expect step_names(tab) == ["Fold", "Tape"]
+  expect step_names(tab) == ["Fold", "Tape"] and not tab.is_visible("Put back Fill")
   tab.click("Put it back")
   expect step_names(tab) == ["Fold", "Fill", "Tape"]
 }
