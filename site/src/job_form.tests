@@ -81,3 +81,10 @@ test "whichever timed tasks are removed, a later visit can get the same results 
   tab.click("Results")
   expect tab.texts(css(".card")) == results
 }
+
+test "a chore that's typed and not added isn't lost on the way to the Stopwatch tab" {
+  tab = set_up_job()
+  tab.type("New chore", "Sweep")
+  for control in ["Stopwatch", "Job"] { tab.click(control) }
+  expect tab.value("New chore") == "Sweep"
+}
