@@ -88,3 +88,18 @@ test "a chore that's typed and not added isn't lost on the way to the Stopwatch 
   for control in ["Stopwatch", "Job"] { tab.click(control) }
   expect tab.value("New chore") == "Sweep"
 }
+
+test "however Job is left for another part, what's typed is pointed out and can still be added" {
+  (field, button) = each(("New step", "Add step"), ("New chore", "Add chore"))
+  way_out: List<Text> =
+    each(["Stopwatch"], ["Results"], ["Readings"], ["Study", "Print the results"])
+  tab = eventful_results()
+  tab.click("Job")
+  tab.type("Pieces per new chore", "50")
+  tab.type(field, "Sweep")
+  warning = "“Sweep” is typed under Job, but hasn't been added yet."
+  for control in way_out { tab.click(control) }
+  expect tab.is_visible(warning)
+  for control in ["Job", button, "Stopwatch"] { tab.click(control) }
+  expect tab.texts(css(".meters .name")).has("Sweep") and not tab.is_visible(warning)
+}
