@@ -7,13 +7,17 @@ import ./library { change_job }
 import ./rules/job { Job, Pieces, Task }
 import ./rules/study { Study }
 
-pub view JobForm(study: Study, on.done) {
-  var new_step = ""
-  var new_chore = ""
+// What has been typed for a new step and a new chore, and not yet added.
+pub data Draft { step: Text = "", chore: Text = "", once_per: Pieces? = none }
 
+pub fn Draft.left_over(self) -> Text? {
+  if not @step.is_blank() { return @step }
+  if @chore.is_blank() { none } else { @chore }
+}
+
+pub view JobForm(study: Study, edit draft: Draft, on.done) {
   fn finish() {
-    left_over = if @new_step.is_blank() { @new_chore } else { @new_step }
-    if left_over.is_blank() { return on.done() }
+    left_over = @draft.left_over() else return on.done()
     toasts.show("“{left_over}” hasn't been added yet. Add it or clear it.", kind: :warning)
   }
 
@@ -39,7 +43,8 @@ pub view JobForm(study: Study, on.done) {
       </label>
     </section>
     <div class="pair">
-      <Steps job={study.job} name={edit @new_step}/><Chores job={study.job} name={edit @new_chore}/>
+      <Steps job={study.job} name={edit @draft.step}/>
+      <Chores job={study.job} name={edit @draft.chore} once_per={edit @draft.once_per}/>
     </div>
     <RemovedTasks study={study}/>
     <div class="row">
@@ -83,9 +88,7 @@ view Steps(job: Job, edit name: Text) {
   </section>
 }
 
-view Chores(job: Job, edit name: Text) {
-  var once_per: Pieces? = none
-
+view Chores(job: Job, edit name: Text, edit once_per: Pieces?) {
   fn add() {
     pieces = @once_per else return
     if @name.is_blank() { return }

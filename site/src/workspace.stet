@@ -3,7 +3,7 @@ import browser
 import icons { Icon }
 import widgets/shortcuts
 import widgets/tabs
-import ./job_form { JobForm }
+import ./job_form { Draft, JobForm }
 import ./progress { Advice, Meters }
 import ./reading_parts { LatestReadings }
 import ./readings { Readings }
@@ -34,6 +34,7 @@ fn is_in_menu(key: KeyEvent) -> Bool {
 
 pub view Workspace(study: Study) {
   var part = part_to_open(study)
+  var draft = Draft {}
   var listener = shortcuts.Listener()
   var is_watch_key_down = false
   live findings = findings_of(study)
@@ -85,9 +86,12 @@ pub view Workspace(study: Study) {
         </span>
       </p>
     }
+    if @part != :job and @draft.left_over() is some(name) {
+      <p class="alert warning">"“{name}” is typed under Job, but hasn't been added yet."</p>
+    }
     <tabs.Panel id="parts" class="stack">
       match @part {
-        :job => <JobForm study={study} on.done={@part = :stopwatch}/>
+        :job => <JobForm study={study} draft={edit @draft} on.done={@part = :stopwatch}/>
         :stopwatch => <Timing study={study} findings={@findings}/>
         :results => <Results study={study} findings={@findings}/>
         :readings => <Readings study={study} findings={@findings}/>
