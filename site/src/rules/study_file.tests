@@ -1,4 +1,5 @@
 import ./example { example_study }
+import ./order { Order }
 import ./samples { timed }
 import ./study { Press }
 
@@ -46,4 +47,15 @@ test "a file is refused if its chore has no step to go back to" {
   (before, some(after)) = text.cut_text(`"open"`) else panic("the step is open")
   expect read_study(text) is not none
   expect read_study("{before}\"stopped\"{after}") is none
+}
+
+test "a file is refused if any of its fields' names is damaged" {
+  var study = timed([(4, :fumble), (1, :tap)])
+  study.job.change_task(1, it => it.pace = 120)
+  study.order = Order { pieces: 5000, hourly_rate: 18.50 }
+  text = write_study(study)
+  expect read_study(text) is not none
+  for at in 0..text.size {
+    if text[at..].starts_with(`":`) { expect read_study("{text[..at]}x{text[at..]}") is none }
+  }
 }
