@@ -8,7 +8,8 @@ pub fn write_study(take study: Study) -> Text {
   json.encode(study)
 }
 
-// Decoding refuses a tape that breaks its claims, such as one whose times don't add up.
+// Decoding refuses a field that a study doesn't have, and a tape that breaks its claims, such as
+// one whose times don't add up.
 pub fn read_study(text: Str) -> Study? {
   // Two tasks with one id would put the same readings into the standard twice.
   claim if result is some(opened) {
@@ -17,7 +18,7 @@ pub fn read_study(text: Str) -> Study? {
     }
   }
 
-  study = try json.try_decode<Study>(text)
+  study = json.decode_saved<Study>(text) catch _ { return none }
   ids = study.job.tasks.map(it => it.id)
   if Set.of(ids).size == ids.size { study } else { none }
 }
