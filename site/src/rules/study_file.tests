@@ -59,3 +59,8 @@ test "a file is refused if any of its fields' names is damaged" {
     if text[at..].starts_with(`":`) { expect read_study("{text[..at]}x{text[at..]}") is none }
   }
 }
+
+test "a file is refused if its last id leaves no room for another task" {
+  text = write_study(timed([(4, :stop)]))
+  expect read_study(text.replace(`"id":5`, "\"id\":{Int.max_value()}")) is none
+}
