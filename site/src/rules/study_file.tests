@@ -1,4 +1,5 @@
 import ./example { example_study }
+import ./findings { findings_of }
 import ./order { Order }
 import ./samples { timed }
 import ./study { Press }
@@ -63,4 +64,18 @@ test "a file is refused if any of its fields' names is damaged" {
 test "a file is refused if its last id leaves no room for another task" {
   text = write_study(timed([(4, :stop)]))
   expect read_study(text.replace(`"id":5`, "\"id\":{Int.max_value()}")) is none
+}
+
+test "whatever its ids, cycles and counts, a file that opens can be carried on" {
+  text = write_study(timed([(4, :stop)]))
+  (field, was) = each(("id", 5), ("step", 1), ("cycle", 1), ("chore", 20), ("pieces_per_cycle", 1))
+  number = each(Int.min_value(), -1, 0, 1, 10_000_000, 1 << 56, Int.max_value())
+  good = "\"{field}\":{was}"
+  expect text.contains(good)
+
+  var study = read_study(text.replace(good, "\"{field}\":{number}")) else return
+  study.job.add("Label", :step)
+  for second in 0..=4 { study.press(:tap, second * 100) }
+  expect findings_of(study).standard.covers_every_step()
+  expect read_study(write_study(study)) is not none
 }
