@@ -20,5 +20,11 @@ pub fn read_study(text: Str) -> Study? {
 
   study = json.decode_saved<Study>(text) catch _ { return none }
   ids = study.job.tasks.map(it => it.id)
-  if Set.of(ids).size == ids.size { study } else { none }
+  if Set.of(ids).size != ids.size { return none }
+
+  // The page counts ids and cycles up from 1, and a far larger one would leave no room for the
+  // next.
+  readings = study.tape.readings
+  if ids.any(it => it > ids.size) or readings.any(it => it.cycle > readings.size) { return none }
+  study
 }
