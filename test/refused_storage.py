@@ -74,5 +74,8 @@ if not CHROMIUM:
     Path(os.environ["SKIP_FILE"]).write_text("Chromium wasn't found.")
     sys.exit()
 
-warnings = warnings_at("/?study=mugs", "IDBFactory.prototype.open")
-assert warnings == [REFUSED], warnings
+# Wherever a read fails, the page says so, and never that there's no such study.
+for call in ["IDBFactory.prototype.open", "IDBDatabase.prototype.transaction"]:
+    for address in ["/", "/?study=mugs"]:
+        warnings = warnings_at(address, call)
+        assert warnings == [REFUSED], (call, address, warnings)
