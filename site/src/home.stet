@@ -14,7 +14,11 @@ pub view Home() {
   <main class="page">
     <title>"Work Cycle Stopwatch"</title>
     <p class="wordmark"><Icon name={icons.timer}/>"Work Cycle Stopwatch"</p>
-    if not library.open_id.is_empty() {
+    if library.is_unavailable {
+      <p class="alert warning">
+        "This browser wouldn't read your saved studies. They may still be there, so try reloading."
+      </p>
+    } else if not library.open_id.is_empty() {
       <p class="alert warning">"That study isn't saved in this browser."</p>
     }
     if library.unreadable > 0 {

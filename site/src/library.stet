@@ -21,6 +21,7 @@ task forget_other_studies {
 }
 
 pub live is_loading = @saved.is_loading
+pub live is_unavailable = @saved.is_unavailable
 pub live studies = @saved.all
 pub live unreadable = @saved.unreadable.size
 pub live open_id = router.query("study") else ""
