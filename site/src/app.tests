@@ -22,3 +22,11 @@ test "nothing that's clicked or typed at random breaks the page" {
   tab.click(each("Job", "Stopwatch", "Results", "Readings"))
   tab.run_random_steps(40)
 }
+
+test "the example's results fit a sheet of paper" {
+  tab = open_tab("/")
+  tab.click("Try the example")
+  tab.resize(680, 1000)  // This is A4, with margins of 15 mm.
+  tab.set_printing(true)
+  expect not tab.overflows_horizontally(css("html, .card"))
+}
