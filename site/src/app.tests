@@ -1,5 +1,6 @@
 import test_tabs { css, open_tab }
-import ./driving { eventful_results }
+import ./driving { eventful_results, open_saved }
+import ./rules/example { example_study }
 
 with test_tabs
 
@@ -29,4 +30,16 @@ test "the example's results fit a sheet of paper" {
   tab.resize(680, 1000)  // This is A4, with margins of 15 mm.
   tab.set_printing(true)
   expect not tab.overflows_horizontally(css("html, .card"))
+}
+
+test "with names of any length, the results fit paper and a phone" {
+  (width, is_printing) = each((680, true), (360, false))
+  letters = each(12, 30, 60)
+  var study = example_study(Moment.epoch())
+  for edit task in study.job.tasks { task.name = "{"x".repeat(letters)} {task.id}" }
+
+  tab = open_saved(study)
+  tab.resize(width, 1000)
+  tab.set_printing(is_printing)
+  expect tab.is_visible("Standard time") and not tab.overflows_horizontally(css("html, .card"))
 }
