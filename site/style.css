@@ -25,6 +25,9 @@ html, body {
 /* Gaps space the page, in place of the margins that the look gives to prose. */
 :where(.page) :where(h1, h2, p, ul, dl, figure) { margin: 0 }
 
+/* A task's name may be one long word, such as a part's number. */
+.page :is(p, li, .wrap) { overflow-wrap: anywhere }
+
 .card { min-width: 0 }
 .card hgroup p { max-width: 48rem }
 

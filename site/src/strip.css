@@ -34,3 +34,8 @@ circle.excluded {
   height: 14px;
   margin-inline-end: 0.35rem;
 }
+
+/* Paper can't scroll, so the strip gives up its room to the figures. */
+@media print {
+  .strip { min-width: 4rem }
+}
