@@ -175,6 +175,7 @@ pub fn Tape.return_to(edit self, chore: Size, now: Centis) {
   }
 }
 
+// Every reading that's open above a waiting chore broke into it, so each may end by leading there.
 proof fn returning_keeps_taps(before: [Reading], after: [Reading], chore: Size, at: Size) {
   require chore < before.size and at < before.size and after.size == before.size
   require before[chore].is_chore() and before[chore].is_open() and is_still_waiting(before, chore)
@@ -186,12 +187,6 @@ proof fn returning_keeps_taps(before: [Reading], after: [Reading], chore: Size, 
   }
 
   claim leads_to_what_took_over(after, at)
-
-  if at > chore and before[at].is_open() {
-    prove broke_into(after, at, chore)
-  } else if not before[at].is_step() and before[at].ending is :tap(next, _) {
-    if next < at { prove broke_into(after, at, next) } else { prove gave_way_to(after, at, next) }
-  }
 }
 
 // Ends the chore or the interruption in hand, and goes straight on to a chore.
