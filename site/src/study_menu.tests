@@ -65,3 +65,12 @@ test "printing turns to the results" {
   choose(tab, "Print the results")
   expect tab.is_visible("Standard time")
 }
+
+test "deleting a study leaves the others" {
+  tab = eventful_results()
+  choose(tab, "New study of this job")
+  choose(tab, "Delete…")
+  tab.click("Delete")
+  tab.reload()
+  expect tab.texts(css(".studies a")) == ["Mugs"]
+}

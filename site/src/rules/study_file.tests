@@ -79,3 +79,21 @@ test "whatever its ids, cycles and counts, a file that opens can be carried on" 
   expect findings_of(study).standard.covers_every_step()
   expect read_study(write_study(study)) is not none
 }
+
+// The other tests read what today's code writes, and so wouldn't notice a field that's renamed.
+test "a file that someone has already saved still opens" {
+  text = [
+    `{"name":"Mugs","created":"2027-01-08T09:00:00.000Z","job":{"tasks":[`,
+    `{"id":1,"name":"Fold","kind":"step","pace":120,"is_removed":false},`,
+    `{"id":2,"name":"Fetch","kind":{"chore":20},"is_removed":false}],`,
+    `"pieces_per_cycle":1,"pace":100,"allowance":10,"precision":5,"counts_fumbles":true},`,
+    `"tape":{"readings":[`,
+    `{"activity":{"step":1},"cycle":1,"time":500,"ending":{"tap":[2,false]},"mark":"fumble"},`,
+    `{"activity":{"chore":2},"cycle":1,"time":2000,"ending":{"tap":[0,false]},"mark":"clean"},`,
+    `{"activity":{"step":1},"cycle":2,"time":100,"ending":"stopped","mark":"left_out"},`,
+    `{"activity":"interruption","cycle":2,"time":400,"ending":"stopped","mark":"clean"}],`,
+    `"observed_before_start":0,"started_at":5000,"last_key_at":8000},`,
+    `"order":{"pieces":5000,"hourly_rate":18.50}}`,
+  ].join("")
+  expect read_study(text).map(it => Int(findings_of(it).standard.per_piece)) == 7_700_000
+}
