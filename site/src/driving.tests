@@ -1,6 +1,6 @@
 // The steps that the page tests share.
 import json
-import test_tabs { BrowserTab, open_tab, wait }
+import test_tabs { BrowserTab, css, open_tab, wait }
 import ./rules/samples { timed }
 import ./rules/study { Study }
 
@@ -52,6 +52,29 @@ pub fn open_saved(study: Study) -> BrowserTab {
   tab.store_file("studies/saved", json.encode(study).bytes)
   tab.visit("/?study=saved")
   tab
+}
+
+pub fn start_saved(study: Study) -> BrowserTab {
+  tab = open_saved(study)
+  tab.click("Stopwatch")
+  tab.press("space")
+  tab
+}
+
+// Returns each row under Readings, as "Fold 4.00 Counted", and turns to the stopwatch.
+pub fn listed_readings(tab: BrowserTab) -> List<Text> {
+  tab.click("Readings")
+  cells = tab.texts(css("tbody tr > :is(:nth-child(1), :nth-child(4), :nth-child(5))"))
+  tab.click("Stopwatch")
+  cells.chunks(3).map(it => it.join(" "))
+}
+
+// Returns those two figures from Results, and turns to the stopwatch.
+pub fn observed_and_standard(tab: BrowserTab) -> List<Text> {
+  tab.click("Results")
+  figures = tab.texts(css(".ledger dl > :last-child dd")) + tab.texts(css(".standard .figure b"))
+  tab.click("Stopwatch")
+  figures
 }
 
 // Opens the results of three cycles. The readings that count are 4 and 6 seconds for Fold, 10 and

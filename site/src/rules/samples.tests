@@ -11,6 +11,14 @@ pub fn packing() -> Study {
   study
 }
 
+// A shorter job. Its steps have the ids 1 and 2, and its chore 3.
+pub fn fold_and_fill() -> Study {
+  var study = Study { created: Moment.epoch() }
+  for name in ["Fold", "Fill"] { study.job.add(name, :step) }
+  study.job.add("Fetch", :chore(20))
+  study
+}
+
 // Starts the watch on `packing`, and makes each press after a wait of so many seconds.
 pub fn timed(presses: [(Int, Press)]) -> Study {
   var study = packing(), now: Centis = 5000

@@ -1,0 +1,56 @@
+import test_tabs { BrowserTab, css, wait }
+import ./driving { listed_readings, observed_and_standard, play, start_saved }
+import ./rules/samples { fold_and_fill }
+
+with test_tabs
+
+const late_undo = "It's too late to undo that Stop. Space begins a new cycle."
+const late_redo = "It's too late to redo that Start. Space begins a new cycle."
+
+fn header(tab: BrowserTab) -> List<Text> { tab.texts(css(".stopwatch header p")) }
+
+test "a Stop can't be undone after a break, though the keys since then can" {
+  tab = start_saved(fold_and_fill())
+  play(tab, [(4, "space"), (6, "space"), (2, "s"), (3600, "z")])
+  expect header(tab) == ["Stopped", "Observed 0:12"] and tab.is_visible(late_undo)
+  expect observed_and_standard(tab) == ["12.00 s", "11.50 s"]
+
+  play(tab, [(60, "space"), (1, "z")])
+  expect header(tab) == ["Stopped", "Observed 0:12"] and not tab.is_visible(late_undo)
+  for _ in 0..3 { tab.click("Undo") }
+  expect header(tab) == ["Stopped", "Observed 0:12"] and tab.is_visible(late_undo)
+  expect observed_and_standard(tab) == ["12.00 s", "11.50 s"]
+}
+
+test "a Stop that's undone after ten seconds was a slip" {
+  tab = start_saved(fold_and_fill())
+  play(tab, [(2, "s"), (10, "z"), (1, "space")])
+  expect not tab.is_visible(late_undo)
+  expect listed_readings(tab) == ["Fold 13.00 Counted", "Fill 0.00 Under way"]
+}
+
+test "a hundredth of a second later, the Stop stands" {
+  tab = start_saved(fold_and_fill())
+  play(tab, [(2, "s")])
+  wait(10ms)
+  play(tab, [(10, "z"), (1, "space")])
+  expect header(tab) == ["Cycle 2", "Observed 0:02"]
+  expect listed_readings(tab) == ["Fold 2.00 Unfinished", "Fold 0.00 Under way"]
+}
+
+test "a Start can be redone ten seconds after its Undo, however long the watch had run" {
+  tab = start_saved(fold_and_fill())
+  play(tab, [(20, "z"), (10, "y"), (1, "space")])
+  expect not tab.is_visible(late_redo)
+  expect listed_readings(tab) == ["Fold 31.00 Counted", "Fill 0.00 Under way"]
+}
+
+test "a Start can't be redone any later" {
+  tab = start_saved(fold_and_fill())
+  play(tab, [(20, "z")])
+  wait(each(10_010ms, 1h))
+  tab.press("y")
+  expect header(tab) == ["Stopped", "Observed 0:00"] and tab.is_visible(late_redo)
+  play(tab, [(1, "space")])
+  expect header(tab) == ["Cycle 1", "Observed 0:00"]
+}
