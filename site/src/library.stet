@@ -2,17 +2,16 @@
 import page
 import router
 import storage
-import extra/undo
 import widgets/toasts
+import ./rules/history { History }
 import ./rules/job { Job, Task }
+import ./rules/reading { Centis }
 import ./rules/study { Study }
 import ./rules/study_file { read_study }
-import ./rules/tape { Tape }
 
 live saved = storage.records<Study>("studies", on.outside_change: @history.clear())
 
-// Undo covers the tape alone, so taking back a tap never loses a change to the job.
-var history = undo.History<Tape>.new(max_steps: 100)
+var history = History()
 
 task forget_other_studies {
   restart on @open_id
@@ -62,14 +61,14 @@ pub fn record(make_change: fn(edit Study)) {
   @saved.set(@open_id, after)
 }
 
-pub fn undo_last() {
+pub fn undo_last(now: Centis) {
   var study = @open_study else return
-  if @history.undo(edit study.tape) { @saved.set(@open_id, study) }
+  if @history.undo(edit study.tape, now) is :done { @saved.set(@open_id, study) }
 }
 
-pub fn redo_last() {
+pub fn redo_last(now: Centis) {
   var study = @open_study else return
-  if @history.redo(edit study.tape) { @saved.set(@open_id, study) }
+  if @history.redo(edit study.tape, now) is :done { @saved.set(@open_id, study) }
 }
 
 pub fn change_job(make_change: fn(edit Job)) { change(study => make_change(edit study.job)) }

@@ -52,8 +52,8 @@ pub fn run(control: Control) {
   @now = now_exactly
   match control {
     :press(press) => library.record(study => study.press(press, now_exactly))
-    :undo => library.undo_last()
-    :redo => library.redo_last()
+    :undo => library.undo_last(now_exactly)
+    :redo => library.redo_last(now_exactly)
   }
 }
 
