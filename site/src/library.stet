@@ -3,7 +3,7 @@ import page
 import router
 import storage
 import widgets/toasts
-import ./rules/history { History }
+import ./rules/history { History, Outcome }
 import ./rules/job { Job, Task }
 import ./rules/reading { Centis }
 import ./rules/study { Study }
@@ -63,12 +63,22 @@ pub fn record(make_change: fn(edit Study)) {
 
 pub fn undo_last(now: Centis) {
   var study = @open_study else return
-  if @history.undo(edit study.tape, now) is :done { @saved.set(@open_id, study) }
+  outcome = @history.undo(edit study.tape, now)
+  save_or_refuse(study, outcome, "undo that Stop")
 }
 
 pub fn redo_last(now: Centis) {
   var study = @open_study else return
-  if @history.redo(edit study.tape, now) is :done { @saved.set(@open_id, study) }
+  outcome = @history.redo(edit study.tape, now)
+  save_or_refuse(study, outcome, "redo that Start")
+}
+
+fn save_or_refuse(take study: Study, outcome: Outcome, attempt: Str) {
+  match outcome {
+    :done => @saved.set(@open_id, study)
+    :too_late => toasts.show("It's too late to {attempt}. Space begins a new cycle.")
+    :nothing_left => {}
+  }
 }
 
 pub fn change_job(make_change: fn(edit Job)) { change(study => make_change(edit study.job)) }

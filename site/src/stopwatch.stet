@@ -3,6 +3,7 @@ import widgets/shortcuts { KeyCaps }
 import ./dial { Dial }
 import ./library
 import ./rules/format
+import ./rules/history { slip_seconds }
 import ./rules/study { Study }
 import ./watch { Control }
 
@@ -89,7 +90,7 @@ pub view KeyGuide() {
     <div>
       <dt>"Undo"</dt>
       <dd>
-        "Takes back a key that you pressed too soon. The watch has kept running, so no time is lost."
+        "Takes back a key that you pressed too soon. The watch has kept running, so no time is lost. A Stop can be undone for {slip_seconds} seconds."
       </dd>
     </div>
   </dl>

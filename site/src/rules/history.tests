@@ -92,3 +92,28 @@ test "Undo and Redo go along a plain list, but not over a late Stop or Start" (
 }
 
 fn is_start(change: Change) -> Bool { change.act == :space and not change.before.is_running() }
+
+test "a Stop that's undone and redone still goes by when it was pressed" {
+  var study = fold_and_fill(), history = History()
+  acts: List<(Centis, Act)> = [(0, :space), (200, :stop), (700, :undo), (1100, :redo)]
+  for (now, act) in acts { expect perform(edit study, edit history, act, now) == :done }
+  expect history.undo(edit study.tape, 1201) == :too_late
+}
+
+test "each undone Start goes by its own Undo, and not by the latest" {
+  var study = fold_and_fill(), history = History()
+  acts: List<(Centis, Act)> = [
+    (0, :space), (100, :stop), (200, :space),
+    (300, :undo), (400, :undo), (9000, :undo), (9000, :redo), (9000, :redo),
+  ]
+  for (now, act) in acts { expect perform(edit study, edit history, act, now) == :done }
+  expect history.redo(edit study.tape, 9000) == :too_late
+}
+
+test "a stop stands if the clock has been put back past it" {
+  (stop, restart) = each((Act.stop, Act.undo), (Act.undo, Act.redo))
+  var study = fold_and_fill(), history = History()
+  _ = perform(edit study, edit history, :space, 0)
+  _ = perform(edit study, edit history, stop, 500)
+  expect perform(edit study, edit history, restart, 499) == :too_late
+}
