@@ -1,7 +1,7 @@
 // The steps that the page tests share.
 import json
 import test_tabs { BrowserTab, css, open_tab, wait }
-import ./rules/samples { timed }
+import ./rules/samples { fold_and_fill, timed }
 import ./rules/study { Study }
 
 pub fn add_step(tab: BrowserTab, name: Str) {
@@ -58,6 +58,15 @@ pub fn start_saved(study: Study) -> BrowserTab {
   tab = open_saved(study)
   tab.click("Stopwatch")
   tab.press("space")
+  tab
+}
+
+// One fetch takes 40 seconds. The next is noticed late, and its key comes `delay` after M.
+pub fn notice_fetch_late(delay: Duration) -> BrowserTab {
+  tab = start_saved(fold_and_fill())
+  play(tab, [(4, "space"), (6, "space"), (0, "1"), (40, "1"), (4, "space"), (36, "m")])
+  wait(delay)
+  play(tab, [(0, "1"), (10, "1"), (4, "space"), (6, "space"), (0, "s")])
   tab
 }
 

@@ -1,5 +1,7 @@
 import test_tabs { css }
-import ./driving { play, play_cycles, start_watch }
+import ./driving {
+  listed_readings, notice_fetch_late, observed_and_standard, play, play_cycles, start_watch,
+}
 
 with test_tabs
 
@@ -41,4 +43,15 @@ test "Space picks a correction from its menu, and doesn't end the step" {
   tab.press("space")
   expect tab.texts(css(".doing")) == ["Fill"]
   expect tab.texts(css(".latest .badge")) == ["Missed tap"]
+}
+
+test "a chore that's begun three seconds after M was noticed late, and doesn't count" {
+  tab = notice_fetch_late(3s)
+  expect listed_readings(tab).filter(it => it.ends_with("Missed tap"))
+    == ["Fill 36.00 Missed tap", "Fold 7.00 Missed tap", "Fetch 10.00 Missed tap"]
+  expect observed_and_standard(tab) == ["113.00 s", "13.80 s"]
+}
+
+test "a chore that's begun any later after M counts" {
+  expect observed_and_standard(notice_fetch_late(3010ms)) == ["113.01 s", "12.94 s"]
 }
