@@ -1,4 +1,5 @@
-import ./samples { timed }
+import ./samples { packing, timed }
+import ./study { Press }
 
 fn verdicts(study: Study) -> List<Verdict> { judge(study).map(it => it.verdict) }
 
@@ -72,4 +73,64 @@ test "a chore's reading doesn't count once its task has become a step" {
   study.job.change_task(4, it => it.kind = :step)
   expect verdicts(study) == [:under_way, :removed]
   expect ledger_of(study) == Ledger { not_counted: 3100 }
+}
+
+// The waits are on both sides of three seconds, and two shorter ones can add up to more.
+table Gap    | centis: Int {
+  no_time    | 0
+  short      | 200
+  at_limit   | 300
+  past_limit | 301
+}
+
+table Key      | press: Press {
+  space        | :tap
+  missed       | :missed_tap
+  fumble       | :fumble
+  interruption | :interruption
+  first_chore  | :chore(4)
+  second_chore | :chore(5)
+  stop         | :stop
+}
+
+// What someone would note who only watched the dial go from one reading to another.
+data Tap { from: Size, to: Size, is_missed: Bool }
+data Onlooker { study: Study, now: Centis = 0, taps: List<Tap> = [], missed_at: Centis? = none }
+
+fn Onlooker.press(edit self, press: Press) {
+  (before, size) = (@study.tape.in_hand(), @study.tape.readings.size)
+  @study.press(press, @now)
+  after = @study.tape.in_hand()
+  if after == before { return }
+  if before is some(from) and after is some(to) {
+    is_late = to == size and press is :chore(_) and @missed_at is some(at) and @now - at <= 300
+    @taps.push(Tap { from, to, is_missed: is_late or press is :missed_tap })
+  }
+
+  @missed_at = if press is :missed_tap { @now } else { none }
+}
+
+fn Onlooker.check_verdicts(self) {
+  for it in judge(@study) {
+    if it.reading.is_interruption() {
+      expect it.verdict == :interruption
+    } else if it.reading.ending is :stopped {
+      expect it.verdict == :unfinished
+    } else {
+      expect (it.verdict == :missed_tap)
+        == @taps.any(tap => tap.is_missed and (tap.from == it.position or tap.to == it.position))
+    }
+  }
+}
+
+test "whatever is pressed, just the two sides of each missed tap are excluded for it" (
+  keys: List<(Gap, Key)>,
+) {
+  var onlooker = Onlooker { study: packing() }
+  for (gap, key) in keys {
+    if not onlooker.study.tape.is_running() { onlooker.press(:tap) }
+    onlooker.now += gap.centis
+    onlooker.press(key.press)
+    onlooker.check_verdicts()
+  }
 }
