@@ -5,6 +5,7 @@ import ./library
 import ./rules/format
 import ./rules/history { slip_seconds }
 import ./rules/study { Study }
+import ./rules/tape { late_chore_seconds }
 import ./watch { Control }
 
 pub view Stopwatch(study: Study) {
@@ -84,7 +85,7 @@ pub view KeyGuide() {
     <div>
       <dt>"Missed tap"</dt>
       <dd>
-        "The worker has moved on without you. This moves on one step too, and excludes both steps."
+        "The worker has moved on without you. This moves on one step too, and excludes both steps. A chore that you begin next, within {late_chore_seconds} seconds, is excluded too, as noticed late."
       </dd>
     </div>
     <div>

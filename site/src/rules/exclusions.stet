@@ -2,7 +2,7 @@
 // proofs, and never run.
 import ./findings { Findings, findings_of }
 import ./keys { pressed }
-import ./reading { Centis, Mark }
+import ./reading { Centis, Mark, StartTap }
 import ./standard { Share, times_that_count }
 import ./study { Study }
 import ./verdicts { judge }
@@ -19,7 +19,10 @@ pub proof fn no_average_has_a_missed_tap(study: Study, share: Share, time: Centi
     it.activity.task_id() == share.task.id
       and it.time == time
       and it.ending is :tap(_, false)
-      and every other in all { other.ending != :tap(at, true) }
+      and it.break_in?.is_missed != true
+      and every other in all {
+        other.ending != :tap(at, true) and other.break_in != StartTap { from: at, is_missed: true }
+      }
   }
 
   // The reading that the time came from is the one that the claim asks for.
@@ -83,6 +86,31 @@ pub proof fn missed_end_excludes_what_it_broke_into(
     and not counts(later, work)
 }
 
+// Half a trip isn't counted as a whole one. A chore that's begun within three seconds of the Missed
+// tap key is excluded, and so is the work in hand, which got the first part of its time. `later` is
+// the study at any time until that tap is taken back.
+pub proof fn chore_noticed_late_is_excluded(
+  study: Study,
+  missed_at: Centis,
+  missed: Study,
+  id: Int,
+  now: Centis,
+  after: Study,
+  later: Study,
+) {
+  spec chore = missed.tape.readings.size
+
+  require pressed(study, :missed_tap, missed_at) == missed and missed_at <= now <= missed_at + 300
+  require pressed(missed, :chore(id), now) == after and after.tape.readings.size > chore
+  require every at, it in after.tape.readings {
+    later.tape.readings.get(at) is some(kept)
+      and (at != chore or kept.break_in == it.break_in)
+      and (it.ending != :tap(chore, true) or kept.ending == it.ending)
+  }
+
+  claim missed.tape.in_hand() is some(work) and not counts(later, work) and not counts(later, chore)
+}
+
 // Marking a step's tap as missed afterward excludes that step and the next one timed.
 pub proof fn late_correction_excludes_both_steps(
   study: Study,
@@ -127,6 +155,12 @@ pub proof fn a_mark_affects_its_own_reading(study: Study, at: Size, mark: Mark, 
   // Calling a reading ordinary work doesn't get it past a missed tap.
   claim every from, it in all {
     if it.ending is :tap(next, true) and (at == from or at == next) { not counts(after, at) }
+  }
+
+  claim every to, it in all {
+    if it.break_in is some(tap) and tap.is_missed and (at == tap.from or at == to) {
+      not counts(after, at)
+    }
   }
 }
 

@@ -1,11 +1,11 @@
 // What each key has to do to the tape. None of this runs: `Study.press` is proved to agree with it.
-import ./reading { Activity, Centis, Ending, Mark, Reading }
+import ./reading { Activity, Centis, Ending, Mark, Reading, StartTap }
 import ./study { Press, Study }
 import ./tape { Tape }
 
 // No key changes what an earlier reading was of, or touches one that's over. Only the reading in
-// hand can get a new mark, unless a chore's key ends one that was waiting. Only the Missed tap key
-// can say that an end was missed.
+// hand can get a new mark, unless a chore's key ends one that was waiting. Only the Missed tap key,
+// or a chore's key just after it, can say that an end was missed.
 pub spec fn keeps_earlier_readings(before: Tape, after: Tape, press: Press, now: Centis) -> Bool {
   before.readings.size <= after.readings.size and every at, was in before.readings {
     it = after.readings[at]
@@ -14,12 +14,19 @@ pub spec fn keeps_earlier_readings(before: Tape, after: Tape, press: Press, now:
     other_mark: Mark = if is_passed_over { :left_out } else { was.mark }
     it.activity == was.activity
       and it.cycle == was.cycle
+      and it.break_in == was.break_in
       and (was.ending is :open or it == was)
       and it.mark
         == (if is_held { mark_after(was, press, now < before.last_key_at) } else { other_mark })
-      and ((is_held and press is :missed_tap)
+      and ((is_held and (press is :missed_tap or is_late_chore(before, press, now)))
         or (it.ending is :tap(_, true)) == (was.ending is :tap(_, true)))
   }
+}
+
+spec fn is_late_chore(before: Tape, press: Press, now: Centis) -> Bool {
+  press is :chore(_)
+    and before.last_key_was_missed_tap
+    and before.last_key_at <= now <= before.last_key_at + 300
 }
 
 spec fn mark_after(held: Reading, press: Press, is_clock_put_back: Bool) -> Mark {
@@ -68,19 +75,23 @@ spec fn move_for(study: Study, press: Press) -> Move {
   }
 }
 
-pub spec fn does_its_job(study: Study, after: Tape, press: Press) -> Bool {
+pub spec fn does_its_job(study: Study, after: Tape, press: Press, now: Centis) -> Bool {
   before = study.tape
   (size, is_missed) = (before.readings.size, press is :missed_tap)
+  is_late = is_late_chore(before, press, now)
   match (move_for(study, press), before.in_hand()) {
     (:stay, _) => after.readings.size == size and ends_nothing(before, after)
     (:start(activity), _) => ends_nothing(before, after)
-      and begins(before, after, activity, (before.readings.last()?.cycle else 0) + 1)
-    (:break_in(activity), some(held)) =>
-      ends_nothing(before, after) and begins(before, after, activity, before.readings[held].cycle)
+      and begins(before, after, activity, (before.readings.last()?.cycle else 0) + 1, none)
+    (:break_in(activity), some(held)) => {
+      tap = StartTap { from: held, is_missed: is_late }
+      ends_nothing(before, after)
+        and begins(before, after, activity, before.readings[held].cycle, tap)
+    }
     (:go_on(activity, is_new_cycle), some(held)) => {
       cycle = before.readings[held].cycle + if is_new_cycle { 1 } else { 0 }
-      ends_only(before, after, held, :tap(size, is_missed))
-        and begins(before, after, activity, cycle)
+      ends_only(before, after, held, :tap(size, is_missed or is_late))
+        and begins(before, after, activity, cycle, none)
     }
     (:go_back, some(held)) => after.readings.size == size
       and before.waiting() is some(next)
@@ -99,11 +110,21 @@ pub spec fn does_its_job(study: Study, after: Tape, press: Press) -> Bool {
   }
 }
 
-spec fn begins(before: Tape, after: Tape, activity: Activity, cycle: Int) -> Bool {
+spec fn begins(
+  before: Tape,
+  after: Tape,
+  activity: Activity,
+  cycle: Int,
+  break_in: StartTap?,
+) -> Bool {
   at = before.readings.size
   if after.readings.size != at + 1 or after.in_hand() != at { return false }
   it = after.readings[at]
-  it.activity == activity and it.cycle == cycle and it.time == 0 and it.mark is :clean
+  it.activity == activity
+    and it.cycle == cycle
+    and it.time == 0
+    and it.mark is :clean
+    and it.break_in == break_in
 }
 
 spec fn ends_nothing(before: Tape, after: Tape) -> Bool {
@@ -152,10 +173,12 @@ pub proof fn keys_do_what_they_say(
   // While the job has a step, only Stop stops the watch, so no work goes untimed.
   claim if not study.job.steps().is_empty() { (timing is none) == (press is :stop) }
 
-  // A tap is never marked as missed unless the observer says so.
-  claim if press is not :missed_tap {
+  // A tap is never marked as missed unless the observer says so, or has only just said so.
+  claim if press is not :missed_tap and not is_late_chore(study.tape, press, now) {
     every at, it in after.tape.readings {
-      it.ending is not :tap(_, true) or study.tape.readings.get(at) == it
+      was = study.tape.readings.get(at)
+      (it.ending is not :tap(_, true) or was == it)
+        and (it.break_in?.is_missed != true or was?.break_in == it.break_in)
     }
   }
 }

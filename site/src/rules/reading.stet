@@ -19,15 +19,22 @@ pub fn Activity.task_id(self) -> Int? {
 // A reading is `stopped` if the watch was stopped in the middle of it.
 pub type Ending = open | tap(next: Size, is_missed: Bool) | stopped
 
+// The tap that began a chore or an interruption. `from` is the position of the reading that was
+// being timed until then.
+pub data StartTap { from: Size, is_missed: Bool }
+
 // What the observer has said about a reading.
 pub type Mark = clean | fumble | left_out
 
+// `break_in` is the tap at its start, if that left other work waiting. Any other tap is kept as the
+// ending of the reading before it, so each has one mark. An older study may lack a `break_in`.
 pub data Reading {
   activity: Activity,
   cycle: Size,
   time: Centis = 0,
   ending: Ending = :open,
   mark: Mark = :clean,
+  break_in: StartTap? = none,
 }
 
 pub Reading is Json

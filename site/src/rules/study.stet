@@ -35,6 +35,13 @@ pub fn Study.press(edit self, press: Press, now: Centis) {
     @tape.last_key_at == now
   }
 
+  // The next key is told whether Missed tap was the last to begin or end anything.
+  claim if press is :fumble {
+    @tape.last_key_was_missed_tap == old @tape.last_key_was_missed_tap
+  } else if @tape.is_running() {
+    @tape.last_key_was_missed_tap == (press is :missed_tap)
+  }
+
   // That time goes to the reading in hand, so a step that's waiting gets none of an interruption.
   claim every position, earlier in old @tape.readings {
     gain = if old @tape.in_hand() == position { @tape.observed() - old @tape.observed() } else { 0 }
@@ -51,7 +58,7 @@ pub fn Study.press(edit self, press: Press, now: Centis) {
   // A key changes nothing but the tape, and there it does its own job and no other.
   claim identical(self, Study { ..old self, tape: @tape })
   claim keeps_earlier_readings(old @tape, @tape, press, now)
-  claim does_its_job(old self, @tape, press)
+  claim does_its_job(old self, @tape, press, now)
 
   at = @tape.in_hand() else {
     if press is :tap and @job.steps().first() is some(first) { @tape.start(first.id, now) }

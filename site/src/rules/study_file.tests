@@ -43,6 +43,15 @@ test "a file is refused if a missed end of a chore leads anywhere but back to it
   expect (read_study(text.replace("[1,true]", "[{next},true]")) is none) == (next != 1)
 }
 
+// The readings are Fold, Fill, an interruption and a chore.
+test "a file is refused if its chore breaks into anything but its own step" {
+  text = write_study(timed([(4, :tap), (1, :interruption), (5, :missed_tap), (1, :chore(4))]))
+  from = each(0..6)
+  good = `"from":1,"is_missed":true`
+  expect text.contains(good)
+  expect (read_study(text.replace(good, good.replace("1", "{from}"))) is none) == (from != 1)
+}
+
 test "a file is refused if its chore has no step to go back to" {
   text = json.encode(timed([(1, :chore(4))]))
   (before, some(after)) = text.cut_text(`"open"`) else panic("the step is open")

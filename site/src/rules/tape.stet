@@ -1,7 +1,10 @@
 // The tape is the record of all that the watch has timed. The watch never rests between readings:
 // each key first gives the time since the last key to the reading in hand, so none can go astray.
 import json { Json }
-import ./reading { Activity, Centis, Ending, Mark, Reading }
+import ./reading { Activity, Centis, Ending, Mark, Reading, StartTap }
+
+// A chore that's begun this soon after the Missed tap key was probably under way already.
+pub const late_chore_seconds = 3
 
 // The readings are in the order that they began. A step stays open while a chore or an interruption
 // is timed, and the latest open reading is the one in hand.
@@ -10,6 +13,7 @@ pub type Tape {
   pub readonly observed_before_start: Centis = 0,
   pub readonly started_at: Centis = 0,
   pub readonly last_key_at: Centis = 0,
+  pub readonly last_key_was_missed_tap: Bool = false,
 }
   claim @started_at <= @last_key_at
   // The readings add up exactly to the time observed, which comes from the clock alone.
@@ -21,6 +25,8 @@ pub type Tape {
   claim every at in 0..@readings.size { leads_to_what_took_over(@readings, at) }
   // Whatever is open can still be gone back to.
   claim every at in 0..@readings.size { is_still_waiting(@readings, at) }
+  // A chore or an interruption breaks into work of the same step that hadn't ended.
+  claim every at in 0..@readings.size { breaks_into_work(@readings, at) }
 
 pub Tape is Json
 
@@ -73,6 +79,14 @@ fn is_still_waiting(readings: [Reading], at: Size) -> Bool {
     }
 }
 
+fn breaks_into_work(readings: [Reading], at: Size) -> Bool {
+  tap = readings[at].break_in else return true
+  tap.from < at
+    and not readings[tap.from].is_interruption()
+    and not readings[tap.from].leads_into(tap.from, at + 1)
+    and has_no_step(readings, tap.from + 1, at + 1)
+}
+
 pub fn Tape.new() -> Tape { Tape {} }
 
 // The time for which the watch has run, up to the last key.
@@ -118,6 +132,7 @@ pub fn Tape.start(edit self, first_step: Int, now: Centis) {
 
   if @is_running() { return }
   @count_from(now)
+  @last_key_was_missed_tap = false
   cycle = (@readings.last()?.cycle else 0) + 1
   @readings.push(Reading { activity: :step(first_step), cycle })
 }
@@ -130,6 +145,7 @@ pub fn Tape.end_step(edit self, next_step: Int, cycle: Size, is_missed: Bool, no
   if not @readings[at].is_step() { return }
   @readings[at].ending = :tap(@readings.size, is_missed)
   @readings.push(Reading { activity: :step(next_step), cycle })
+  @last_key_was_missed_tap = is_missed
 }
 
 // Begins a chore or an interruption. What was in hand waits, and gets none of its time.
@@ -138,8 +154,10 @@ pub fn Tape.step_aside(edit self, activity: Activity, now: Centis) {
   proved require if @in_hand() is some(held) { not @readings[held].is_interruption() }
   claim @observed() == old @observed() + old @since_last_key(now)
 
+  is_missed = activity is :chore(_) and @is_soon_after_missed_tap(now)
   at = @catch_up(now) else return
-  @readings.push(Reading { activity, cycle: @readings[at].cycle })
+  break_in = StartTap { from: at, is_missed }
+  @readings.push(Reading { activity, cycle: @readings[at].cycle, break_in })
 }
 
 // Ends the chore or the interruption in hand, and goes back to what was waiting.
@@ -149,6 +167,7 @@ pub fn Tape.resume(edit self, is_missed: Bool, now: Centis) {
   at = @catch_up(now) else return
   if @readings[at].is_step() { return }
   @readings[at].ending = if @waiting() is some(next) { :tap(next, is_missed) } else { :stopped }
+  @last_key_was_missed_tap = is_missed
 }
 
 // Ends the chore or the interruption in hand, and goes back to a chore that's waiting. Any chore
@@ -160,6 +179,9 @@ pub fn Tape.return_to(edit self, chore: Size, now: Centis) {
 
   at = @catch_up(now) else return
   spec before = @readings
+  prove is_still_waiting(before, chore)
+  prove has_no_step(before, chore, before.size)
+  prove every position in 0..before.size { leads_to_what_took_over(before, position) }
   @readings = List.filled_by(@readings.size, position => {
     it = @readings[position]
     if position <= chore or not it.is_open() { return it }
@@ -193,10 +215,16 @@ proof fn returning_keeps_taps(before: [Reading], after: [Reading], chore: Size, 
 pub fn Tape.switch_to_chore(edit self, chore: Int, now: Centis) {
   claim @observed() == old @observed() + old @since_last_key(now)
 
+  is_missed = @is_soon_after_missed_tap(now)
   at = @catch_up(now) else return
   if @readings[at].is_step() { return }
-  @readings[at].ending = :tap(@readings.size, false)
+  @readings[at].ending = :tap(@readings.size, is_missed)
   @readings.push(Reading { activity: :chore(chore), cycle: @readings[at].cycle })
+}
+
+// Fumble and the corrections begin and end nothing, so they don't count as the last key.
+fn Tape.is_soon_after_missed_tap(self, now: Centis) -> Bool {
+  @last_key_was_missed_tap and 0 <= now - @last_key_at <= late_chore_seconds * 100
 }
 
 // Stops the watch. Whatever was under way keeps its time, but is unfinished.
@@ -234,6 +262,7 @@ pub fn Tape.set_missed(edit self, at: Size, is_missed: Bool) {
 spec fn changes_only(before: Tape, after: Tape, at: Size) -> Bool {
   after.started_at == before.started_at
     and after.last_key_at == before.last_key_at
+    and after.last_key_was_missed_tap == before.last_key_was_missed_tap
     and after.readings.size == before.readings.size
     and every other, was in before.readings { other == at or after.readings[other] == was }
 }
@@ -241,6 +270,7 @@ spec fn changes_only(before: Tape, after: Tape, at: Size) -> Bool {
 // Gives the time since the last key to the reading in hand, and returns its position.
 fn Tape.catch_up(edit self, now: Centis) -> Size? {
   at = try @in_hand()
+  @last_key_was_missed_tap = false
   if now < @last_key_at {
     // The device's clock has been put back, so nobody knows how long this reading took.
     @readings[at].mark = :left_out

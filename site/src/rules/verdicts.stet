@@ -21,8 +21,11 @@ pub fn Judged.status(self, is_unusual: Bool) -> Text {
   if is_unusual { "Counted, unusual" } else { @verdict.label }
 }
 
-spec fn follows_missed_tap(readings: [Reading], at: Int) -> Bool {
-  any earlier in readings { earlier.ending is :tap(next, true) and next == at }
+spec fn is_beside_missed_tap(readings: [Reading], at: Int) -> Bool {
+  any position, it in readings {
+    (it.ending is :tap(next, true) and (at == position or at == next))
+      or (it.break_in is some(tap) and tap.is_missed and (at == position or at == tap.from))
+  }
 }
 
 spec fn is_part_of(job: Job, activity: Activity) -> Bool {
@@ -40,7 +43,7 @@ pub fn judge(study: Study) -> List<Judged> {
   // A reading counts unless there's a reason against it.
   claim every at, it in all {
     is_finished_work = is_part_of(study.job, it.activity) and it.ending is :tap(_, _)
-    has_true_taps = it.ending is not :tap(_, true) and not follows_missed_tap(all, at)
+    has_true_taps = not is_beside_missed_tap(all, at)
     is_accepted = it.mark is :clean or (it.mark is :fumble and study.job.counts_fumbles)
     (result[at].verdict == :counted) == (is_finished_work and has_true_taps and is_accepted)
   }
@@ -50,15 +53,13 @@ pub fn judge(study: Study) -> List<Judged> {
     (result[at].verdict == :interruption) == (it.activity is :interruption)
   }
 
-  claim every at, it in all {
-    result[at].verdict != :missed_tap or it.ending is :tap(_, true) or follows_missed_tap(all, at)
-  }
+  claim every at, it in result { it.verdict != :missed_tap or is_beside_missed_tap(all, at) }
 
   readings = study.tape.readings
-  late_starts = find_late_starts(readings)
+  spoiled = find_sides_of_missed_taps(readings)
   List.filled_by(readings.size, position => {
     reading = readings[position]
-    Judged { position, reading, verdict: verdict_on(reading, late_starts.has(position), study.job) }
+    Judged { position, reading, verdict: verdict_on(reading, spoiled.has(position), study.job) }
   })
 }
 
@@ -77,23 +78,30 @@ pub proof fn missed_tap_excludes_both_steps(study: Study, first: Size, second: S
   prove all[first].ending == :tap(second, true)
 }
 
-// Returns the positions of the readings that took over at a missed tap.
-fn find_late_starts(readings: [Reading]) -> Set<Size> {
-  claim every at: Size { result.has(at) == follows_missed_tap(readings, at) }
+fn find_sides_of_missed_taps(readings: [Reading]) -> Set<Size> {
+  claim every at: Size { result.has(at) == is_beside_missed_tap(readings, at) }
 
   var positions = Set<Size>()
-  for reading in readings {
-    if reading.ending is :tap(next, true) { positions.add(next) }
+  for at, reading in readings {
+    if reading.ending is :tap(next, true) {
+      positions.add(at)
+      positions.add(next)
+    }
+
+    if reading.break_in is some(tap) and tap.is_missed {
+      positions.add(tap.from)
+      positions.add(at)
+    }
   }
 
   positions
 }
 
-fn verdict_on(reading: Reading, has_late_start: Bool, job: Job) -> Verdict {
+fn verdict_on(reading: Reading, has_missed_tap: Bool, job: Job) -> Verdict {
   if reading.is_interruption() { return :interruption }
   if not job.includes(reading.activity) { return :removed }
   if reading.ending is :stopped { return :unfinished }
-  if reading.has_missed_end() or has_late_start { return :missed_tap }
+  if has_missed_tap { return :missed_tap }
   if reading.mark is :left_out { return :left_out }
   if reading.mark is :fumble and not job.counts_fumbles { return :fumble }
   if reading.is_open() { :under_way } else { :counted }

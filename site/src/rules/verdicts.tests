@@ -54,6 +54,19 @@ test "a step between two missed taps stays out until both are taken back" {
   expect verdicts(study) == [:counted, :counted, :counted, :unfinished]
 }
 
+test "a chore isn't taken to be late after a correction, but only after the Missed tap key" {
+  var study = timed([(4, :tap)])
+  study.tape.set_missed(0, true)
+  study.press(:chore(4), study.tape.last_key_at + 100)
+  expect verdicts(study) == [:missed_tap, :missed_tap, :under_way]
+}
+
+test "a late chore stays out when the Missed tap key's own mark is taken back" {
+  var study = timed([(4, :missed_tap), (1, :chore(4)), (10, :tap), (3, :tap)])
+  study.tape.set_missed(0, false)
+  expect verdicts(study) == [:counted, :missed_tap, :missed_tap, :under_way]
+}
+
 test "a fumble counts only if the job says so" {
   var study = timed([(2, :fumble), (6, :tap)])
   expect verdicts(study)[0] == :fumble
