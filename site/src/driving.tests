@@ -54,6 +54,13 @@ pub fn open_saved(study: Study) -> BrowserTab {
   tab
 }
 
+pub fn open_elsewhere(contents: [u8]) -> BrowserTab {
+  tab = open_tab("/", browser: "office")
+  tab.add_file("study.json", "application/json", contents)
+  tab.type(css("input[type=file]"), "study.json")
+  tab
+}
+
 pub fn start_saved(study: Study) -> BrowserTab {
   tab = open_saved(study)
   tab.click("Stopwatch")

@@ -5,13 +5,13 @@ import ./colors { Swatch }
 import ./library
 import ./rules/findings { Findings }
 import ./rules/format
-import ./rules/job { Job }
 import ./rules/reading { Mark }
+import ./rules/study { Study }
 import ./rules/verdicts { Judged }
 
 const latest_shown = 6
 
-pub view LatestReadings(job: Job, findings: Findings) {
+pub view LatestReadings(study: Study, findings: Findings) {
   live finished = findings.judged.filter(it => not it.reading.is_open())
   live latest = @finished[max(0, @finished.size - latest_shown)..].reversed()
 
@@ -22,11 +22,12 @@ pub view LatestReadings(job: Job, findings: Findings) {
       for it in @latest {
         <li>
           <span class="name">
-            <Swatch job={job} activity={it.reading.activity}/>{job.name_of(it.reading.activity)}
+            <Swatch job={study.job} activity={it.reading.activity}/>
+            {study.job.name_of(it.reading.activity)}
           </span>
           <VerdictBadge judged={it} is_unusual={findings.is_unusual(it)}/>
           <b>"{format.seconds(it.reading.time)} s"</b>
-          <Corrections job={job} judged={it}/>
+          <Corrections study={study} judged={it}/>
         </li>
       }
     </ul>
@@ -43,7 +44,7 @@ pub view VerdictBadge(judged: Judged, is_unusual: Bool) {
   </span>
 }
 
-pub view Corrections(job: Job, judged: Judged) {
+pub view Corrections(study: Study, judged: Judged) {
   live reading = judged.reading
 
   fn set_mark(mark: Mark) {
@@ -54,12 +55,24 @@ pub view Corrections(job: Job, judged: Judged) {
     library.record(it => it.tape.set_missed(judged.position, is_missed))
   }
 
+  fn set_missed_start(is_missed: Bool) {
+    library.record(it => it.tape.set_missed_start(judged.position, is_missed))
+  }
+
   <menus.Menu
     class="ghost icon small"
-    aria-label="Correct {job.name_of(@reading.activity)} in cycle {@reading.cycle}"
-    disabled={@reading.is_interruption() and @reading.ending is not :tap(_, _)}
+    aria-label="Correct {study.job.name_of(@reading.activity)} in cycle {@reading.cycle}"
   >
     view label() { <Icon name={icons.ellipsis}/> }
+    if study.tape.start_of(judged.position) is some(tap) {
+      <menus.MenuItem on.click={set_missed_start(not tap.is_missed)}>
+        if tap.is_missed {
+          "The tap at its start was on time"
+        } else {
+          "I missed the tap at its start"
+        }
+      </menus.MenuItem>
+    }
     if @reading.ending is :tap(_, is_missed) {
       <menus.MenuItem on.click={set_missed(not is_missed)}>
         if is_missed { "The tap at its end was on time" } else { "I missed the tap at its end" }

@@ -42,7 +42,7 @@ pub view Readings(study: Study, findings: Findings) {
             <Swatch job={study.job} activity={judged.reading.activity}/>{row.activity}
           </span>
           "status" => <VerdictBadge judged={judged} is_unusual={findings.is_unusual(judged)}/>
-          "actions" => <Corrections job={study.job} judged={judged}/>
+          "actions" => <Corrections study={study} judged={judged}/>
           else => "{@table.cell_text(row, field)}"
         }
       }

@@ -1,18 +1,11 @@
-import test_tabs { BrowserTab, css, open_tab }
-import ./driving { eventful_results, play_cycles, start_watch }
+import test_tabs { BrowserTab, css }
+import ./driving { eventful_results, open_elsewhere, play_cycles, start_watch }
 
 with test_tabs
 
 fn choose(tab: BrowserTab, item: Str) {
   tab.click("Study")
   tab.click(item)
-}
-
-fn open_elsewhere(contents: [u8]) -> BrowserTab {
-  tab = open_tab("/", browser: "office")
-  tab.add_file("study.json", "application/json", contents)
-  tab.type(css("input[type=file]"), "study.json")
-  tab
 }
 
 test "a study saved while its watch runs opens on another device with the watch stopped" {

@@ -108,7 +108,7 @@ view Timing(study: Study, findings: Findings) {
         <Advice job={study.job} findings={findings}/>
         <Meters job={study.job} findings={findings}/>
       </section>
-      <LatestReadings job={study.job} findings={findings}/>
+      <LatestReadings study={study} findings={findings}/>
     </div>
   </div>
   <KeyGuide/>

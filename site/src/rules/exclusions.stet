@@ -4,7 +4,7 @@ import ./findings { Findings, findings_of }
 import ./keys { pressed }
 import ./reading { Centis, Mark, StartTap }
 import ./standard { Share, times_that_count }
-import ./study { Study }
+import ./study { Press, Study }
 import ./verdicts { judge }
 
 spec fn counts(study: Study, at: Size) -> Bool { judge(study)[at].verdict == :counted }
@@ -144,6 +144,36 @@ pub proof fn correcting_a_tap_spares_the_rest(
   claim counts(after, other) == counts(study, other)
 }
 
+// The tap at the start of a chore or an interruption comes from what was being timed at its key.
+pub proof fn start_is_from_what_was_in_hand(study: Study, press: Press, now: Centis, after: Study) {
+  spec begun = study.tape.readings.size
+
+  require pressed(study, press, now) == after
+  require after.tape.readings.get(begun) is some(it) and it.activity is not :step(_)
+
+  claim after.tape.start_of(begun) is some(tap) and tap.from == study.tape.in_hand()
+}
+
+// Marking a start as missed excludes both of its sides, and neither that nor taking it back affects
+// any other reading.
+pub proof fn correcting_a_start_affects_its_two_sides(
+  study: Study,
+  at: Size,
+  tap: StartTap,
+  is_missed: Bool,
+  other: Size,
+  after: Study,
+) {
+  spec all = study.tape.readings
+
+  require at < all.size and other < all.size and study.tape.start_of(at) == tap
+  require with_missed_start(study, at, is_missed) == after
+
+  claim after.tape.start_of(at) == StartTap { from: tap.from, is_missed }
+  claim if is_missed { not counts(after, at) and not counts(after, tap.from) }
+  claim other == at or other == tap.from or counts(after, other) == counts(study, other)
+}
+
 pub proof fn a_mark_affects_its_own_reading(study: Study, at: Size, mark: Mark, after: Study) {
   spec all = study.tape.readings
 
@@ -167,6 +197,11 @@ pub proof fn a_mark_affects_its_own_reading(study: Study, at: Size, mark: Mark, 
 // These give the study as a correction leaves it, as `pressed` does for a key.
 fn with_missed(take study: Study, at: Size, is_missed: Bool) -> Study? {
   study.tape.set_missed(at, is_missed)
+  study
+}
+
+fn with_missed_start(take study: Study, at: Size, is_missed: Bool) -> Study? {
+  study.tape.set_missed_start(at, is_missed)
   study
 }
 

@@ -119,6 +119,14 @@ pub fn Tape.find_open(self, activity: Activity) -> Size? {
   @readings.find_last_where(it => it.is_open() and it.activity == activity)
 }
 
+// The tap that began a chore or an interruption, wherever its mark is kept.
+pub fn Tape.start_of(self, at: Size) -> StartTap? {
+  if @readings[at].is_step() { return none }
+  if @readings[at].break_in is some(tap) { return tap }
+  from = try @readings[..at].find_last_where(it => it.leads_into(at, at + 1))
+  StartTap { from, is_missed: @readings[from].has_missed_end() }
+}
+
 pub fn Tape.is_running(self) -> Bool { @in_hand() is not none }
 
 // The time that has run on the watch, and that no reading has been given yet.
@@ -256,6 +264,19 @@ pub fn Tape.set_missed(edit self, at: Size, is_missed: Bool) {
   }
 
   if @readings[at].ending is :tap(next, _) { @readings[at].ending = :tap(next, is_missed) }
+}
+
+// Says, after the event, whether the tap that began a chore or an interruption was missed.
+pub fn Tape.set_missed_start(edit self, at: Size, is_missed: Bool) {
+  require at < @readings.size
+  claim @observed() == old @observed()
+
+  tap = @start_of(at) else return
+  if @readings[tap.from].leads_into(at, at + 1) {
+    @set_missed(tap.from, is_missed)
+  } else {
+    @readings[at].break_in = StartTap { ..tap, is_missed }
+  }
 }
 
 // Whether the clock, and every reading but one, are as they were.

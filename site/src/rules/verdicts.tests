@@ -1,3 +1,4 @@
+import ./reading { StartTap }
 import ./samples { packing, timed }
 import ./study { Press }
 
@@ -107,7 +108,7 @@ table Key      | press: Press {
 }
 
 // What someone would note who only watched the dial go from one reading to another.
-data Tap { from: Size, to: Size, is_missed: Bool }
+data Tap { from: Size, to: Size, is_end: Bool, is_start: Bool, is_missed: Bool }
 data Onlooker { study: Study, now: Centis = 0, taps: List<Tap> = [], missed_at: Centis? = none }
 
 fn Onlooker.press(edit self, press: Press) {
@@ -116,14 +117,36 @@ fn Onlooker.press(edit self, press: Press) {
   after = @study.tape.in_hand()
   if after == before { return }
   if before is some(from) and after is some(to) {
-    is_late = to == size and press is :chore(_) and @missed_at is some(at) and @now - at <= 300
-    @taps.push(Tap { from, to, is_missed: is_late or press is :missed_tap })
+    readings = @study.tape.readings
+    (is_end, is_start) = (not readings[from].is_open(), to == size and not readings[to].is_step())
+    is_late = is_start and press is :chore(_) and @missed_at is some(at) and @now - at <= 300
+    @taps.push(Tap { from, to, is_end, is_start, is_missed: is_late or press is :missed_tap })
   }
 
   @missed_at = if press is :missed_tap { @now } else { none }
 }
 
+// Corrects one of the latest taps. If it's both an end and a start, `is_by_start` says which menu.
+data Correction { taps_ago: Int, is_by_start: Bool, is_missed: Bool } where 0 <= taps_ago < 4
+
+fn Onlooker.correct(edit self, correction: Correction) {
+  if correction.taps_ago >= @taps.size { return }
+  edit tap = @taps[@taps.size - 1 - correction.taps_ago]
+  tap.is_missed = correction.is_missed
+  if tap.is_start and (correction.is_by_start or not tap.is_end) {
+    @study.tape.set_missed_start(tap.to, tap.is_missed)
+  } else {
+    @study.tape.set_missed(tap.from, tap.is_missed)
+  }
+}
+
 fn Onlooker.check_verdicts(self) {
+  for tap in @taps {
+    if tap.is_start {
+      expect @study.tape.start_of(tap.to) == StartTap { from: tap.from, is_missed: tap.is_missed }
+    }
+  }
+
   for it in judge(@study) {
     if it.reading.is_interruption() {
       expect it.verdict == :interruption
@@ -136,14 +159,15 @@ fn Onlooker.check_verdicts(self) {
   }
 }
 
-test "whatever is pressed, just the two sides of each missed tap are excluded for it" (
-  keys: List<(Gap, Key)>,
+test "whatever is pressed or corrected, just the two sides of each missed tap are out for it" (
+  keys: List<(Gap, Key, Correction?)>,
 ) {
   var onlooker = Onlooker { study: packing() }
-  for (gap, key) in keys {
+  for (gap, key, correction) in keys {
     if not onlooker.study.tape.is_running() { onlooker.press(:tap) }
     onlooker.now += gap.centis
     onlooker.press(key.press)
+    if correction is some(it) { onlooker.correct(it) }
     onlooker.check_verdicts()
   }
 }
