@@ -105,4 +105,47 @@ test "a file that someone has already saved still opens" {
     `"order":{"pieces":5000,"hourly_rate":18.50}}`,
   ].join("")
   expect read_study(text).map(it => Int(findings_of(it).standard.per_piece)) == 7_700_000
+
+  var study = read_study(text) else panic("it has just opened")
+  study.tape.set_missed_start(1, true)
+  expect findings_of(study).judged.map(it => it.verdict)
+    == [:missed_tap, :missed_tap, :unfinished, :interruption]
+  expect read_study(write_study(study)) == study
+}
+
+// Older studies have no `break_in`.
+fn as_older(study: Study) -> Study {
+  var text = json.encode(study)
+  for from in 0..study.tape.readings.size {
+    text = text.replace(",\"break_in\":\{\"from\":{from},\"is_missed\":false}", "")
+  }
+
+  expect not text.contains("break_in")
+  read_study(text) else panic("an older study opens")
+}
+
+const keys: List<Press> = [:interruption, :chore(4), :chore(5), :chore(6), :tap, :stop]
+type KeyNumber = Int where 0 <= it < 6
+
+test "an older study's starts are worked out as they would have been recorded" (
+  script: List<(Bool, KeyNumber)>,
+) {
+  // Chores only wait on top of each other after interruptions, so there are many of those.
+  var presses = List<(Int, Press)>()
+  for (is_interrupted, number) in script {
+    if is_interrupted { presses.push((1, :interruption)) }
+    presses.push((1, keys[number]))
+  }
+
+  study = timed(presses)
+  older = as_older(study)
+  for at in 0..study.tape.readings.size {
+    expect older.tape.start_of(at) == study.tape.start_of(at)
+  }
+}
+
+test "in an older study, a chore that was left out by hand isn't taken for one that was waiting" {
+  var study = timed([(1, :chore(4)), (10, :tap), (1, :interruption), (5, :tap)])
+  study.tape.set_mark(1, :left_out)
+  expect as_older(study).tape.start_of(2)?.from == 0
 }

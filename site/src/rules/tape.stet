@@ -123,8 +123,35 @@ pub fn Tape.find_open(self, activity: Activity) -> Size? {
 pub fn Tape.start_of(self, at: Size) -> StartTap? {
   if @readings[at].is_step() { return none }
   if @readings[at].break_in is some(tap) { return tap }
-  from = try @readings[..at].find_last_where(it => it.leads_into(at, at + 1))
-  StartTap { from, is_missed: @readings[from].has_missed_end() }
+  if @readings[..at].find_last_where(it => it.leads_into(at, at + 1)) is some(from) {
+    return StartTap { from, is_missed: @readings[from].has_missed_end() }
+  }
+
+  StartTap { from: try find_broken_into(@readings, at), is_missed: false }
+}
+
+// An older study doesn't say what a reading broke into. That's the latest work that hadn't ended.
+fn find_broken_into(readings: [Reading], at: Size) -> Size? {
+  for earlier in reverse 0..at {
+    if readings[earlier].is_step() or was_chore_under_way(readings, earlier, at) { return earlier }
+  }
+
+  none
+}
+
+fn was_chore_under_way(readings: [Reading], earlier: Size, at: Size) -> Bool {
+  work = readings[earlier]
+  if not work.is_chore() { return false }
+  :tap(next, _) = work.ending else return true
+  if next >= earlier { return next > at }
+  if readings[at..].any(it => it.leads_into(earlier, earlier + 1)) { return true }
+
+  // Nothing comes back to a chore that's passed over. It's left out by the tap that goes past it,
+  // and only that mark tells it from one that was finished in time.
+  work.mark is :left_out
+    and readings[next].is_chore()
+    and not readings[earlier + 1..at].any(it => it.leads_into(next, next + 1))
+    and readings[at..].any(it => it.leads_into(next, next + 1))
 }
 
 pub fn Tape.is_running(self) -> Bool { @in_hand() is not none }

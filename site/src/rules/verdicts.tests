@@ -68,6 +68,16 @@ test "a late chore stays out when the Missed tap key's own mark is taken back" {
   expect verdicts(study) == [:counted, :missed_tap, :missed_tap, :under_way]
 }
 
+test "an interruption's start is from the chore in hand, even one that's passed over and let in" {
+  var study = timed([
+    (1, :chore(4)), (10, :interruption), (5, :chore(5)), (7, :interruption), (5, :chore(4)),
+    (20, :tap),
+  ])
+  study.tape.set_mark(3, :clean)
+  study.tape.set_missed_start(4, true)
+  expect verdicts(study) == [:under_way, :counted, :interruption, :missed_tap, :interruption]
+}
+
 test "a fumble counts only if the job says so" {
   var study = timed([(2, :fumble), (6, :tap)])
   expect verdicts(study)[0] == :fumble
