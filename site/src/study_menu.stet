@@ -18,6 +18,7 @@ pub view StudyMenu(study: Study, on.print) {
       ..study,
       name: "{study.title()}, again",
       created: Clock.now(),
+      job: study.job.unrated(),
       tape: Tape(),
     })
   }

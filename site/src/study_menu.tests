@@ -1,5 +1,5 @@
 import test_tabs { BrowserTab, css }
-import ./driving { eventful_results, open_elsewhere, play_cycles, start_watch }
+import ./driving { enter, eventful_results, open_elsewhere, play_cycles, start_watch }
 
 with test_tabs
 
@@ -31,6 +31,25 @@ test "a new study of a job has its steps and no readings, and leaves the first a
   expect tab.texts(css(".meters .count")) == List.filled(4, "0 counted")
   tab.back()
   expect tab.is_visible("23.00 s per piece")
+}
+
+fn paces(tab: BrowserTab) -> List<Text> {
+  ["Worker's pace", "Pace for Fold", "Pace for Fill", "Pace for Fetch cartons"].map(
+    it => tab.value(it)
+  )
+}
+
+test "a new study of a job has no pace ratings, and keeps its allowance" {
+  tab = eventful_results()
+  enter(tab, "Worker's pace", "120")
+  enter(tab, "Pace for Fill", "90")
+  enter(tab, "Pace for Fetch cartons", "110")
+  enter(tab, "Allowance for rest", "12")
+  choose(tab, "New study of this job")
+  tab.click("Results")
+  expect paces(tab) == ["100", "", "", ""] and tab.value("Allowance for rest") == "12"
+  tab.back()
+  expect paces(tab) == ["120", "", "90", "110"]
 }
 
 test "a study is deleted only once that's confirmed" {

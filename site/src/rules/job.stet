@@ -59,6 +59,16 @@ pub fn Job.name_of(self, activity: Activity) -> Text {
 
 pub fn Job.pace_of(self, task: Task) -> Pace { task.pace else @pace }
 
+// A rating belongs to the work that was watched, so another study of the job starts with none.
+pub fn Job.unrated(self) -> Job {
+  claim every task in result.tasks { task.pace is none }
+  claim identical(result, Job { ..self, tasks: result.tasks, pace: 100 })
+  claim result.tasks.size == @tasks.size
+    and every at, was in @tasks { Task { ..result.tasks[at], pace: was.pace } == was }
+
+  Job { ..self, tasks: @tasks.map(it => Task { ..it, pace: none }), pace: 100 }
+}
+
 // How many pieces share the time of doing a task once.
 pub fn Job.pieces_served(self, task: Task) -> Pieces {
   match task.kind {
