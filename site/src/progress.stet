@@ -13,6 +13,11 @@ pub view Advice(job: Job, findings: Findings) {
     <div>
       <h2>{headline(findings)}</h2>
       <p>{reasons(job, findings)}</p>
+      if not findings.judged.is_empty() {
+        for chore in findings.chores().filter(it => it.more() > 0) key chore.task.id {
+          <p>{chore_advice(job, chore)}</p>
+        }
+      }
       if @unusual > 0 {
         <p>"The averages include {@unusual.with_noun("unusual reading")}. Check under Readings."</p>
       }
@@ -45,6 +50,11 @@ fn reasons(job: Job, findings: Findings) -> Text {
   }
 
   "{locale.list(names)} {if names.size == 1 { "needs" } else { "need" }} more readings."
+}
+
+fn chore_advice(job: Job, chore: Evidence) -> Text {
+  readings = chore.more().with_noun("more reading")
+  "“{chore.task.name}” needs {readings}, about {chore.cycles_to_watch(job).with_noun("cycle")}."
 }
 
 pub view Meters(job: Job, findings: Findings) {

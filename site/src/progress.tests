@@ -1,13 +1,17 @@
 import test_tabs { css, open_tab }
-import ./driving { play, play_cycles, start_watch }
+import ./driving { enter, notice_fetch_late, open_saved, play, play_cycles, start_watch }
+import ./rules/samples { packing }
 
 with test_tabs
 
 test "the step that varies is the one that needs more readings" {
   tab = start_watch()
   play_cycles(tab, [11, 9, 10, 11, 9])
-  expect tab.texts(css(".advice :is(h2, p)"))
-    == ["Watch 13 more cycles", "“Fill” and “Fetch cartons” need more readings."]
+  expect tab.texts(css(".advice :is(h2, p)")) == [
+    "Watch 13 more cycles",
+    "“Fill” and “Fetch cartons” need more readings.",
+    "“Fetch cartons” needs 3 more readings, about 60 cycles.",
+  ]
   expect tab.texts(css(".meters .count")) == ["5 counted", "5 counted", "5 counted", "0 counted"]
   expect tab.texts(css(".meters .badge")) == ["Enough", "13 more", "Enough", "3 more"]
   expect tab.attribute(css(".meters li:nth-of-type(2) .track span"), "style") == "width: 27%;"
@@ -30,4 +34,30 @@ test "the example has had a fumble and a missed tap, and can be carried on" {
   tab.click("Stopwatch")
   play(tab, [(0, "space"), (6, "space")])
   expect tab.texts(css(".meters .count")) == [15, 14, 13, 12, 14, 3, 1].map(it => "{it} counted")
+}
+
+test "the headline counts the steps, and a chore's cycles go by the pieces in each" {
+  tab = notice_fetch_late(3s)
+  expect tab.is_visible("Watch 3 more cycles")
+  expect tab.is_visible("“Fetch” needs 2 more readings, about 40 cycles.")
+  tab.click("Job")
+  enter(tab, "Pieces finished in each cycle", "12")
+  tab.click("Results")
+  expect tab.is_visible("Watch 3 more cycles")
+  expect tab.is_visible("“Fetch” needs 2 more readings, about 4 cycles.")
+}
+
+test "each chore has a line from the first reading until it has enough" {
+  var study = packing()
+  study.job.pieces_per_cycle = 30
+  tab = open_saved(study)
+  tab.click("Stopwatch")
+  lines = css(".advice p + p")
+  expect tab.texts(lines).is_empty()
+
+  play(tab, [(0, "space"), (0, "1"), (1, "1"), (0, "1"), (1, "1")])
+  roll = "“Change roll” needs 3 more readings, about 10 cycles."
+  expect tab.texts(lines) == ["“Fetch cartons” needs 1 more reading, about 1 cycle.", roll]
+  play(tab, [(0, "1"), (1, "1")])
+  expect tab.texts(lines) == [roll]
 }

@@ -21,6 +21,15 @@ pub fn Evidence.more(self) -> Int {
   max(0, @needed - @count())
 }
 
+// About how many cycles go by before a task has come up as often as it still needs to.
+pub fn Evidence.cycles_to_watch(self, job: Job) -> Int {
+  claim if @task.kind is :chore(once_per) {
+    (result - 1) * job.pieces_per_cycle < @more() * once_per <= result * job.pieces_per_cycle
+  }
+
+  (@more() * job.pieces_served(@task)).ceil_div(job.pieces_per_cycle)
+}
+
 // `evidence` has the steps in order, and then the chores.
 pub data Findings { judged: List<Judged>, standard: Standard, evidence: List<Evidence> }
 
