@@ -31,6 +31,11 @@ html, body {
 .card { min-width: 0 }
 .card hgroup p { max-width: 48rem }
 
+/* On a narrow screen, a toast at the bottom would cover the watch's buttons and cost a tap. */
+@media (max-width: 60rem) {
+  body:has(.stopwatch) .toasts { --toasts-inset: 1rem 1rem auto auto }
+}
+
 /* Two cards that sit side by side when there's room. */
 .pair {
   display: grid;

@@ -54,3 +54,19 @@ test "a Start can't be redone any later" {
   play(tab, [(1, "space")])
   expect header(tab) == ["Cycle 1", "Observed 0:00"]
 }
+
+test "on a phone, being told that it's too late covers none of the watch's buttons" {
+  tab = start_saved(fold_and_fill())
+  tab.resize(360, 740)
+  play(tab, [(0, "s"), (11, "z"), (0, "z"), (0, "z"), (0, "z")])
+  wait(1s)
+  notices = tab.bounding_boxes(css(".toast"))
+  top_button = tab.bounding_box("Start the watch")
+  expect not notices.is_empty() and notices.all(it => 0.0 <= it.y <= top_button.y - it.height)
+}
+
+test "the guide to the keys gives both limits" {
+  tab = start_saved(fold_and_fill())
+  expect tab.has_text(css(".guide"), "within 3 seconds")
+  expect tab.has_text(css(".guide"), "undone for 10 seconds")
+}
