@@ -28,10 +28,11 @@ pub fn Study.press(edit self, press: Press, now: Centis) {
 
   claim if press is :fumble { @tape.observed() == old @tape.observed() }
 
-  // The next key's time is counted from this one, so no time is counted twice.
+  // The next key's time is counted from this one, so no time is counted twice. So is the time
+  // that's left to undo a Stop.
   claim if press is :fumble {
     @tape.last_key_at == old @tape.last_key_at
-  } else if @tape.is_running() {
+  } else if @tape.is_running() or old @tape.is_running() {
     @tape.last_key_at == now
   }
 
