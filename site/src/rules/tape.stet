@@ -111,7 +111,11 @@ pub fn Tape.waiting(self) -> Size? {
       and broke_into(@readings, held, earlier)
   }
 
-  @readings[..try @in_hand()].find_last_where(it => it.is_open())
+  held = try @in_hand()
+  found = @readings[..held].find_last_where(it => it.is_open())
+  prove if found is some(earlier) { is_still_waiting(@readings, earlier) }
+
+  found
 }
 
 // The position of an activity's reading, if it's in hand or waiting.
