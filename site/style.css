@@ -33,7 +33,7 @@ html, body {
 
 /* On a narrow screen, a toast at the bottom would cover the watch's buttons and cost a tap. */
 @media (max-width: 60rem) {
-  body:has(.stopwatch) .toasts { --toasts-inset: 1rem 1rem auto auto }
+  .toasts { --toasts-inset: 1rem 1rem auto auto }
 }
 
 /* Two cards that sit side by side when there's room. */
