@@ -76,9 +76,17 @@ pub fn redo_last(now: Centis) {
 fn save_or_refuse(take study: Study, outcome: Outcome, attempt: Str) {
   match outcome {
     :done => @saved.set(@open_id, study)
-    :too_late => toasts.show("It's too late to {attempt}. Space begins a new cycle.")
+    :too_late => say_too_late(attempt)
     :nothing_left => {}
   }
+}
+
+// A toast that has a button goes when its caller is stopped, so each of these replaces the last.
+action say_too_late(attempt: Text) {
+  restart if running
+
+  notice = "It's too late to {attempt}. Space begins a new cycle."
+  _ = await toasts.show_with_button(notice, "OK", duration: 5s)
 }
 
 pub fn change_job(make_change: fn(edit Job)) { change(study => make_change(edit study.job)) }

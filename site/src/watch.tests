@@ -55,6 +55,23 @@ test "a Start can't be redone any later" {
   expect header(tab) == ["Cycle 1", "Observed 0:00"]
 }
 
+test "late presses show one notice, for five seconds from the last of them" {
+  (stop, late, notice) = each(("s", "z", late_undo), ("z", "y", late_redo))
+  tab = start_saved(fold_and_fill())
+  play(tab, [(2, stop), (11, late), (0, late), (4, late)])
+  wait(4s)
+  expect tab.count(css(".toast")) == 1 and tab.is_visible(notice)
+  wait(2s)
+  expect tab.count(css(".toast")) == 0
+
+  play(tab, [(0, late), (0, late), (0, late)])
+  expect tab.count(css(".toast")) == 1
+  tab.click("OK")
+  expect tab.count(css(".toast")) == 0
+  tab.press(late)
+  expect tab.count(css(".toast")) == 1
+}
+
 test "on a phone, being told that it's too late covers none of the watch's buttons" {
   tab = start_saved(fold_and_fill())
   tab.resize(360, 740)
