@@ -19,6 +19,16 @@ test "a study saved while its watch runs opens on another device with the watch 
   expect other.texts(css(".stopwatch header p")) == ["Stopped", "Observed 0:10"]
 }
 
+const older_example: [u8] = embed "testdata/example_before_workers.json"
+
+test "a file of the example from before there were workers has the same figures" {
+  tab = open_elsewhere(older_example)
+  expect tab.is_visible("55.89 s per piece") and tab.is_visible("Watch 15 more cycles")
+  expect tab.texts(css(".ledger dd")).last() == "690.13 s" and tab.value("Worker's pace") == "105"
+  fold = tab.texts(css(".spreads tbody tr:first-of-type > *"))
+  expect fold[0] == "Fold the carton" and fold[2] == "6.25 s" and fold[4] == "±3.8%"
+}
+
 test "a file that isn't a study is refused" {
   tab = open_elsewhere(`{"name":"some-package"}`)
   expect tab.is_visible("That file isn't a study from this page, or it has been damaged.")
