@@ -1,14 +1,16 @@
 // The sum that gives the standard time, with the pace and the allowance that go into it.
 import extra/data_table
 import ./colors { Swatch }
-import ./library { change_job, change_task }
+import ./library { change_job }
+import ./rules/crew { Crew, Worker }
 import ./rules/format
 import ./rules/job { Job, Task }
 import ./rules/spread { spread_of }
 import ./rules/standard { Share, Standard }
 import ./tables { drawn, every_row, task_rows, words }
 
-pub view BuildUp(job: Job, standard: Standard) {
+pub view BuildUp(job: Job, crew: Crew, standard: Standard) {
+  live worker = crew.workers[0]
   live columns = [
     words("name", "Step or chore"),
     drawn("average", "Average"),
@@ -21,12 +23,12 @@ pub view BuildUp(job: Job, standard: Standard) {
   <section class="card stack build-up">
     <h2>"From the watch to a fair time"</h2>
     <div class="sides">
-      <Judgments job={job}/>
+      <Judgments job={job} worker={@worker}/>
       <div>
         <data_table.Table table={@table} label="Time per piece" empty="There are no steps yet.">
           view cell(row, field) {
             share = standard.shares.first_where(it => it.task.id == row.id) else return
-            <ShareCell job={job} share={share} field={field}/>
+            <ShareCell job={job} worker={@worker} share={share} field={field}/>
           }
         </data_table.Table>
         if standard.covers_every_step() { <Totals job={job} standard={standard}/> }
@@ -35,12 +37,12 @@ pub view BuildUp(job: Job, standard: Standard) {
   </section>
 }
 
-view ShareCell(job: Job, share: Share, field: Str) {
+view ShareCell(job: Job, worker: Worker, share: Share, field: Str) {
   match (field, spread_of(share.times)) {
     ("name", _) => <span>
       <Swatch job={job} activity={share.task.activity()}/>{share.task.name}
     </span>
-    ("pace", _) => <OwnPace job={job} task={share.task}/>
+    ("pace", _) => <OwnPace worker={worker} task={share.task}/>
     ("pieces", _) => "{job.pieces_served(share.task).with_commas()}"
     ("average", some(spread)) => "{format.average(spread.mean)}"
     ("per_piece", some(_)) => "{format.per_piece(share.per_piece)}"
@@ -48,7 +50,7 @@ view ShareCell(job: Job, share: Share, field: Str) {
   }
 }
 
-view Judgments(job: Job) {
+view Judgments(job: Job, worker: Worker) {
   <div class="stack">
     <label>
       "Worker's pace"
@@ -56,8 +58,8 @@ view Judgments(job: Job) {
         <input
           aria-label="Worker's pace"
           inputmode="numeric"
-          value={job.pace}
-          on.change={change_job(it => it.pace = value)}
+          value={worker.pace}
+          on.change={library.change(it => it.crew.set_pace(worker.id, value))}
         />
         <span>"%"</span>
       </span>
@@ -81,14 +83,14 @@ view Judgments(job: Job) {
   </div>
 }
 
-view OwnPace(job: Job, task: Task) {
+view OwnPace(worker: Worker, task: Task) {
   <span class="input short own-pace">
     <input
       aria-label="Pace for {task.name}"
       inputmode="numeric"
-      placeholder="{job.pace}"
-      value={task.pace}
-      on.change={change_task(task.id, it => it.pace = value)}
+      placeholder="{worker.pace}"
+      value={worker.task_paces.get(task.id)}
+      on.change={library.change(it => it.crew.set_task_pace(worker.id, task.id, value))}
     />
     <span>"%"</span>
   </span>

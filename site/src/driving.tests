@@ -47,9 +47,11 @@ pub fn play_cycles(tab: BrowserTab, fills: [Int]) {
 }
 
 // Opens a study that was saved earlier, which is quicker than waiting through its readings.
-pub fn open_saved(study: Study) -> BrowserTab {
+pub fn open_saved(study: Study) -> BrowserTab { open_stored(json.encode(study).bytes) }
+
+pub fn open_stored(contents: [u8]) -> BrowserTab {
   tab = open_tab("/")
-  tab.store_file("studies/saved", json.encode(study).bytes)
+  tab.store_file("studies/saved", contents)
   tab.visit("/?study=saved")
   tab
 }

@@ -17,7 +17,7 @@ pub view Results(study: Study, findings: Findings) {
     <Quote order={study.order} standard={findings.standard}/>
   </div>
   <Spreads job={study.job} findings={findings}/>
-  <BuildUp job={study.job} standard={findings.standard}/>
+  <BuildUp job={study.job} crew={study.crew} standard={findings.standard}/>
   if study.tape.observed() > 0 {
     <div class="pair">
       <Cycles job={study.job} judged={findings.judged}/><TimeObserved study={study}/>

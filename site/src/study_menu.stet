@@ -18,7 +18,7 @@ pub view StudyMenu(study: Study, on.print) {
       ..study,
       name: "{study.title()}, again",
       created: Clock.now(),
-      job: study.job.unrated(),
+      crew: study.crew.unrated(),
       tape: Tape(),
     })
   }

@@ -1,5 +1,5 @@
 import test_tabs { BrowserTab, css }
-import ./driving { enter, eventful_results, open_elsewhere, play_cycles, start_watch }
+import ./driving { enter, eventful_results, open_elsewhere, open_stored, play_cycles, start_watch }
 
 with test_tabs
 
@@ -21,8 +21,13 @@ test "a study saved while its watch runs opens on another device with the watch 
 
 const older_example: [u8] = embed "testdata/example_before_workers.json"
 
-test "a file of the example from before there were workers has the same figures" {
-  tab = open_elsewhere(older_example)
+test "the example from before there were workers has the same figures, from a file or the browser" {
+  tab = if each(true, false) { open_elsewhere(older_example) } else { open_stored(older_example) }
+  if each(false, true) {
+    enter(tab, "Pieces in the order", "100")  // This saves it in today's layout.
+    tab.reload()
+  }
+
   expect tab.is_visible("55.89 s per piece") and tab.is_visible("Watch 15 more cycles")
   expect tab.texts(css(".ledger dd")).last() == "690.13 s" and tab.value("Worker's pace") == "105"
   fold = tab.texts(css(".spreads tbody tr:first-of-type > *"))

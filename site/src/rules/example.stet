@@ -1,7 +1,7 @@
 // A study that's part of the way through, made by pressing the same keys that a person would.
 import random
 import ./order { Order }
-import ./reading { Centis }
+import ./reading { Centis, first_worker }
 import ./study { Press, Study }
 
 // The times are in hundredths. A step takes its usual time, give or take up to `swing`.
@@ -24,7 +24,7 @@ pub fn example_study(created: Moment) -> Study {
   for step in routine { study.job.add(step.name, :step) }
   study.job.add("Carry to the pallet", :chore(4))
   study.job.add("Fetch cartons", :chore(20))
-  study.job.pace = 105
+  study.crew.set_pace(first_worker, 105)
   study.order = Order { pieces: 5000, hourly_rate: 21.50 }
 
   var now: Centis = 0

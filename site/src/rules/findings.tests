@@ -40,7 +40,7 @@ test "a chore's tolerance goes by the cycles that share it, and a step's by its 
   var study = watched([9, 11], [50, 70])
   study.job.pieces_per_cycle = 4
   study.job.precision = 10
-  study.job.pace = 120
+  study.crew.set_pace(1, 120)
   expect findings_of(study).evidence.map(it => it.tolerance) == [40.0, 100.0, 30.0, 1450.0]
 }
 

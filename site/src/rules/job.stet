@@ -2,9 +2,6 @@
 import json { Json }
 import ./reading { Activity }
 
-// A percentage of the pace that a trained worker can keep up all day.
-pub type Pace = Int where 10 <= it <= 200, "Give a pace from 10 to 200, where 100 is normal."
-
 pub type Allowance = Int where 0 <= it <= 100, "Give a whole percentage from 0 to 100."
 pub type Precision = Int where 1 <= it <= 50, "Give a whole percentage from 1 to 50."
 pub type Pieces = Int where 1 <= it <= 10_000_000, "Give a whole number from 1 to 10,000,000."
@@ -12,9 +9,8 @@ pub type Pieces = Int where 1 <= it <= 10_000_000, "Give a whole number from 1 t
 // A step is done in every cycle, and a chore once for so many pieces.
 pub type Kind = step | chore(once_per: Pieces)
 
-// A task with no pace of its own has the job's. One that's removed stays in the list, so that its
-// readings still have a name.
-pub data Task { key id: Int, name: Text, kind: Kind, pace: Pace? = none, is_removed: Bool = false }
+// A task that's removed stays in the list, so that its readings still have a name.
+pub data Task { key id: Int, name: Text, kind: Kind, is_removed: Bool = false }
 
 pub fn Task.is_step(self) -> Bool { @kind is :step }
 
@@ -26,7 +22,6 @@ pub fn Task.activity(self) -> Activity {
 pub data Job {
   tasks: List<Task> = [],
   pieces_per_cycle: Pieces = 1,
-  pace: Pace = 100,
   allowance: Allowance = 15,
   precision: Precision = 5,
   counts_fumbles: Bool = false,
@@ -55,18 +50,6 @@ pub fn Job.includes(self, activity: Activity) -> Bool {
 pub fn Job.name_of(self, activity: Activity) -> Text {
   id = activity.task_id() else return "Interruption"
   @task(id)?.name else "Unknown task"
-}
-
-pub fn Job.pace_of(self, task: Task) -> Pace { task.pace else @pace }
-
-// A rating belongs to the work that was watched, so another study of the job starts with none.
-pub fn Job.unrated(self) -> Job {
-  claim every task in result.tasks { task.pace is none }
-  claim identical(result, Job { ..self, tasks: result.tasks, pace: 100 })
-  claim result.tasks.size == @tasks.size
-    and every at, was in @tasks { Task { ..result.tasks[at], pace: was.pace } == was }
-
-  Job { ..self, tasks: @tasks.map(it => Task { ..it, pace: none }), pace: 100 }
 }
 
 // How many pieces share the time of doing a task once.

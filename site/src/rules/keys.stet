@@ -3,9 +3,9 @@ import ./reading { Activity, Centis, Ending, Mark, Reading, StartTap }
 import ./study { Press, Study }
 import ./tape { Tape }
 
-// No key changes what an earlier reading was of, or touches one that's over. Only the reading in
-// hand can get a new mark, unless a chore's key ends one that was waiting. Only the Missed tap key,
-// or a chore's key just after it, can say that an end was missed.
+// No key changes what an earlier reading was of or whose it was, or touches one that's over. Only
+// the reading in hand can get a new mark, unless a chore's key ends one that was waiting. Only the
+// Missed tap key, or a chore's key just after it, can say that an end was missed.
 pub spec fn keeps_earlier_readings(before: Tape, after: Tape, press: Press, now: Centis) -> Bool {
   before.readings.size <= after.readings.size and every at, was in before.readings {
     it = after.readings[at]
@@ -14,6 +14,7 @@ pub spec fn keeps_earlier_readings(before: Tape, after: Tape, press: Press, now:
     other_mark: Mark = if is_passed_over { :left_out } else { was.mark }
     it.activity == was.activity
       and it.cycle == was.cycle
+      and it.worker == was.worker
       and it.break_in == was.break_in
       and (was.ending is :open or it == was)
       and it.mark

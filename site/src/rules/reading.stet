@@ -5,6 +5,16 @@ import json { Json }
 // hundredths too, so the times that a person reads add up with nothing lost to rounding.
 pub type Centis = Int where 0 <= it <= 1_000_000_000_000
 
+// A time in hundredths multiplied by a pace, which makes it ten-thousandths of a second at a normal
+// pace, with nothing lost to rounding.
+pub type NormalTime = Int where it >= 0
+
+pub const most_workers = 9
+pub type WorkerId = Int where 1 <= it <= most_workers
+
+// A study begins with this worker, who also did all that was timed before studies had workers.
+pub const first_worker: WorkerId = 1
+
 // A step or a chore is known by the id of its task.
 pub type Activity = step(Int) | chore(Int) | interruption
 
@@ -35,6 +45,7 @@ pub data Reading {
   ending: Ending = :open,
   mark: Mark = :clean,
   break_in: StartTap? = none,
+  worker: WorkerId = first_worker,
 }
 
 pub Reading is Json

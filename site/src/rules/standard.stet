@@ -1,15 +1,21 @@
 // The standard time for one piece: each task's average at a normal pace, shared among the pieces
 // that it serves, with the allowance for rest on top.
-import ./job { Job, Pace, Pieces, Task }
-import ./reading { Activity, Centis }
-import ./verdicts { Judged, counted_times }
+import ./job { Job, Pieces, Task }
+import ./reading { Activity, Centis, NormalTime }
+import ./verdicts { Judged, counted_normal_times, counted_times }
 
 // A piece's share of a rare chore is tiny, and is then multiplied by a large order. So shares are
 // kept in millionths of a second.
 pub type Micros = Int where it >= 0
 
-// `times` are the task's readings that count. With none, its share is zero.
-pub data Share { task: Task, times: List<Centis>, per_piece: Micros }
+// `times` and `normal_times` are those of the task's readings that count. With none, its share is
+// zero.
+pub data Share {
+  task: Task,
+  times: List<Centis>,
+  normal_times: List<NormalTime>,
+  per_piece: Micros,
+}
 
 pub data Standard { shares: List<Share>, normal: Micros, rest: Micros, per_piece: Micros }
 
@@ -21,6 +27,10 @@ pub spec fn is_nearest(value: Int, numerator: Int, denominator: Int) -> Bool {
 pub fn standard_of(job: Job, judged: [Judged]) -> Standard {
   claim result.shares.map(it => it.task) == job.steps() + job.chores()
   claim every share in result.shares { share.times == times_that_count(share.task, judged) }
+  claim every share in result.shares {
+    share.normal_times == normal_times_that_count(share.task, judged)
+  }
+
   claim every share in result.shares { is_fair_share(share, job, judged) }
   claim result.normal == result.shares.sum(it => it.per_piece)
   claim is_nearest(result.rest, result.normal * job.allowance, 100)
@@ -43,36 +53,40 @@ pub spec fn times_that_count(task: Task, judged: [Judged]) -> [Centis] {
     .map(it => it.reading.time)
 }
 
-// A task's share is the average of its counted times, times its pace, over the pieces that it
+pub spec fn normal_times_that_count(task: Task, judged: [Judged]) -> [NormalTime] {
+  activity: Activity = if task.kind is :step { :step(task.id) } else { :chore(task.id) }
+  judged
+    .filter(it => it.verdict == :counted and it.reading.activity == activity)
+    .map(it => it.normal_time)
+}
+
+// A task's share is the average normal time of its counted readings, over the pieces that it
 // serves.
 spec fn is_fair_share(share: Share, job: Job, judged: [Judged]) -> Bool {
-  times = times_that_count(share.task, judged)
-  pace = share.task.pace else job.pace
+  times = normal_times_that_count(share.task, judged)
   pieces = if share.task.kind is :chore(once_per) { once_per } else { job.pieces_per_cycle }
   if times.is_empty() { return share.per_piece == 0 }
-  is_nearest(share.per_piece, times.sum() * 10_000 * pace, times.size * 100 * pieces)
+  is_nearest(share.per_piece, times.sum() * 100, times.size * pieces)
 }
 
 fn share_of(task: Task, job: Job, judged: [Judged]) -> Share {
   claim result.task == task and is_fair_share(result, job, judged)
   claim result.times == times_that_count(task, judged)
+  claim result.normal_times == normal_times_that_count(task, judged)
 
-  times = counted_times(judged, task.activity())
-  Share {
-    task,
-    times,
-    per_piece: time_per_piece(times, job.pace_of(task), job.pieces_served(task)),
-  }
+  normal_times = counted_normal_times(judged, task.activity())
+  per_piece = time_per_piece(normal_times, job.pieces_served(task))
+  Share { task, times: counted_times(judged, task.activity()), normal_times, per_piece }
 }
 
-const micros_per_centi = 10_000
+const micros_per_normal_unit = 100
 
-fn time_per_piece(times: [Centis], pace: Pace, pieces: Pieces) -> Micros {
+fn time_per_piece(times: [NormalTime], pieces: Pieces) -> Micros {
   // A chore that's done once per twenty pieces gives each of them exactly a twentieth of its time.
-  claim if times is [time] and pace == 100 and pieces == 20 { result * 20 == time * 10_000 }
+  claim if times is [time] and pieces == 20 { result * 20 == time * 100 }
 
   if times.is_empty() { return 0 }
-  divide_rounding(times.sum() * micros_per_centi * pace, times.size * 100 * pieces)
+  divide_rounding(times.sum() * micros_per_normal_unit, times.size * pieces)
 }
 
 fn divide_rounding(numerator: Int, denominator: Int) -> Micros {

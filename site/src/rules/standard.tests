@@ -17,8 +17,8 @@ test "a chore done once per twenty pieces adds a twentieth of its time" {
 
 test "a fast worker's times are lengthened, and a task can have its own pace" {
   var study = one_cycle()
-  study.job.pace = 120
-  study.job.change_task(2, it => it.pace = 90)
+  study.crew.set_pace(1, 120)
+  study.crew.set_task_pace(1, 2, 90)
   expect standard(study).shares.map(it => it.per_piece / 1000) == [4800, 9000, 3600, 3600, 0]
 }
 
@@ -35,7 +35,7 @@ test "there's no standard until every step has a reading that counts" {
   expect not standard_of(Job {}, []).covers_every_step()
 }
 
-expect time_per_piece([100, 100, 300], 100, 1) == 1_666_667
+expect time_per_piece([10_000, 10_000, 30_000], 1) == 1_666_667
 
 // The worker fetches cartons for 10 seconds, changes the roll for 7, and fetches for 20 more.
 test "one trip is one reading, though another chore was begun and interrupted in the middle" {

@@ -1,7 +1,10 @@
-// A study is a job and its tape. This file says what each of the stopwatch's keys does to them.
+// A study is a job, its workers and its tape. This file says what each of the stopwatch's keys does
+// to them.
 import json { Json }
+import ./crew { Crew }
 import ./job { Job, Task }
 import ./keys { does_its_job, keeps_earlier_readings }
+import ./older_study { StudyV1 }
 import ./order { Order }
 import ./reading { Activity, Centis, Reading }
 import ./tape { Tape }
@@ -10,11 +13,35 @@ pub data Study {
   name: Text = "",
   created: Moment,
   job: Job = Job {},
+  crew: Crew = Crew(),
   tape: Tape = Tape(),
   order: Order = Order {},
+} where has_its_workers(tape, crew)
+
+// Each reading is one of the crew's, and whatever is under way is the watched worker's.
+fn has_its_workers(tape: Tape, crew: Crew) -> Bool {
+  tape.readings.all(it => if it.is_open() {
+    it.worker == crew.watched
+  } else {
+    crew.has(it.worker)
+  })
 }
 
-pub Study is Json
+pub Study is Json {
+  is_saved = true
+  version = 2
+
+  fn upgrade(take old: StudyV1) -> Study {
+    Study {
+      name: old.name,
+      created: old.created,
+      job: old.job.without_ratings(),
+      crew: old.job.crew(),
+      tape: old.tape,
+      order: old.order,
+    }
+  }
+}
 
 // `tap` starts the watch, and after that ends whatever is in hand. `missed_tap` ends it too, and
 // says that it really ended some time ago.
@@ -62,7 +89,10 @@ pub fn Study.press(edit self, press: Press, now: Centis) {
   claim does_its_job(old self, @tape, press, now)
 
   at = @tape.in_hand() else {
-    if press is :tap and @job.steps().first() is some(first) { @tape.start(first.id, now) }
+    if press is :tap and @job.steps().first() is some(first) {
+      @tape.start(first.id, @crew.watched, now)
+    }
+
     return
   }
 

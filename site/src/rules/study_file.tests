@@ -61,7 +61,7 @@ test "a file is refused if its chore has no step to go back to" {
 
 test "a file is refused if any of its fields' names is damaged" {
   var study = timed([(4, :fumble), (1, :tap)])
-  study.job.change_task(1, it => it.pace = 120)
+  study.crew.set_task_pace(1, 1, 120)
   study.order = Order { pieces: 5000, hourly_rate: 18.50 }
   text = write_study(study)
   expect read_study(text) is not none
@@ -106,7 +106,13 @@ test "a file that someone has already saved still opens" {
   ].join("")
   expect read_study(text).map(it => Int(findings_of(it).standard.per_piece)) == 7_700_000
 
+  expect read_study(text.replace(`"mark"`, `"worker":2,"mark"`)) is none
+
   var study = read_study(text) else panic("it has just opened")
+  [worker] = copy study.crew.workers else panic("an older study has one worker")
+  expect worker.name == "Worker 1" and not worker.is_left_out
+  expect worker.pace_for(:step(1)) == 120 and worker.pace_for(:chore(2)) == 100
+
   study.tape.set_missed_start(1, true)
   expect findings_of(study).judged.map(it => it.verdict)
     == [:missed_tap, :missed_tap, :unfinished, :interruption]

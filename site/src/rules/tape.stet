@@ -1,7 +1,7 @@
 // The tape is the record of all that the watch has timed. The watch never rests between readings:
 // each key first gives the time since the last key to the reading in hand, so none can go astray.
 import json { Json }
-import ./reading { Activity, Centis, Ending, Mark, Reading, StartTap }
+import ./reading { Activity, Centis, Ending, Mark, Reading, StartTap, WorkerId }
 
 // A chore that's begun this soon after the Missed tap key was probably under way already.
 pub const late_chore_seconds = 3
@@ -27,6 +27,8 @@ pub type Tape {
   claim every at in 0..@readings.size { is_still_waiting(@readings, at) }
   // A chore or an interruption breaks into work of the same step that hadn't ended.
   claim every at in 0..@readings.size { breaks_into_work(@readings, at) }
+  // All of the readings from a Start to its Stop are one worker's.
+  claim every at in 0..@readings.size { keeps_its_worker(@readings, at) }
 
 pub Tape is Json
 
@@ -85,6 +87,13 @@ fn breaks_into_work(readings: [Reading], at: Size) -> Bool {
     and not readings[tap.from].is_interruption()
     and not readings[tap.from].leads_into(tap.from, at + 1)
     and has_no_step(readings, tap.from + 1, at + 1)
+}
+
+fn keeps_its_worker(readings: [Reading], at: Size) -> Bool {
+  it = readings[at]
+  if not it.is_step() { return at == 0 or readings[at - 1].worker == it.worker }
+  :tap(next, _) = it.ending else return true
+  next < readings.size and readings[next].worker == it.worker
 }
 
 pub fn Tape.new() -> Tape { Tape {} }
@@ -166,14 +175,14 @@ pub fn Tape.since_last_key(self, now: Centis) -> Int {
 }
 
 // Starts the watch at the top of a new cycle.
-pub fn Tape.start(edit self, first_step: Int, now: Centis) {
+pub fn Tape.start(edit self, first_step: Int, worker: WorkerId, now: Centis) {
   claim @is_running() and @observed() == old @observed()
 
   if @is_running() { return }
   @count_from(now)
   @last_key_was_missed_tap = false
   cycle = (@readings.last()?.cycle else 0) + 1
-  @readings.push(Reading { activity: :step(first_step), cycle })
+  @readings.push(Reading { activity: :step(first_step), cycle, worker })
 }
 
 // Ends the step in hand, and begins `next_step`.
@@ -183,7 +192,7 @@ pub fn Tape.end_step(edit self, next_step: Int, cycle: Size, is_missed: Bool, no
   at = @catch_up(now) else return
   if not @readings[at].is_step() { return }
   @readings[at].ending = :tap(@readings.size, is_missed)
-  @readings.push(Reading { activity: :step(next_step), cycle })
+  @readings.push(Reading { activity: :step(next_step), cycle, worker: @readings[at].worker })
   @last_key_was_missed_tap = is_missed
 }
 
@@ -196,7 +205,8 @@ pub fn Tape.step_aside(edit self, activity: Activity, now: Centis) {
   is_missed = activity is :chore(_) and @is_soon_after_missed_tap(now)
   at = @catch_up(now) else return
   break_in = StartTap { from: at, is_missed }
-  @readings.push(Reading { activity, cycle: @readings[at].cycle, break_in })
+  (cycle, worker) = (@readings[at].cycle, @readings[at].worker)
+  @readings.push(Reading { activity, cycle, break_in, worker })
 }
 
 // Ends the chore or the interruption in hand, and goes back to what was waiting.
@@ -258,7 +268,8 @@ pub fn Tape.switch_to_chore(edit self, chore: Int, now: Centis) {
   at = @catch_up(now) else return
   if @readings[at].is_step() { return }
   @readings[at].ending = :tap(@readings.size, is_missed)
-  @readings.push(Reading { activity: :chore(chore), cycle: @readings[at].cycle })
+  (cycle, worker) = (@readings[at].cycle, @readings[at].worker)
+  @readings.push(Reading { activity: :chore(chore), cycle, worker })
 }
 
 // Fumble and the corrections begin and end nothing, so they don't count as the last key.

@@ -1,6 +1,6 @@
 // Which readings count toward the averages, and why the others don't.
 import ./job { Job }
-import ./reading { Activity, Centis, Reading }
+import ./reading { Activity, Centis, NormalTime, Reading }
 import ./study { Study }
 
 pub table Verdict | label: Str {
@@ -14,7 +14,7 @@ pub table Verdict | label: Str {
   removed         | "Removed from job"
 }
 
-pub data Judged { key position: Size, reading: Reading, verdict: Verdict }
+pub data Judged { key position: Size, reading: Reading, verdict: Verdict, normal_time: NormalTime }
 
 pub fn Judged.status(self, is_unusual: Bool) -> Text {
   if @verdict is :counted and @reading.mark is :fumble { return "Counted fumble" }
@@ -55,11 +55,26 @@ pub fn judge(study: Study) -> List<Judged> {
 
   claim every at, it in result { it.verdict != :missed_tap or is_beside_missed_tap(all, at) }
 
+  // Each reading is rated once, at the pace of the worker who did it.
+  claim every at, it in all {
+    every worker in study.crew.workers {
+      if worker.id == it.worker and it.activity is :step(task) | :chore(task) {
+        result[at].normal_time == it.time * (worker.task_paces.get(task) else worker.pace)
+      }
+    }
+  }
+
   readings = study.tape.readings
   spoiled = find_sides_of_missed_taps(readings)
   List.filled_by(readings.size, position => {
     reading = readings[position]
-    Judged { position, reading, verdict: verdict_on(reading, spoiled.has(position), study.job) }
+    worker = study.crew.worker(reading.worker)
+    Judged {
+      position,
+      reading,
+      verdict: verdict_on(reading, spoiled.has(position), study.job),
+      normal_time: reading.time * worker.pace_for(reading.activity),
+    }
   })
 }
 
@@ -112,6 +127,12 @@ pub fn counted_times(judged: [Judged], activity: Activity) -> List<Centis> {
   judged
     .filter(it => it.verdict == :counted and it.reading.activity == activity)
     .map(it => it.reading.time)
+}
+
+pub fn counted_normal_times(judged: [Judged], activity: Activity) -> List<NormalTime> {
+  judged
+    .filter(it => it.verdict == :counted and it.reading.activity == activity)
+    .map(it => it.normal_time)
 }
 
 // Where the time observed went. `steps` and `chores` are the readings that count, and `not_counted`

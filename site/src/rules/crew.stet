@@ -1,0 +1,69 @@
+// The crew is the workers in a study, with their ratings, and the one who's being watched.
+import json { Json }
+import unicode
+import ./reading { Activity, WorkerId, first_worker }
+
+// A percentage of the pace that a trained worker can keep up all day.
+pub type Pace = Int where 10 <= it <= 200, "Give a pace from 10 to 200, where 100 is normal."
+
+// `task_paces` goes by the task's id, and any other task is done at `pace`.
+pub data Worker {
+  key id: WorkerId,
+  name: Text,
+  pace: Pace = 100,
+  task_paces: Map<Int, Pace> = Map(),
+  is_left_out: Bool = false,
+}
+
+pub fn Worker.pace_for(self, activity: Activity) -> Pace {
+  task = activity.task_id() else return @pace
+  @task_paces.get(task) else @pace
+}
+
+pub type Crew { pub readonly workers: List<Worker>, pub readonly watched: WorkerId }
+  claim 1 <= @workers.size <= 9
+  claim @workers.any(it => it.id == @watched)
+  claim every worker in @workers { not unicode.trim(worker.name).is_empty() }
+  claim every at, worker in @workers {
+    every earlier in 0..at { can_tell_apart(@workers[earlier], worker) }
+  }
+
+pub Crew is Json
+
+fn can_tell_apart(one: Worker, other: Worker) -> Bool {
+  one.id != other.id and unicode.name_key(one.name) != unicode.name_key(other.name)
+}
+
+pub fn Crew.new(pace: Pace = 100, take task_paces: Map<Int, Pace> = Map()) -> Crew {
+  worker = Worker { id: first_worker, name: "Worker 1", pace, task_paces }
+  Crew { workers: [worker], watched: first_worker }
+}
+
+pub fn Crew.has(self, id: WorkerId) -> Bool { @workers.any(it => it.id == id) }
+
+pub fn Crew.worker(self, id: WorkerId) -> read Worker { @workers[@position_of(id)] }
+
+fn Crew.position_of(self, id: WorkerId) -> Size {
+  @workers.find_where(it => it.id == id) else panic("a study has each worker that it names")
+}
+
+pub fn Crew.set_pace(edit self, id: WorkerId, pace: Pace) { @workers[@position_of(id)].pace = pace }
+
+pub fn Crew.set_task_pace(edit self, id: WorkerId, task: Int, pace: Pace?) {
+  edit paces = @workers[@position_of(id)].task_paces
+  if pace is some(own) { paces[task] = own } else { _ = paces.swap_remove(task) }
+}
+
+// A rating belongs to the work that was watched, so another study of the job starts with none.
+pub fn Crew.unrated(self) -> Crew {
+  claim result.watched == @watched and result.workers.size == @workers.size
+  claim every at, it in result.workers {
+    it.id == @workers[at].id
+      and it.name == @workers[at].name
+      and it.pace == 100
+      and it.task_paces.is_empty()
+      and not it.is_left_out
+  }
+
+  Crew { ..self, workers: @workers.map(it => Worker { id: it.id, name: it.name }) }
+}
