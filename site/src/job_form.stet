@@ -6,13 +6,15 @@ import ./colors { Swatch }
 import ./library { change_job }
 import ./rules/job { Job, Pieces, Task }
 import ./rules/study { Study }
+import ./worker_form { WorkerForm }
 
-// What has been typed for a new step and a new chore, and not yet added.
-pub data Draft { step: Text = "", chore: Text = "", once_per: Pieces? = none }
+// What has been typed for a new step, chore or worker, and not yet added.
+pub data Draft { step: Text = "", chore: Text = "", once_per: Pieces? = none, worker: Text = "" }
 
 pub fn Draft.left_over(self) -> Text? {
   if not @step.is_blank() { return @step }
-  if @chore.is_blank() { none } else { @chore }
+  if not @chore.is_blank() { return @chore }
+  if @worker.is_blank() { none } else { @worker }
 }
 
 pub view JobForm(study: Study, edit draft: Draft, on.done) {
@@ -47,6 +49,7 @@ pub view JobForm(study: Study, edit draft: Draft, on.done) {
       <Chores job={study.job} name={edit @draft.chore} once_per={edit @draft.once_per}/>
     </div>
     <RemovedTasks study={study}/>
+    <WorkerForm study={study} name={edit @draft.worker}/>
     <div class="row">
       <button class="primary end" disabled={study.job.steps().is_empty()} on.click={finish()}>
         "Go to the stopwatch" <Icon name={icons.arrow_right}/>

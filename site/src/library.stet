@@ -3,9 +3,10 @@ import page
 import router
 import storage
 import widgets/toasts
+import ./rules/crew { Crew, Refusal }
 import ./rules/history { History, Outcome }
 import ./rules/job { Job, Task }
-import ./rules/reading { Centis }
+import ./rules/reading { Centis, WorkerId }
 import ./rules/study { Study }
 import ./rules/study_file { read_study }
 
@@ -93,6 +94,19 @@ pub fn change_job(make_change: fn(edit Job)) { change(study => make_change(edit 
 
 pub fn change_task(id: Int, make_change: fn(edit Task)) {
   change_job(job => job.change_task(id, make_change))
+}
+
+// Returns the reason if the change is refused.
+pub fn change_names(make_change: fn(edit Crew) fails Refusal) -> Refusal? {
+  @saved.change(@open_id, study => make_change(edit study.crew)) catch refusal { return refusal }
+  none
+}
+
+pub fn remove_worker(id: WorkerId) {
+  change(study => study.crew.remove(id))
+
+  // Undo or Redo could bring back readings of theirs.
+  @history.clear()
 }
 
 pub action remove_task(task: Task) {

@@ -1,5 +1,5 @@
 // Studies for the tests of the rules.
-import ./reading { Centis }
+import ./reading { Centis, WorkerId }
 import ./study { Press, Study }
 
 // Its steps have the ids 1 to 3, and its chores 4 and 5.
@@ -16,6 +16,19 @@ pub fn fold_and_fill() -> Study {
   var study = Study { created: Moment.epoch() }
   for name in ["Fold", "Fill"] { study.job.add(name, :step) }
   study.job.add("Fetch", :chore(20))
+  study
+}
+
+pub const day: WorkerId = 1
+pub const night: WorkerId = 2
+
+// `fold_and_fill`, with Day at a pace of 125 and Night at 80.
+pub fn day_and_night() -> Study {
+  var study = fold_and_fill()
+  study.crew.rename(day, "Day")
+  study.crew.add("Night")
+  study.crew.set_pace(day, 125)
+  study.crew.set_pace(night, 80)
   study
 }
 

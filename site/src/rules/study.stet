@@ -6,7 +6,7 @@ import ./job { Job, Task }
 import ./keys { does_its_job, keeps_earlier_readings }
 import ./older_study { StudyV1 }
 import ./order { Order }
-import ./reading { Activity, Centis, Reading }
+import ./reading { Activity, Centis, Reading, WorkerId }
 import ./tape { Tape }
 
 pub data Study {
@@ -148,6 +148,12 @@ pub fn Study.up_next(self) -> Activity? {
     some(:step(id)) => :step((@job.step_after(id) else try first).id)
     some(_) => @tape.readings[try @tape.waiting()].activity
   }
+}
+
+pub fn Study.can_remove_worker(self, id: WorkerId) -> Bool {
+  claim result == (@crew.workers.size >= 2 and every it in @tape.readings { it.worker != id })
+
+  @crew.has_several() and not @tape.readings.any(it => it.worker == id)
 }
 
 pub fn Study.title(self) -> Str {

@@ -30,6 +30,36 @@ test "a file whose times, taps, counts or ids have been broken is refused" {
   expect text.contains(good) and read_study(text.replace(good, bad)) is none
 }
 
+test "a file is refused if it names a worker that it lacks, or two can't be told apart" {
+  var study = timed([(4, :tap), (9, :stop)])
+  study.crew.add("Night")
+  text = write_study(study)
+  (good, bad) = each(
+    (`"worker":1`, `"worker":3`),
+    (`"watched":1`, `"watched":3`),
+    (`"id":2,"name":"Night"`, `"id":1,"name":"Night"`),
+    (`"id":2,"name":"Night"`, `"id":10,"name":"Night"`),
+    (`"Night"`, `" WORKER 1"`),
+    (`"Night"`, `" "`),
+  )
+  expect read_study(text) == study
+  expect text.contains(good) and read_study(text.replace(good, bad)) is none
+}
+
+test "a file is refused if any one reading of a run is another worker's" {
+  var study =
+    timed([(4, :tap), (1, :chore(4)), (5, :tap), (1, :tap), (1, :interruption), (1, :stop)])
+  study.crew.add("Night")
+  text = write_study(study)
+  good = `"worker":1`
+  expect read_study(text.replace(good, `"worker":2`))?.tape.readings.first()?.worker == 2
+  for at in 0..text.size {
+    if text[at..].strip_prefix(good) is some(rest) {
+      expect read_study("{text[..at]}\"worker\":2{rest}") is none
+    }
+  }
+}
+
 // The readings are Fold, Fill, a chore, an interruption of it, the chore that it gave way to, an
 // interruption of Fill, Tape and an unfinished chore. Number 1 is Fill, which the missed tap led
 // to.
