@@ -70,6 +70,11 @@ pub fn start_saved(study: Study) -> BrowserTab {
   tab
 }
 
+pub fn choose_worker(tab: BrowserTab, name: Str) {
+  tab.click(css(".watching button"))
+  tab.click(css("[role=menuitemradio]", text: name))
+}
+
 // One fetch takes 40 seconds. The next is noticed late, and its key comes `delay` after M.
 pub fn notice_fetch_late(delay: Duration) -> BrowserTab {
   tab = start_saved(fold_and_fill())

@@ -9,6 +9,7 @@ import ./rules/job { Job, Task }
 import ./rules/reading { Centis, WorkerId }
 import ./rules/study { Study }
 import ./rules/study_file { read_study }
+import ./rules/tape { Tape }
 
 live saved = storage.records<Study>("studies", on.outside_change: @history.clear())
 
@@ -63,20 +64,20 @@ pub fn record(make_change: fn(edit Study)) {
 }
 
 pub fn undo_last(now: Centis) {
-  var study = @open_study else return
-  outcome = @history.undo(edit study.tape, now)
-  save_or_refuse(study, outcome, "undo that Stop")
+  var tape = @open_study?.tape else return
+  outcome = @history.undo(edit tape, now)
+  save_or_refuse(tape, outcome, "undo that Stop")
 }
 
 pub fn redo_last(now: Centis) {
-  var study = @open_study else return
-  outcome = @history.redo(edit study.tape, now)
-  save_or_refuse(study, outcome, "redo that Start")
+  var tape = @open_study?.tape else return
+  outcome = @history.redo(edit tape, now)
+  save_or_refuse(tape, outcome, "redo that Start")
 }
 
-fn save_or_refuse(take study: Study, outcome: Outcome, attempt: Str) {
+fn save_or_refuse(take tape: Tape, outcome: Outcome, attempt: Str) {
   match outcome {
-    :done => @saved.set(@open_id, study)
+    :done => change(study => study.restore(tape))
     :too_late => say_too_late(attempt)
     :nothing_left => {}
   }

@@ -23,6 +23,14 @@ header {
 
 header b { color: #f3f7f5 }
 
+.watching {
+  display: flex;
+  gap: 0.5rem;
+  align-items: center;
+}
+
+.watching > :first-child { color: #a9c2be }
+
 .tap {
   height: 4.25rem;
   border: 0;

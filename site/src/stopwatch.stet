@@ -7,6 +7,7 @@ import ./rules/history { slip_seconds }
 import ./rules/study { Study }
 import ./rules/tape { late_chore_seconds }
 import ./watch { Control }
+import ./worker_menu { WorkerMenu }
 
 pub view Stopwatch(study: Study) {
   live in_hand = study.in_hand()
@@ -21,6 +22,18 @@ pub view Stopwatch(study: Study) {
       </p>
       <p class="observed">"Observed " <b>{format.clock(@observed)}</b></p>
     </header>
+    if study.crew.has_several() {
+      <div class="watching">
+        <span>"Watching"</span>
+        <WorkerMenu
+          crew={study.crew}
+          chosen={study.crew.watched}
+          purpose="Watching"
+          disabled={not @is_stopped}
+          on.pick={library.change(it => it.choose_worker(value))}
+        />
+      </div>
+    }
     <Dial study={study}/>
     <KeyButton
       study={study}

@@ -113,6 +113,12 @@ pub fn Crew.remove(edit self, id: WorkerId) {
   if @watched == id { @watched = @workers[0].id }
 }
 
+pub fn Crew.watch(edit self, id: WorkerId) {
+  require @has(id)
+
+  @watched = id
+}
+
 pub fn Crew.set_pace(edit self, id: WorkerId, pace: Pace) { @workers[@position_of(id)].pace = pace }
 
 pub fn Crew.set_task_pace(edit self, id: WorkerId, task: Int, pace: Pace?) {

@@ -150,6 +150,22 @@ pub fn Study.up_next(self) -> Activity? {
   }
 }
 
+pub fn Study.choose_worker(edit self, id: WorkerId) {
+  claim @crew.watched == if @tape.is_running() { old @crew.watched } else { id }
+  claim identical(@tape, old @tape)
+
+  if not @tape.is_running() { @crew.watch(id) }
+}
+
+// Takes a tape from Undo or Redo. If that brings a run back, its worker is the one being watched.
+pub fn Study.restore(edit self, take tape: Tape) {
+  claim identical(@tape, old tape)
+  claim @crew.watched == (@in_hand()?.worker else old @crew.watched)
+
+  if tape.in_hand() is some(at) { @crew.watch(tape.readings[at].worker) }
+  @tape = tape
+}
+
 pub fn Study.can_remove_worker(self, id: WorkerId) -> Bool {
   claim result == (@crew.workers.size >= 2 and every it in @tape.readings { it.worker != id })
 
