@@ -44,6 +44,18 @@ html, body {
   align-items: start;
 }
 
+/* A few fields, beside the table that they bear on. */
+.sides {
+  display: grid;
+  grid-template-columns: minmax(0, 1fr);
+  gap: 1rem 2.5rem;
+  align-items: start;
+}
+
+@media (min-width: 56rem) {
+  .sides { grid-template-columns: 16rem minmax(0, 1fr) }
+}
+
 /* Each step keeps one color in every list and drawing. Amber is kept for the chores. */
 .color-1 { --color: #14a394 }
 .color-2 { --color: #4f86e8 }

@@ -1,34 +1,28 @@
 // The sum that gives the standard time, with the pace and the allowance that go into it.
-import extra/data_table
+import extra/data_table { Column }
 import ./colors { Swatch }
 import ./library { change_job }
-import ./rules/crew { Crew, Worker }
+import ./pace_fields { TaskPace, WorkerPace, pace_hint }
+import ./rules/crew { Crew }
 import ./rules/format
-import ./rules/job { Job, Task }
+import ./rules/job { Job }
 import ./rules/spread { spread_of }
 import ./rules/standard { Share, Standard }
 import ./tables { drawn, every_row, task_rows, words }
 
 pub view BuildUp(job: Job, crew: Crew, standard: Standard) {
-  live worker = crew.workers[0]
-  live columns = [
-    words("name", "Step or chore"),
-    drawn("average", "Average"),
-    drawn("pace", "× Pace"),
-    drawn("pieces", "÷ Pieces"),
-    drawn("per_piece", "= Per piece"),
-  ]
+  live columns = columns_for(crew)
   live table = data_table.table(task_rows(job), row => "{row.id}", @columns, every_row)
 
   <section class="card stack build-up">
     <h2>"From the watch to a fair time"</h2>
     <div class="sides">
-      <Judgments job={job} worker={@worker}/>
+      <Judgments job={job} crew={crew}/>
       <div>
         <data_table.Table table={@table} label="Time per piece" empty="There are no steps yet.">
           view cell(row, field) {
             share = standard.shares.first_where(it => it.task.id == row.id) else return
-            <ShareCell job={job} worker={@worker} share={share} field={field}/>
+            <ShareCell job={job} crew={crew} share={share} field={field}/>
           }
         </data_table.Table>
         if standard.covers_every_step() { <Totals job={job} standard={standard}/> }
@@ -37,36 +31,61 @@ pub view BuildUp(job: Job, crew: Crew, standard: Standard) {
   </section>
 }
 
-view ShareCell(job: Job, worker: Worker, share: Share, field: Str) {
-  match (field, spread_of(share.times)) {
-    ("name", _) => <span>
+// Several workers each have a table of their own, for their averages and paces.
+fn columns_for(crew: Crew) -> List<Column> {
+  (first, second) = if crew.has_several() {
+    (drawn("count", "Counted"), drawn("normal", "Normal time"))
+  } else {
+    (drawn("average", "Average"), drawn("pace", "× Pace"))
+  }
+
+  [
+    words("name", "Step or chore"),
+    first,
+    second,
+    drawn("pieces", "÷ Pieces"),
+    drawn("per_piece", "= Per piece"),
+  ]
+}
+
+view ShareCell(job: Job, crew: Crew, share: Share, field: Str) {
+  match field {
+    "name" => <span>
       <Swatch job={job} activity={share.task.activity()}/>{share.task.name}
     </span>
-    ("pace", _) => <OwnPace worker={worker} task={share.task}/>
-    ("pieces", _) => "{job.pieces_served(share.task).with_commas()}"
-    ("average", some(spread)) => "{format.average(spread.mean)}"
-    ("per_piece", some(_)) => "{format.per_piece(share.per_piece)}"
-    else => "–"
+    "pace" => <TaskPace
+      worker={crew.workers[0]}
+      task={share.task}
+      label="Pace for {share.task.name}"
+    />
+    "pieces" => "{job.pieces_served(share.task).with_commas()}"
+    else => "{share_figure(share, field) else "–"}"
   }
 }
 
-view Judgments(job: Job, worker: Worker) {
+pub fn share_figure(share: Share, field: Str) -> Text? {
+  match field {
+    "count" => "{share.times.size}"
+    "average" => format.average((try spread_of(share.times)).mean)
+    "normal" => format.normal((try spread_of(share.normal_times)).mean)
+    "per_piece" if not share.times.is_empty() => format.per_piece(share.per_piece)
+    else => none
+  }
+}
+
+view Judgments(job: Job, crew: Crew) {
   <div class="stack">
-    <label>
-      "Worker's pace"
-      <span class="input short">
-        <input
-          aria-label="Worker's pace"
-          inputmode="numeric"
-          value={worker.pace}
-          on.change={library.change(it => it.crew.set_pace(worker.id, value))}
-        />
-        <span>"%"</span>
-      </span>
-      <small>
-        "100 is a pace that a trained worker can keep up all day. Rate a brisker worker higher. Any row can have its own."
-      </small>
-    </label>
+    if crew.workers is [only] {
+      <label>
+        "Worker's pace"
+        <WorkerPace worker={only} label="Worker's pace"/>
+        <small>{pace_hint}</small>
+      </label>
+    } else {
+      <p class="muted">
+        "A reading's normal time is its time multiplied by its worker's pace, below. Every reading weighs the same, whoever did it."
+      </p>
+    }
     <label>
       "Allowance for rest"
       <span class="input short">
@@ -81,19 +100,6 @@ view Judgments(job: Job, worker: Worker) {
       <small>"Added to the normal time, for breaks and tiredness."</small>
     </label>
   </div>
-}
-
-view OwnPace(worker: Worker, task: Task) {
-  <span class="input short own-pace">
-    <input
-      aria-label="Pace for {task.name}"
-      inputmode="numeric"
-      placeholder="{worker.pace}"
-      value={worker.task_paces.get(task.id)}
-      on.change={library.change(it => it.crew.set_task_pace(worker.id, task.id, value))}
-    />
-    <span>"%"</span>
-  </span>
 }
 
 view Totals(job: Job, standard: Standard) {

@@ -8,16 +8,24 @@ import ./rules/findings { Findings }
 import ./rules/format
 import ./rules/job { Job }
 import ./rules/study { Study }
+import ./rules/tallies { tallies_of }
 import ./spreads { Spreads }
 import ./timeline { Cycles, TimeObserved }
+import ./worker_results { WorkerResults }
 
 pub view Results(study: Study, findings: Findings) {
+  // An only worker's figures would just repeat the study's.
+  live tallies = if study.crew.has_several() { tallies_of(study) } else { [] }
+
   <div class="pair answer">
     <StandardTime job={study.job} findings={findings}/>
     <Quote order={study.order} standard={findings.standard}/>
   </div>
   <Spreads job={study.job} findings={findings}/>
   <BuildUp job={study.job} crew={study.crew} standard={findings.standard}/>
+  for at, tally in @tallies key tally.worker.id {
+    <WorkerResults job={study.job} tally={tally} has_hint={at == 0}/>
+  }
   if study.tape.observed() > 0 {
     <div class="pair">
       <Cycles job={study.job} judged={findings.judged}/><TimeObserved study={study}/>

@@ -22,6 +22,9 @@ expect running(5999) == "59.9" and running(6000) == "1:00"
 // An average of times in hundredths, as "12.30 s".
 pub fn average(centis: F64) -> Text { "{(centis.round() / 100.0).to_fixed(2)} s" }
 
+// An average of normal times, which are in ten-thousandths.
+pub fn normal(time: F64) -> Text { average(time / 100.0) }
+
 // A time in millionths, to the nearest hundredth, as "12.30 s".
 pub fn per_piece(micros: Int) -> Text {
   // Small parts, made by the hundred in each cycle, would all come out as 0.01 s.
@@ -29,7 +32,7 @@ pub fn per_piece(micros: Int) -> Text {
   "{seconds((micros + 5000) / 10_000)} s"
 }
 
-expect average(1234.5) == "12.35 s"
+expect average(1234.5) == "12.35 s" and normal(123_450.0) == "12.35 s"
 expect per_piece(1_666_667) == "1.67 s" and per_piece(12_340) == "0.0123 s"
 
 // As "31 h 57 min".

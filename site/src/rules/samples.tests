@@ -32,6 +32,31 @@ pub fn day_and_night() -> Study {
   study
 }
 
+// Adds a run, in which each press comes after a wait of so many hundredths.
+pub fn add_run(edit study: Study, worker: WorkerId, presses: [(Int, Press)]) {
+  var now: Centis = study.tape.last_key_at + 6000
+  study.choose_worker(worker)
+  study.press(:tap, now)
+  for (wait, press) in presses {
+    now += wait
+    study.press(press, now)
+  }
+
+  study.press(:stop, now)
+}
+
+// Night has a pace of 70 for Fill. Day does two cycles and a fetch, and then `second` does one of
+// each, more slowly.
+pub fn uneven_runs(second: WorkerId) -> Study {
+  var study = day_and_night()
+  study.crew.set_task_pace(night, 2, 70)
+  add_run(edit study, day, [
+    (400, :tap), (800, :tap), (400, :tap), (800, :tap), (0, :chore(3)), (3200, :chore(3)),
+  ])
+  add_run(edit study, second, [(1000, :tap), (1000, :tap), (0, :chore(3)), (6000, :chore(3))])
+  study
+}
+
 // Starts the watch on `packing`, and makes each press after a wait of so many seconds.
 pub fn timed(presses: [(Int, Press)]) -> Study {
   var study = packing(), now: Centis = 5000

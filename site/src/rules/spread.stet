@@ -1,10 +1,9 @@
 // How much a task's readings vary, and so how well their average is known.
-import ./reading { Centis }
 
-// All but `count` are in hundredths of a second. `deviation` is the sample's standard deviation.
+// All but `count` are in the times' own unit. `deviation` is the sample's standard deviation.
 pub data Spread { count: Int, mean: F64, deviation: F64, median: F64, shortest: Int, longest: Int }
 
-pub fn spread_of(times: [Centis]) -> Spread? {
+pub fn spread_of(times: [Int]) -> Spread? {
   claim (result is none) == times.is_empty()
   claim if result is some(spread) {
     spread.count == times.size and spread.mean == F64(times.sum()) / F64(times.size)

@@ -1,4 +1,5 @@
 import math { pi }
+import ./reading
 
 fn is_close(a: F64, b: F64) -> Bool { (a - b).abs() < 0.001 }
 
@@ -20,7 +21,7 @@ test "the spread of five readings, worked by hand" {
 
 // The variance is also half of the average squared difference between two readings.
 test "the deviation and the median agree with plainer definitions" (times: List<u16>) {
-  spread = spread_of(times.map(it => Centis(it))) else return
+  spread = spread_of(times.map(it => reading.Centis(it))) else return
   differences = times.sum(a => times.sum(b => (Int(a) - b).pow(2)))
   pairs = max(1, times.size * (times.size - 1))
   expect is_close(spread.deviation, (F64(differences) / F64(2 * pairs)).sqrt())
@@ -50,14 +51,14 @@ test "Student's t takes in 95% of its distribution" {
 }
 
 test "there are enough readings just when the margin is within the tolerance" (times: List<u16>) {
-  spread = spread_of(times.map(it => Centis(it))) else return
+  spread = spread_of(times.map(it => reading.Centis(it))) else return
   margin = spread.margin() else return
   tolerance = spread.mean * each(0.05, 0.5)
   expect (spread.readings_needed(tolerance) <= spread.count) == (margin <= tolerance)
 }
 
 test "the readings needed are the first number that would be enough" (times: List<u16>) {
-  spread = spread_of(times.map(it => Centis(it))) else return
+  spread = spread_of(times.map(it => reading.Centis(it))) else return
   if spread.shortest == spread.longest { return }
   tolerance = spread.mean * each(0.05, 0.5)
   var count = 2
