@@ -21,7 +21,7 @@ pub view Results(study: Study, findings: Findings) {
     <StandardTime job={study.job} findings={findings}/>
     <Quote order={study.order} standard={findings.standard}/>
   </div>
-  <Spreads job={study.job} findings={findings}/>
+  <Spreads job={study.job} crew={study.crew} findings={findings}/>
   <BuildUp job={study.job} crew={study.crew} standard={findings.standard}/>
   for at, tally in @tallies key tally.worker.id {
     <WorkerResults job={study.job} tally={tally} has_hint={at == 0}/>

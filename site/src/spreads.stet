@@ -3,14 +3,14 @@ import extra/data_table
 import ./colors { Swatch }
 import ./library { change_job }
 import ./progress { NeedBadge }
+import ./rules/crew { Crew }
 import ./rules/findings { Evidence, Findings }
 import ./rules/format
 import ./rules/job { Job }
-import ./rules/spread { Spread }
 import ./strip { Strip, StripLegend }
 import ./tables { drawn, every_row, task_rows, words }
 
-pub view Spreads(job: Job, findings: Findings) {
+pub view Spreads(job: Job, crew: Crew, findings: Findings) {
   live columns = [
     words("name", "Step or chore"),
     drawn("strip", "Spread", numeric: false),
@@ -28,13 +28,18 @@ pub view Spreads(job: Job, findings: Findings) {
       <p>
         "Each dot is a reading. A line runs from half of its average to one and a half times it."
       </p>
+      if crew.has_several() {
+        <p>
+          "The dots, margins, readings needed and unusual readings go by normal times, which allow for each worker's pace. Average and Range are in watch times."
+        </p>
+      }
     </hgroup>
     <data_table.Table table={@table} label="Spread" empty="There are no steps yet.">
       view cell(row, field) {
         evidence = findings.evidence.first_where(it => it.task.id == row.id) else return
         match field {
           "name" => <span><Swatch job={job} activity={evidence.task.activity()}/>{row.name}</span>
-          "strip" => <Strip job={job} evidence={evidence} judged={findings.judged}/>
+          "strip" => <Strip job={job} crew={crew} evidence={evidence} judged={findings.judged}/>
           "more" => <NeedBadge evidence={evidence}/>
           else => "{figure(evidence, field)}"
         }
@@ -46,17 +51,18 @@ pub view Spreads(job: Job, findings: Findings) {
 }
 
 fn figure(evidence: Evidence, field: Str) -> Text {
-  match (field, evidence.spread) {
+  match (field, evidence.watch_spread) {
     ("count", _) => "{evidence.count()}"
     ("average", some(spread)) => format.average(spread.mean)
     ("range", some(spread)) =>
       "{format.seconds(spread.shortest)}–{format.seconds(spread.longest)} s"
-    ("margin", some(spread)) => margin_text(spread)
+    ("margin", _) => margin_text(evidence)
     else => "–"
   }
 }
 
-fn margin_text(spread: Spread) -> Text {
+fn margin_text(evidence: Evidence) -> Text {
+  spread = evidence.spread else return "–"
   margin = spread.margin() else return "–"
   if spread.mean == 0.0 { "–" } else { "±{(100.0 * margin / spread.mean).to_fixed(1)}%" }
 }
@@ -76,7 +82,7 @@ view Strictness(job: Job) {
         <span>"%"</span>
       </span>
       <small>
-        "A chore's margin is measured against the whole time of the pieces that share it."
+        "A chore's margin is measured against the whole normal time of the pieces that share it."
       </small>
     </label>
     <label>

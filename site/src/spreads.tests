@@ -1,6 +1,6 @@
 import test_tabs { BrowserTab, css }
-import ./driving { enter, eventful_results, open_saved }
-import ./rules/samples { after_cycles }
+import ./driving { enter, eventful_results, listed_readings, open_saved }
+import ./rules/samples { add_cycles, after_cycles, brisk_and_slow, day, day_and_night, night }
 
 with test_tabs
 
@@ -43,4 +43,38 @@ test "the line under the dots reaches as far as the margin" {
   tab = open_saved(after_cycles([11, 9, 10, 11, 9]))
   line = css(".spreads tbody tr:nth-of-type(2) .margin")
   expect tab.attribute(line, "x1") == "37.6%" and tab.attribute(line, "x2") == "62.4%"
+}
+
+test "two workers who agree once they're rated need no more cycles" {
+  tab = open_saved(brisk_and_slow())
+  expect tab.is_visible("17.25 s per piece") and tab.is_visible("Keep watching for chores")
+  expect figures(tab, 1) == ["5.13 s", "4.00–6.25 s", "±0.0%", "10", "Enough"]
+  expect tab.texts(css(".tally dl > :first-child dd")) == ["60.00 s", "93.75 s"]
+  expect tab.texts(css(".ledger dd")).last() == "153.75 s"
+  expect tab.has_text(css(".spreads"), "go by normal times")
+
+  dot = ".spreads tbody tr:first-of-type circle"
+  expect tab.count(css("{dot}[cx='50.0%']")) == 10
+  expect tab.attribute(css("{dot}:last-of-type"), "data-tip")
+    == "Cycle 11: 6.25 s by Night, 5.00 s normal · Counted"
+
+  enter(tab, "Night's pace", "100")
+  expect tab.is_visible("19.41 s per piece") and tab.is_visible("Watch 14 more cycles")
+  expect figures(tab, 1) == ["5.13 s", "4.00–6.25 s", "±8.4%", "10", "14 more"]
+}
+
+test "a slow worker's readings are unusual only if their rating doesn't explain them" {
+  var study = day_and_night()
+  study.crew.set_pace(night, 50)
+  add_cycles(edit study, day, 5, 400, 800)
+  add_cycles(edit study, night, 1, 1000, 2000)
+  tab = open_saved(study)
+  expect tab.is_visible("17.25 s per piece")
+  expect not listed_readings(tab).any(it => it.ends_with("unusual"))
+
+  tab.click("Results")
+  enter(tab, "Night's pace", "90")
+  expect tab.is_visible("19.55 s per piece")
+  expect listed_readings(tab).filter(it => it.ends_with("unusual"))
+    == ["Fold 10.00 Counted, unusual", "Fill 20.00 Counted, unusual"]
 }

@@ -1,12 +1,13 @@
-// One task's readings as dots along a line. Every strip has its average in the middle and the same
-// relative scale, so a long step's spread can be compared with a short one's.
+// One task's normal times as dots along a line. Every strip has its average in the middle and the
+// same relative scale, so a long step's spread can be compared with a short one's.
 import ./colors { color_of }
+import ./rules/crew { Crew }
 import ./rules/findings { Evidence }
 import ./rules/format
 import ./rules/job { Job }
 import ./rules/verdicts { Judged }
 
-pub view Strip(job: Job, evidence: Evidence, judged: [Judged]) {
+pub view Strip(job: Job, crew: Crew, evidence: Evidence, judged: [Judged]) {
   spread = evidence.spread else return
 
   if spread.mean == 0.0 { return }
@@ -38,7 +39,7 @@ pub view Strip(job: Job, evidence: Evidence, judged: [Judged]) {
       />
     }
     for it in judged if it.reading.activity == activity and it.reading.ending is :tap(_, _) {
-      <Dot judged={it} mean={spread.mean}/>
+      <Dot crew={crew} judged={it} mean={spread.mean}/>
     }
   </svg>
 }
@@ -47,16 +48,22 @@ pub view Strip(job: Job, evidence: Evidence, judged: [Judged]) {
 fn reach(time: F64, mean: F64) -> F64 { (100.0 * time / mean).clamp(-50.0, 50.0) }
 
 // Dots are staggered by cycle, so that equal readings don't hide each other.
-view Dot(judged: Judged, mean: F64) {
+view Dot(crew: Crew, judged: Judged, mean: F64) {
   reading = judged.reading
 
   <circle
     class.excluded={judged.verdict != :counted}
-    cx="{(50.0 + reach(F64(reading.time) - mean, mean)).to_fixed(1)}%"
+    cx="{(50.0 + reach(F64(judged.normal_time) - mean, mean)).to_fixed(1)}%"
     cy={8 + reading.cycle * 3 % 5 * 3}
     r="4"
-    data-tip="Cycle {reading.cycle}: {format.seconds(reading.time)} s · {judged.verdict.label}"
+    data-tip="Cycle {reading.cycle}: {time_text(crew, judged)} · {judged.verdict.label}"
   />
+}
+
+fn time_text(crew: Crew, judged: Judged) -> Text {
+  time = "{format.seconds(judged.reading.time)} s"
+  if not crew.has_several() { return time }
+  "{time} by {crew.worker(judged.reading.worker).name}, {format.normal(F64(judged.normal_time))} normal"
 }
 
 pub view StripLegend() {

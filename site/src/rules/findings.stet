@@ -9,9 +9,16 @@ import ./verdicts { Judged, judge }
 pub const fewest_step_readings = 5
 pub const fewest_chore_readings = 3
 
-// What's known of one task. `spread` is none if it has no readings that count, and `tolerance` is
-// the widest margin that can be trusted.
-pub data Evidence { task: Task, spread: Spread?, tolerance: F64 = 0.0, needed: Int }
+// What's known of one task. `spread` is that of its normal times, and `watch_spread` that of its
+// times on the watch. Both are none if it has no readings that count. `tolerance` is the widest
+// margin that can be trusted, as a normal time.
+pub data Evidence {
+  task: Task,
+  spread: Spread?,
+  watch_spread: Spread?,
+  tolerance: F64 = 0.0,
+  needed: Int,
+}
 
 pub fn Evidence.count(self) -> Int { @spread?.count else 0 }
 
@@ -57,13 +64,15 @@ pub fn findings_of(study: Study) -> Findings {
 spec fn describes(evidence: Evidence, share: Share) -> Bool {
   evidence.task == share.task
     and evidence.count() == share.times.size
-    and identical(evidence.spread, spread_of(share.times))
+    and identical(evidence.spread, spread_of(share.normal_times))
+    and identical(evidence.watch_spread, spread_of(share.times))
 }
 
 // A step needs 5 readings, and a margin within the job's percentage of its average. A chore needs
 // 3, and a margin within that percentage of its own time and that of the cycles that share it.
+// All of these are normal times.
 spec fn has_enough(share: Share, job: Job, cycle_time: F64) -> Bool {
-  spread = spread_of(share.times) else return false
+  spread = spread_of(share.normal_times) else return false
   (fewest, whole) = match share.task.kind {
     :step => (5, spread.mean)
     :chore(once_per) => (3, spread.mean + cycle_time * F64(once_per) / F64(job.pieces_per_cycle))
@@ -74,7 +83,9 @@ spec fn has_enough(share: Share, job: Job, cycle_time: F64) -> Bool {
 
 // The prover can't compare two sums of floats, so the claims take this as given, and it's tested.
 fn average_cycle(standard: Standard) -> F64 {
-  standard.shares.filter(it => it.task.is_step()).sum(it => spread_of(it.times)?.mean else 0.0)
+  standard.shares
+    .filter(it => it.task.is_step())
+    .sum(it => spread_of(it.normal_times)?.mean else 0.0)
 }
 
 pub proof fn trusted_when_every_task_has_enough(study: Study, findings: Findings) {
@@ -94,19 +105,28 @@ pub proof fn trusted_when_every_task_has_enough(study: Study, findings: Findings
 // A step's margin is measured against its own time. A chore is too rare to be timed that closely,
 // and matters less, so its margin is measured against the whole time of the pieces that it serves.
 fn evidence_of(share: Share, job: Job, cycle_time: F64) -> Evidence {
+  proved require share.normal_times.size == share.times.size
   claim describes(result, share)
   claim (result.count() >= result.needed) == has_enough(share, job, cycle_time)
 
   task = share.task
   fewest = if task.is_step() { fewest_step_readings } else { fewest_chore_readings }
-  spread = spread_of(share.times) else return Evidence { task, spread: none, needed: fewest }
+  watch_spread = spread_of(share.times)
+  spread = spread_of(share.normal_times)
+    else return Evidence { task, spread: none, watch_spread, needed: fewest }
   yardstick = match task.kind {
     :step => spread.mean
     :chore(once_per) => spread.mean + cycle_time * F64(once_per) / F64(job.pieces_per_cycle)
   }
 
   tolerance = yardstick * F64(job.precision) / 100.0
-  Evidence { task, spread, tolerance, needed: max(fewest, spread.readings_needed(tolerance)) }
+  Evidence {
+    task,
+    spread,
+    watch_spread,
+    tolerance,
+    needed: max(fewest, spread.readings_needed(tolerance)),
+  }
 }
 
 pub fn Findings.steps(self) -> List<Evidence> {
@@ -138,5 +158,5 @@ pub fn Findings.is_unusual(self, judged: Judged) -> Bool {
   spread = evidence?.spread else return false
   judged.verdict is :counted
     and judged.reading.mark is :clean
-    and spread.is_unusual(judged.reading.time)
+    and spread.is_unusual(judged.normal_time)
 }

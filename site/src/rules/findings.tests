@@ -41,7 +41,16 @@ test "a chore's tolerance goes by the cycles that share it, and a step's by its 
   study.job.pieces_per_cycle = 4
   study.job.precision = 10
   study.crew.set_pace(1, 120)
-  expect findings_of(study).evidence.map(it => it.tolerance) == [40.0, 100.0, 30.0, 1450.0]
+  expect findings_of(study).evidence.map(it => it.tolerance)
+    == [40.0, 100.0, 30.0, 1450.0].map(it => it * 120.0)
+}
+
+// At a normal pace the steps take 4 + 5 + 3 seconds and the chore 120, so twenty pieces take 360.
+test "a chore's tolerance goes by each task's own pace" {
+  var study = watched([10], [50, 70])
+  study.crew.set_task_pace(1, 2, 50)
+  study.crew.set_task_pace(1, 4, 200)
+  expect findings_of(study).evidence[3].tolerance == 180_000.0
 }
 
 test "a long reading isn't unusual if a fumble explains it" {

@@ -45,6 +45,21 @@ pub fn add_run(edit study: Study, worker: WorkerId, presses: [(Int, Press)]) {
   study.press(:stop, now)
 }
 
+// Adds a run of `fold_and_fill` whose cycles are all alike. The times are in hundredths.
+pub fn add_cycles(edit study: Study, worker: WorkerId, cycles: Int, fold: Int, fill: Int) {
+  var presses = List<(Int, Press)>()
+  for _ in 0..cycles { presses.extend([(fold, :tap), (fill, :tap)]) }
+  add_run(edit study, worker, presses)
+}
+
+// Five brisk cycles and five slow ones, which agree exactly once they're rated.
+pub fn brisk_and_slow() -> Study {
+  var study = day_and_night()
+  add_cycles(edit study, day, 5, 400, 800)
+  add_cycles(edit study, night, 5, 625, 1250)
+  study
+}
+
 // Night has a pace of 70 for Fill. Day does two cycles and a fetch, and then `second` does one of
 // each, more slowly.
 pub fn uneven_runs(second: WorkerId) -> Study {
