@@ -38,7 +38,7 @@ pub view VerdictBadge(judged: Judged, is_unusual: Bool) {
   <span
     class="badge"
     class.warning={is_unusual}
-    class.danger={judged.verdict is :missed_tap | :fumble | :left_out}
+    class.danger={judged.verdict is :missed_tap | :fumble | :left_out | :worker_left_out}
   >
     {judged.status(is_unusual)}
   </span>

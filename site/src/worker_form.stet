@@ -1,4 +1,4 @@
-// Where the workers are added, renamed and removed.
+// Where the workers are added, renamed, left out and removed.
 import icons { Icon }
 import ./library
 import ./rules/crew { Refusal, Worker }
@@ -21,7 +21,9 @@ pub view WorkerForm(study: Study, edit name: Text) {
   <section class="card stack workers">
     <hgroup>
       <h2>"Workers"</h2>
-      <p>"The people that you watch. Rate each one's pace under Results."</p>
+      <p>
+        "The people that you watch. Rate each one's pace under Results, and leave out anyone whose readings shouldn't count, such as a trainee."
+      </p>
     </hgroup>
     for worker in study.crew.workers {
       <WorkerFields
@@ -52,6 +54,15 @@ view WorkerFields(worker: Worker, can_remove: Bool, on.remove) {
       value={worker.name}
       on.change={@refusal = library.change_names(crew => crew.rename(worker.id, value))}
     />
+    <label>
+      <input
+        type="checkbox"
+        aria-label="Leave out {worker.name}"
+        checked={worker.is_left_out}
+        on.change={library.change(it => it.crew.set_left_out(worker.id, checked))}
+      />
+      "Leave out"
+    </label>
     <button
       class="ghost icon"
       aria-label="Remove {worker.name}"

@@ -1,6 +1,8 @@
 import test_tabs { BrowserTab, css }
-import ./driving { enter, open_saved, play, set_up_job, start_saved }
-import ./rules/samples { day_and_night }
+import ./driving {
+  enter, listed_readings, open_elsewhere, open_saved, play, set_up_job, start_saved,
+}
+import ./rules/samples { day, day_and_night, night, uneven_runs }
 
 with test_tabs
 
@@ -69,4 +71,45 @@ test "a worker who's typed and not added is pointed out" {
   expect tab.is_visible("“Late” is typed under Job, but hasn't been added yet.")
   for control in ["Job", "Add worker"] { tab.click(control) }
   expect names(tab) == ["Day", "Night", "Late"]
+}
+
+test "a worker who's left out stays out after a reload and in a file, but not in a new study" {
+  tab = open_saved(uneven_runs(night))
+  for control in ["Job", "Leave out Night"] { tab.click(control) }
+  tab.reload()
+  for control in ["Study", "Save as a file"] { tab.click(control) }
+  for opened in [tab, open_elsewhere(tab.downloads()[0].body)] {
+    expect opened.is_visible("19.55 s per piece")
+    expect opened.texts(css(".tally :is(h2, .badge)")) == ["Day", "Night", "Left out"]
+    expect opened.texts(css(".ledger dd"))
+      == ["24.00 s", "32.00 s", "80.00 s", "0.00 s", "136.00 s"]
+    expect listed_readings(opened)[6..] == [
+      "Fold 10.00 Worker left out",
+      "Fill 10.00 Worker left out",
+      "Fold 0.00 Unfinished",
+      "Fetch 60.00 Worker left out",
+    ]
+    expect opened.is_visible("Watching: Night (left out)")
+  }
+
+  for control in ["Study", "New study of this job"] { tab.click(control) }
+  expect names(tab) == ["Day", "Night"] and not tab.is_checked("Leave out Night")
+  tab.click("Results")
+  expect ["Day's pace", "Night's pace", "Night's pace for Fill"].map(it => tab.value(it))
+    == ["100", "100", ""]
+
+  tab.back()
+  for control in ["Job", "Leave out Night", "Results"] { tab.click(control) }
+  expect tab.is_visible("19.78 s per piece")
+}
+
+test "a left-out worker's other readings keep their status" {
+  var study = day_and_night()
+  study.crew.set_left_out(day, true)
+  tab = start_saved(study)
+  for key in ["space", "f", "space", "m", "space", "i"] { tab.press(key) }
+  expect listed_readings(tab) == [
+    "Fold 0.00 Worker left out", "Fill 0.00 Fumble", "Fold 0.00 Missed tap", "Fill 0.00 Missed tap",
+    "Fold 0.00 Under way", "Interruption 0.00 Set aside",
+  ]
 }

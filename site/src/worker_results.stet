@@ -22,6 +22,7 @@ pub view WorkerResults(job: Job, tally: Tally, has_hint: Bool) {
   <section class="card stack tally" aria-label="{@worker.name}'s results">
     <div class="row">
       <h2 class="wrap">{@worker.name}</h2>
+      if @worker.is_left_out { <span class="badge danger">"Left out"</span> }
     </div>
     <div class="sides">
       <div class="stack">

@@ -126,6 +126,10 @@ pub fn Crew.set_task_pace(edit self, id: WorkerId, task: Int, pace: Pace?) {
   if pace is some(own) { paces[task] = own } else { _ = paces.swap_remove(task) }
 }
 
+pub fn Crew.set_left_out(edit self, id: WorkerId, is_left_out: Bool) {
+  @workers[@position_of(id)].is_left_out = is_left_out
+}
+
 // A rating belongs to the work that was watched, so another study of the job starts with none.
 pub fn Crew.unrated(self) -> Crew {
   claim result.watched == @watched and result.workers.size == @workers.size

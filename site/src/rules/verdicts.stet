@@ -1,4 +1,5 @@
 // Which readings count toward the averages, and why the others don't.
+import ./crew { Worker }
 import ./job { Job }
 import ./reading { Activity, Centis, NormalTime, Reading }
 import ./study { Study }
@@ -8,6 +9,7 @@ pub table Verdict | label: Str {
   missed_tap      | "Missed tap"
   fumble          | "Fumble"
   left_out        | "Left out"
+  worker_left_out | "Worker left out"
   interruption    | "Set aside"
   unfinished      | "Unfinished"
   under_way       | "Under way"
@@ -40,12 +42,16 @@ pub fn judge(study: Study) -> List<Judged> {
   claim result.size == all.size
   claim every at, it in result { it.position == at and it.reading == all[at] }
 
-  // A reading counts unless there's a reason against it.
+  // A reading counts unless there's a reason against it, and says that its worker is left out only
+  // if there's no other.
   claim every at, it in all {
     is_finished_work = is_part_of(study.job, it.activity) and it.ending is :tap(_, _)
     has_true_taps = not is_beside_missed_tap(all, at)
     is_accepted = it.mark is :clean or (it.mark is :fumble and study.job.counts_fumbles)
-    (result[at].verdict == :counted) == (is_finished_work and has_true_taps and is_accepted)
+    would_count = is_finished_work and has_true_taps and is_accepted
+    is_left_out = any worker in study.crew.workers { worker.id == it.worker and worker.is_left_out }
+    (result[at].verdict == :counted) == (would_count and not is_left_out)
+      and (result[at].verdict == :worker_left_out) == (would_count and is_left_out)
   }
 
   // What's set aside is the interruptions, and only the two sides of a missed tap are called that.
@@ -72,7 +78,7 @@ pub fn judge(study: Study) -> List<Judged> {
     Judged {
       position,
       reading,
-      verdict: verdict_on(reading, spoiled.has(position), study.job),
+      verdict: verdict_on(reading, spoiled.has(position), study.job, worker),
       normal_time: reading.time * worker.pace_for(reading.activity),
     }
   })
@@ -112,14 +118,15 @@ fn find_sides_of_missed_taps(readings: [Reading]) -> Set<Size> {
   positions
 }
 
-fn verdict_on(reading: Reading, has_missed_tap: Bool, job: Job) -> Verdict {
+fn verdict_on(reading: Reading, has_missed_tap: Bool, job: Job, worker: Worker) -> Verdict {
   if reading.is_interruption() { return :interruption }
   if not job.includes(reading.activity) { return :removed }
   if reading.ending is :stopped { return :unfinished }
   if has_missed_tap { return :missed_tap }
   if reading.mark is :left_out { return :left_out }
   if reading.mark is :fumble and not job.counts_fumbles { return :fumble }
-  if reading.is_open() { :under_way } else { :counted }
+  if reading.is_open() { return :under_way }
+  if worker.is_left_out { :worker_left_out } else { :counted }
 }
 
 // The times that go into the average of one step or chore.
