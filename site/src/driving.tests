@@ -87,7 +87,7 @@ pub fn notice_fetch_late(delay: Duration) -> BrowserTab {
 // Returns each row under Readings, as "Fold 4.00 Counted", and turns to the stopwatch.
 pub fn listed_readings(tab: BrowserTab) -> List<Text> {
   tab.click("Readings")
-  cells = tab.texts(css("tbody tr > :is(:nth-child(1), :nth-child(4), :nth-child(5))"))
+  cells = tab.texts(css(".readings tbody tr > :is(:nth-child(1), :nth-child(4), :nth-child(5))"))
   tab.click("Stopwatch")
   cells.chunks(3).map(it => it.join(" "))
 }

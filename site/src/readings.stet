@@ -7,6 +7,7 @@ import ./reading_parts { Corrections, VerdictBadge }
 import ./rules/findings { Findings }
 import ./rules/sheet { sheet_of, to_csv }
 import ./rules/study { Study }
+import ./run_list { RunList }
 
 pub view Readings(study: Study, findings: Findings) {
   live columns = [
@@ -15,12 +16,21 @@ pub view Readings(study: Study, findings: Findings) {
     column("cycle", "Cycle"),
     column("seconds", "Seconds"),
     column("status", "Status", filter: true),
+    // A search for "1" shouldn't find every reading of an only "Worker 1".
+    column(
+      "worker",
+      "Worker",
+      filter: true,
+      cell_class: "wrap",
+      searchable: study.crew.has_several(),
+    ),
     actions_column("Corrections"),
   ]
-  live rows = sheet_of(study.job, findings)
+  live rows = sheet_of(study, findings)
   live table = data_table.table(@rows, row => "{row.number}", @columns, default_sort: "number")
 
-  <div class="card stack">
+  <RunList study={study}/>
+  <div class="card stack readings">
     <h2>"Every reading"</h2>
     <DataTable
       table={@table}

@@ -1,6 +1,6 @@
 import test_tabs { BrowserTab, css, role }
 import ./driving { eventful_results, open_saved }
-import ./rules/samples { after_cycles }
+import ./rules/samples { after_cycles, night, uneven_runs }
 
 with test_tabs
 
@@ -13,8 +13,8 @@ fn open_readings() -> BrowserTab {
 test "every reading is listed in the order that it began" {
   tab = open_readings()
   times = [4, 10, 15, 3, 9, 13, 2, 6, 20, 12, 3, 2]
-  expect tab.texts(css("tbody tr > :nth-child(4)")) == times.map(it => "{it}.00")
-  expect tab.texts(css("tbody .badge")).filter(it => it != "Counted")
+  expect tab.texts(css(".readings tbody tr > :nth-child(4)")) == times.map(it => "{it}.00")
+  expect tab.texts(css(".readings tbody .badge")).filter(it => it != "Counted")
     == ["Set aside", "Fumble", "Missed tap", "Missed tap", "Unfinished"]
 }
 
@@ -29,7 +29,7 @@ test "taking back a missed tap lets both steps count" {
   tab = open_readings()
   tab.click("Correct Fill in cycle 2")
   tab.click("The tap at its end was on time")
-  expect tab.texts(css("tbody .badge"))[5..7] == ["Counted", "Counted"]
+  expect tab.texts(css(".readings tbody .badge"))[5..7] == ["Counted", "Counted"]
 }
 
 test "owning up to a late end of an interruption excludes the step that it broke into" {
@@ -38,7 +38,8 @@ test "owning up to a late end of an interruption excludes the step that it broke
     tab.click(control)
   }
 
-  expect tab.texts(css("tbody .badge"))[..4] == ["Counted", "Missed tap", "Set aside", "Counted"]
+  expect tab.texts(css(".readings tbody .badge"))[..4]
+    == ["Counted", "Missed tap", "Set aside", "Counted"]
   tab.click("Results")
   expect tab.is_visible("24.15 s per piece")
 }
@@ -47,7 +48,7 @@ test "a fumble can be marked afterward, and another taken back" {
   tab = open_readings()
   for control in ["Correct Fold in cycle 1", "It was a fumble"] { tab.click(control) }
   for control in ["Correct Fold in cycle 2", "It was ordinary work"] { tab.click(control) }
-  expect tab.texts(css("tbody .badge"))[..5]
+  expect tab.texts(css(".readings tbody .badge"))[..5]
     == ["Fumble", "Counted", "Set aside", "Counted", "Counted"]
 }
 
@@ -57,7 +58,7 @@ test "the CSV file has a line for each reading" {
   [file] = tab.downloads() else panic("one file was asked for")
   text = file.text()
   expect file.name == "Mugs.csv" and text.lines().size == 13
-  expect text.lines()[6].replace("\"", "") == "6,2,Fill,13.00,Missed tap"
+  expect text.lines()[6].replace("\"", "") == "6,2,Fill,13.00,Missed tap,Worker 1"
 }
 
 test "the CSV file points out an unusual reading, unless a fumble explains it" {
@@ -67,6 +68,20 @@ test "the CSV file points out an unusual reading, unless a fumble explains it" {
   tab = open_saved(study)
   for control in ["Readings", "Download all as CSV"] { tab.click(control) }
   text = tab.downloads()[0].text().replace("\"", "")
-  expect text.lines()[11] == "11,4,Fill,30.00,Counted, unusual"
-  expect text.lines()[14] == "14,5,Fill,40.00,Counted fumble"
+  expect text.lines()[11] == "11,4,Fill,30.00,Counted, unusual,Worker 1"
+  expect text.lines()[14] == "14,5,Fill,40.00,Counted fumble,Worker 1"
+}
+
+test "the table can be filtered by worker, and the CSV file ends each line with theirs" {
+  tab = open_saved(uneven_runs(night))
+  tab.click("Readings")
+  tab.click("Filter by Worker")
+  tab.click(css("label", text: "Night 4"))
+  tab.press("escape")
+  expect tab.texts(css(".readings tbody tr > :nth-child(2)")) == ["7", "8", "9", "10"]
+
+  tab.click("Download all as CSV")
+  text = tab.downloads()[0].text()
+  expect text.lines()[0].ends_with("number,cycle,activity,seconds,status,worker")
+  expect text.lines()[6..8] == ["6,3,Fetch,32.00,Counted,Day", "7,4,Fold,10.00,Counted,Night"]
 }

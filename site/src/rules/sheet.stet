@@ -2,22 +2,31 @@
 import csv
 import fields
 import ./findings { Findings }
-import ./job { Job }
+import ./study { Study }
 
 pub type Seconds = Decimal(2)
 
 // `number` counts from 1, in the order that the readings began.
-pub data SheetRow { number: Int, cycle: Int, activity: Text, seconds: Seconds, status: Text }
+pub data SheetRow {
+  number: Int,
+  cycle: Int,
+  activity: Text,
+  seconds: Seconds,
+  status: Text,
+  worker: Text,
+}
+
 pub SheetRow is fields.Fields
 SheetRow is csv.Csv
 
-pub fn sheet_of(job: Job, findings: Findings) -> List<SheetRow> {
+pub fn sheet_of(study: Study, findings: Findings) -> List<SheetRow> {
   findings.judged.map(it => SheetRow {
     number: it.position + 1,
     cycle: it.reading.cycle,
-    activity: job.name_of(it.reading.activity),
+    activity: study.job.name_of(it.reading.activity),
     seconds: Seconds.units(it.reading.time),
     status: it.status(findings.is_unusual(it)),
+    worker: study.crew.worker(it.reading.worker).name,
   })
 }
 
