@@ -34,7 +34,7 @@ pub view BuildUp(job: Job, crew: Crew, standard: Standard) {
 // Several workers each have a table of their own, for their averages and paces.
 fn columns_for(crew: Crew) -> List<Column> {
   (first, second) = if crew.has_several() {
-    (drawn("count", "Counted"), drawn("normal", "Normal time"))
+    (drawn("count", "Counted"), drawn("normal", "Normal average"))
   } else {
     (drawn("average", "Average"), drawn("pace", "× Pace"))
   }

@@ -5,6 +5,7 @@ import ./colors { Swatch }
 import ./pace_fields { TaskPace, WorkerPace, pace_hint }
 import ./rules/format
 import ./rules/job { Job }
+import ./rules/normal_cycle { normal_cycle_of }
 import ./rules/tallies { Tally }
 import ./tables { drawn, every_row, task_rows, words }
 
@@ -33,6 +34,9 @@ pub view WorkerResults(job: Job, tally: Tally, has_hint: Bool) {
         </label>
         <dl>
           <div><dt>"Time observed"</dt><dd>"{format.seconds(tally.observed)} s"</dd></div>
+          if normal_cycle_of(tally) is some(cycle) {
+            <div><dt>"Normal cycle"</dt><dd>{format.normal(cycle.time())}</dd></div>
+          }
         </dl>
       </div>
       <data_table.Table

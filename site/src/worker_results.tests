@@ -1,6 +1,6 @@
 import test_tabs { BrowserTab, css }
 import ./driving { choose_worker, enter, eventful_results, open_saved, play }
-import ./rules/samples { day, day_and_night, uneven_runs }
+import ./rules/samples { brisk_and_slow, day, day_and_night, uneven_runs }
 
 with test_tabs
 
@@ -46,4 +46,30 @@ test "the paces of a worker with no readings change nothing" {
 test "with one worker, the results name nobody" {
   tab = eventful_results()
   expect tab.count(css(".tally")) == 0 and not tab.screen().contains("Worker 1")
+}
+
+fn normal_cycles(tab: BrowserTab) -> List<Text> { tab.texts(css(".tally dl > :nth-child(2) dd")) }
+fn warnings(tab: BrowserTab) -> List<Text> { tab.texts(css(".standard p.warning")) }
+
+test "the ratings are questioned just when the normal cycles are over 10% apart" {
+  (pace, cycle, is_questioned) = each(
+    ("80", "15.00 s", false),
+    ("100", "18.75 s", true),
+    ("89", "16.69 s", true),
+    ("88", "16.50 s", false),
+  )
+  tab = open_saved(brisk_and_slow())
+  enter(tab, "Night's pace", pace)
+  expect normal_cycles(tab) == ["15.00 s", cycle]
+  warning = "Check Day's and Night's ratings. Their normal cycles, 15.00 s and {cycle}, are more than 10% apart."
+  expect warnings(tab).join("") == if is_questioned { warning } else { "" }
+}
+
+test "ratings that are questioned don't affect trust, and a left-out worker's aren't" {
+  tab = open_saved(brisk_and_slow())
+  enter(tab, "Night's pace", "89")
+  for control in ["Job", "Remove Fetch", "Results"] { tab.click(control) }
+  expect tab.is_visible("Trusted") and warnings(tab).size == 1
+  for control in ["Job", "Leave out Night", "Results"] { tab.click(control) }
+  expect normal_cycles(tab) == ["15.00 s"] and warnings(tab).is_empty()
 }
