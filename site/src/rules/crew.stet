@@ -21,18 +21,17 @@ pub fn Worker.pace_for(self, activity: Activity) -> Pace {
 }
 
 pub type Crew { pub readonly workers: List<Worker>, pub readonly watched: WorkerId }
-  claim 1 <= @workers.size <= 9
+  where workers.size <= most_workers and have_their_own_names(workers)
   claim @workers.any(it => it.id == @watched)
   claim every worker in @workers { not unicode.trim(worker.name).is_empty() }
-  // allow(slow-guard): there are at most nine.
   claim every at, worker in @workers {
-    every earlier in 0..at { can_tell_apart(@workers[earlier], worker) }
+    every earlier in 0..at { @workers[earlier].id != worker.id }
   }
 
 pub Crew is Json
 
-fn can_tell_apart(one: Worker, other: Worker) -> Bool {
-  one.id != other.id and unicode.name_key(one.name) != unicode.name_key(other.name)
+fn have_their_own_names(workers: [Worker]) -> Bool {
+  workers.size < 2 or Set.of(workers.map(it => unicode.name_key(it.name))).size == workers.size
 }
 
 pub fn Crew.new(pace: Pace = 100, take task_paces: Map<Int, Pace> = Map()) -> Crew {

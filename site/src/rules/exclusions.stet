@@ -152,6 +152,19 @@ pub proof fn start_is_from_what_was_in_hand(study: Study, press: Press, now: Cen
   require after.tape.readings.get(begun) is some(it) and it.activity is not :step(_)
 
   claim after.tape.start_of(begun) is some(tap) and tap.from == study.tape.in_hand()
+
+  // Either the key left that work waiting, or it ended it with the only tap that leads here.
+  prove study.tape.in_hand() is not none
+  if study.tape.in_hand() is some(held) {
+    spec all = after.tape.readings
+    prove every at in 0..begun { not study.tape.readings[at].leads_into(begun, begun + 1) }
+    prove every at in 0..begun { at == held or not all[at].leads_into(begun, begun + 1) }
+    prove if all[begun].break_in is some(tap) {
+      tap.from == held
+    } else {
+      all[held].leads_into(begun, begun + 1)
+    }
+  }
 }
 
 // Marking a start as missed excludes both of its sides, and neither that nor taking it back affects

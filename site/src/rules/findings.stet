@@ -100,6 +100,24 @@ pub proof fn trusted_when_every_task_has_enough(study: Study, findings: Findings
   // A trusted standard never leaves out a task's time, or comes with advice to watch more cycles.
   claim if findings.is_trusted() { standard.shares.all(it => not it.times.is_empty()) }
   claim if findings.is_trusted() { findings.cycles_to_watch() == 0 }
+
+  // The shares and the evidence are in the same order, and have the job's steps first.
+  prove findings.evidence.size == standard.shares.size
+  if every share in standard.shares { has_enough(share, study.job, average_cycle(standard)) } {
+    prove every at in 0..standard.shares.size {
+      has_enough(standard.shares[at], study.job, average_cycle(standard))
+        and findings.evidence[at].count() >= findings.evidence[at].needed
+    }
+
+    prove every share in standard.shares { share.times.size == share.normal_times.size }
+    prove every share in standard.shares { share.times.size > 0 }
+    if study.job.steps().first() is some(first) {
+      prove standard.shares.map(it => it.task)[0] == first
+      prove standard.shares[0].task.kind is :step
+      prove standard.covers_every_step()
+      prove findings.is_trusted()
+    }
+  }
 }
 
 // A step's margin is measured against its own time. A chore is too rare to be timed that closely,

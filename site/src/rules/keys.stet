@@ -1,7 +1,7 @@
 // What each key has to do to the tape. None of this runs: `Study.press` is proved to agree with it.
 import ./reading { Activity, Centis, Ending, Mark, Reading, StartTap }
 import ./study { Press, Study }
-import ./tape { Tape }
+import ./tape { Tape, no_step_follows_open_work }
 
 // No key changes what an earlier reading was of or whose it was, or touches one that's over. Only
 // the reading in hand can get a new mark, unless a chore's key ends one that was waiting. Only the
@@ -180,6 +180,38 @@ pub proof fn keys_do_what_they_say(
       was = study.tape.readings.get(at)
       (it.ending is not :tap(_, true) or was == it)
         and (it.break_in?.is_missed != true or was?.break_in == it.break_in)
+    }
+  }
+
+  spec begun = study.tape.readings.size
+  prove after.tape.readings.size <= begun + 1
+  prove every other in 0..begun { not repeats(after.tape, begun, other) } by {
+    begins_no_open_work(study, press, now, after.tape, other)
+  }
+}
+
+spec fn repeats(tape: Tape, at: Size, other: Size) -> Bool {
+  other < at < tape.readings.size
+    and tape.readings[other].ending is :open
+    and tape.readings[other].activity == tape.readings[at].activity
+}
+
+proof fn begins_no_open_work(study: Study, press: Press, now: Centis, after: Tape, other: Size) {
+  require other < study.tape.readings.size
+  require keeps_earlier_readings(study.tape, after, press, now)
+    and does_its_job(study, after, press, now)
+
+  claim not repeats(after, study.tape.readings.size, other)
+
+  // The tape's claims rule out a second open step or interruption, and the moves a second chore.
+  spec was = study.tape.readings[other]
+  if repeats(after, study.tape.readings.size, other) {
+    prove after.readings[other].activity == was.activity and was.ending is :open
+    prove not was.is_step()
+    prove not was.is_interruption()
+    if was.activity is :chore(id) and study.tape.in_hand() is some(held) {
+      no_step_follows_open_work(study.tape, other, held)
+      prove press == :chore(id)
     }
   }
 }

@@ -28,6 +28,7 @@ pub type Tape {
   // A chore or an interruption breaks into work of the same step that hadn't ended.
   claim every at in 0..@readings.size { breaks_into_work(@readings, at) }
   // All of the readings from a Start to its Stop are one worker's.
+  // allow(slow-guard): only an open reading looks ahead, and no further than its own step's chores.
   claim every at in 0..@readings.size { keeps_its_worker(@readings, at) }
 
 pub Tape is Json
@@ -91,9 +92,19 @@ fn breaks_into_work(readings: [Reading], at: Size) -> Bool {
 
 fn keeps_its_worker(readings: [Reading], at: Size) -> Bool {
   it = readings[at]
+  if it.is_open() and not readings[at..].all(later => later.worker == it.worker) { return false }
   if not it.is_step() { return at == 0 or readings[at - 1].worker == it.worker }
   :tap(next, _) = it.ending else return true
   next < readings.size and readings[next].worker == it.worker
+}
+
+pub proof fn no_step_follows_open_work(tape: Tape, at: Size, later: Size) {
+  require at <= later < tape.readings.size
+  require tape.readings[at].is_open() and not tape.readings[at].is_step()
+
+  claim not tape.readings[later].is_step()
+
+  prove is_still_waiting(tape.readings, at)
 }
 
 pub fn Tape.new() -> Tape { Tape {} }
@@ -206,7 +217,13 @@ pub fn Tape.step_aside(edit self, activity: Activity, now: Centis) {
   at = @catch_up(now) else return
   break_in = StartTap { from: at, is_missed }
   (cycle, worker) = (@readings[at].cycle, @readings[at].worker)
+  spec before = @readings
+  prove is_still_waiting(before, at)
+  prove has_no_step(before, at + 1, before.size)
+  prove every position in 0..before.size { breaks_into_work(before, position) }
   @readings.push(Reading { activity, cycle, break_in, worker })
+  prove breaks_into_work(@readings, before.size)
+  prove every position in 0..before.size { breaks_into_work(@readings, position) }
 }
 
 // Ends the chore or the interruption in hand, and goes back to what was waiting.

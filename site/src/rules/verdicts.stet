@@ -1,7 +1,7 @@
 // Which readings count toward the averages, and why the others don't.
 import ./crew { Worker }
 import ./job { Job }
-import ./reading { Activity, Centis, NormalTime, Reading }
+import ./reading { Activity, Centis, NormalTime, Reading, WorkerId }
 import ./study { Study }
 
 pub table Verdict | label: Str {
@@ -39,6 +39,7 @@ spec fn is_part_of(job: Job, activity: Activity) -> Bool {
 
 pub fn judge(study: Study) -> List<Judged> {
   spec all = study.tape.readings
+  claim never panics
   claim result.size == all.size
   claim every at, it in result { it.position == at and it.reading == all[at] }
 
@@ -97,6 +98,15 @@ pub proof fn missed_tap_excludes_both_steps(study: Study, first: Size, second: S
 
   // The tape's own claim says where a step's tap leads.
   prove all[first].ending == :tap(second, true)
+}
+
+// Whatever is done to the other workers, a reading's normal time and its verdict stay the same.
+pub proof fn nobody_else_affects_a_reading(study: Study, changed: Study, at: Size, id: WorkerId) {
+  require study.tape.readings.get(at)?.worker == id
+  require changed.tape == study.tape and changed.job == study.job
+  require identical(changed.crew.worker(id), study.crew.worker(id))
+
+  claim judge(changed)[at] == judge(study)[at]
 }
 
 fn find_sides_of_missed_taps(readings: [Reading]) -> Set<Size> {
