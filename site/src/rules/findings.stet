@@ -111,12 +111,7 @@ pub proof fn trusted_when_every_task_has_enough(study: Study, findings: Findings
 
     prove every share in standard.shares { share.times.size == share.normal_times.size }
     prove every share in standard.shares { share.times.size > 0 }
-    if study.job.steps().first() is some(first) {
-      prove standard.shares.map(it => it.task)[0] == first
-      prove standard.shares[0].task.kind is :step
-      prove standard.covers_every_step()
-      prove findings.is_trusted()
-    }
+    if study.job.steps().first() is some(first) { prove standard.covers_every_step() }
   }
 }
 

@@ -207,11 +207,9 @@ proof fn begins_no_open_work(study: Study, press: Press, now: Centis, after: Tap
   spec was = study.tape.readings[other]
   if repeats(after, study.tape.readings.size, other) {
     prove after.readings[other].activity == was.activity and was.ending is :open
-    prove not was.is_step()
     prove not was.is_interruption()
     if was.activity is :chore(id) and study.tape.in_hand() is some(held) {
       no_step_follows_open_work(study.tape, other, held)
-      prove press == :chore(id)
     }
   }
 }

@@ -51,13 +51,6 @@ pub fn find_mismatch(cycles: [NormalCycle]) -> (Size, Size)? {
   }
 
   if cycles.is_empty() { return none }
-  prove every a in cycles {
-    every b in cycles {
-      every c in cycles { is_in_order(a, b, c) }
-    }
-  } by {
-    cycles_are_in_order(a, b, c)
-  }
 
   var shortest: Size = 0, longest: Size = 0
   for at, cycle in cycles {
@@ -85,17 +78,4 @@ spec fn is_first_longest(cycles: [NormalCycle], found: Size) -> Bool {
   found < cycles.size and every at, it in cycles {
     if at < found { is_above(cycles[found], it, 0) } else { not is_above(it, cycles[found], 0) }
   }
-}
-
-// If `b` is no longer than `a`, then `a` is above all that `b` is, and whatever is above `a` is
-// above `b`.
-spec fn is_in_order(a: NormalCycle, b: NormalCycle, c: NormalCycle) -> Bool {
-  is_above(b, a, 0) or every percent in [0, 10] {
-    (is_above(a, c, percent) or not is_above(b, c, percent))
-      and (is_above(c, b, percent) or not is_above(c, a, percent))
-  }
-}
-
-proof fn cycles_are_in_order(a: NormalCycle, b: NormalCycle, c: NormalCycle) {
-  claim is_in_order(a, b, c)
 }

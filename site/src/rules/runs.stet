@@ -17,7 +17,6 @@ pub fn runs_of(tape: Tape) -> List<Run> {
 
   var runs = List<Run>(), first: Size = 0
   while first < tape.readings.size {
-    invariant first <= tape.readings.size
     invariant runs.sum(it => it.time) == tape.readings[..first].sum(it => it.time)
 
     end = tape.end_of_run(first)
