@@ -1,6 +1,7 @@
 import test_tabs { css, open_tab }
 import ./driving { eventful_results, open_saved }
 import ./rules/example { example_study }
+import ./rules/samples { brisk_and_slow, night, uneven_runs }
 
 with test_tabs
 
@@ -42,4 +43,42 @@ test "with names of any length, the results fit paper and a phone" {
   tab.resize(width, 1000)
   tab.set_printing(is_printing)
   expect tab.is_visible("Standard time") and not tab.overflows_horizontally(css("html, .card"))
+}
+
+test "nine workers with names of any length fit a phone and paper" {
+  set_time_limit(120s)
+  name = "W".repeat(each(5, 60))
+  var study = brisk_and_slow()
+  study.crew.rename(night, name)
+  study.crew.set_pace(night, 100)
+  for number in 3..=9 { study.crew.add("{name} {number}") }
+
+  tab = open_saved(study)
+  tab.resize(360, 740)
+  for part in ["Results", "Job", "Readings", "Stopwatch"] {
+    tab.click(part)
+    expect not tab.overflows_horizontally(css("html, .card, .stopwatch"))
+  }
+
+  stop = tab.bounding_box("Stop")
+  expect stop.y + stop.height <= 740.0
+  tab.click("Watching: {name}")
+  menu = tab.bounding_box(css("[role=menu]"))
+  expect menu.x >= 0.0 and menu.x + menu.width <= 360.0
+  expect not tab.overflows_horizontally(css("[role=menu]"))
+  tab.press("escape")
+
+  tab.click("Results")
+  tab.resize(680, 1000)
+  tab.set_printing(true)
+  expect tab.count(css(".tally")) == 9 and not tab.overflows_horizontally(css("html, .card"))
+}
+
+test "nothing that's clicked or typed at random breaks a study of several workers" {
+  set_time_limit(120s)
+  var study = uneven_runs(night)
+  study.crew.add("Late")
+  tab = open_saved(study)
+  tab.click(each("Job", "Stopwatch", "Results", "Readings"))
+  tab.run_random_steps(40)
 }

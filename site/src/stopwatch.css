@@ -26,7 +26,7 @@ header b { color: #f3f7f5 }
 .watching {
   display: flex;
   gap: 0.5rem;
-  align-items: center;
+  align-items: baseline;
 }
 
 .watching > :first-child { color: #a9c2be }

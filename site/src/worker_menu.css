@@ -8,6 +8,11 @@
   text-overflow: ellipsis;
 }
 
+.choice {
+  white-space: normal;
+  overflow-wrap: anywhere;
+}
+
 /* While it can't be changed, it still has to say who it is. */
 .worker-menu > :global(button:disabled) {
   border-color: transparent;

@@ -15,7 +15,7 @@ pub view WorkerMenu(crew: Crew, chosen: WorkerId, purpose: Str, disabled: Bool, 
       }
       for worker in crew.workers {
         <menus.RadioItem checked={worker.id == chosen} on.click={on.pick(worker.id)}>
-          {name_of(worker)}
+          <span class="choice">{name_of(worker)}</span>
         </menus.RadioItem>
       }
     </menus.Menu>
