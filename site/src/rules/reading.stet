@@ -56,6 +56,10 @@ pub fn Reading.is_interruption(self) -> Bool { @activity is :interruption }
 pub fn Reading.is_open(self) -> Bool { @ending is :open }
 pub fn Reading.has_missed_end(self) -> Bool { @ending is :tap(_, true) }
 
+pub fn Reading.is_finished_interruption(self) -> Bool {
+  @is_interruption() and @ending is :tap(_, _)
+}
+
 // Whether it ended with a tap that leads to one of the positions `from..to`.
 pub fn Reading.leads_into(self, from: Int, to: Int) -> Bool {
   @ending is :tap(next, _) and from <= next < to

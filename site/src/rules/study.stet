@@ -150,6 +150,17 @@ pub fn Study.up_next(self) -> Activity? {
   }
 }
 
+// The chores that an interruption can be called. One that was waiting for it to end isn't among
+// them, since that would make one trip into two.
+pub fn Study.chores_for(self, at: Size) -> List<Task> {
+  if not @tape.readings[at].is_finished_interruption() { return [] }
+  @job.chores().filter(it => not @tape.was_waiting(it.activity(), at))
+}
+
+pub fn Study.call_it_a_chore(edit self, at: Size, id: Int) {
+  if @chores_for(at).any(it => it.id == id) { @tape.set_chore(at, id) }
+}
+
 pub fn Study.choose_worker(edit self, id: WorkerId) {
   claim @crew.watched == if @tape.is_running() { old @crew.watched } else { id }
   claim identical(@tape, old @tape)

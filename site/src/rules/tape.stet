@@ -178,6 +178,18 @@ fn was_chore_under_way(readings: [Reading], earlier: Size, at: Size) -> Bool {
     and readings[at..].any(it => it.leads_into(next, next + 1))
 }
 
+// Whether a reading of `activity` was waiting while the one at `at` was timed, however deep down.
+pub fn Tape.was_waiting(self, activity: Activity, at: Size) -> Bool {
+  var begun = at
+  while @start_of(begun) is some(tap) {
+    work = @readings[tap.from]
+    if work.activity == activity and not work.leads_into(begun, begun + 1) { return true }
+    begun = tap.from
+  }
+
+  false
+}
+
 pub fn Tape.is_running(self) -> Bool { @in_hand() is not none }
 
 // The time that has run on the watch, and that no reading has been given yet.
@@ -336,6 +348,16 @@ pub fn Tape.set_missed_start(edit self, at: Size, is_missed: Bool) {
   } else {
     @readings[at].break_in = StartTap { ..tap, is_missed }
   }
+}
+
+// Says, after the event, that an interruption was a chore. It keeps its taps and its mark.
+pub fn Tape.set_chore(edit self, at: Size, chore: Int) {
+  require at < @readings.size and @readings[at].is_finished_interruption()
+  claim @observed() == old @observed()
+  claim changes_only(old self, self, at)
+  claim @readings[at] == Reading { ..old @readings[at], activity: :chore(chore) }
+
+  @readings[at].activity = :chore(chore)
 }
 
 // A run begins with a step that no tap led to.

@@ -91,6 +91,31 @@ test "the ledger has a place for every second" {
     == Ledger { steps: 400, chores: 3000, not_counted: 700, interruptions: 6000 }
 }
 
+test "an interruption that's called a chore counts with its whole time" {
+  var study = timed([(3, :interruption), (40, :tap), (5, :tap)])
+  study.call_it_a_chore(1, 4)
+  expect verdicts(study) == [:counted, :counted, :under_way]
+  expect ledger_of(study) == Ledger { steps: 800, chores: 4000 }
+}
+
+test "calling an interruption a chore doesn't get it, or its step, past a missed tap" {
+  var study = timed([(3, :interruption), (40, :tap), (5, :tap)])
+  if each(false, true) {
+    study.tape.set_missed(1, true)
+  } else {
+    study.tape.set_missed_start(1, true)
+  }
+
+  study.call_it_a_chore(1, 4)
+  expect verdicts(study) == [:missed_tap, :missed_tap, :under_way]
+}
+
+test "an interruption during which the clock was put back is left out as a chore" {
+  var study = timed([(3, :interruption), (-10, :tap), (5, :tap)])
+  study.call_it_a_chore(1, 4)
+  expect verdicts(study) == [:counted, :left_out, :under_way]
+}
+
 // Only a file that was edited can do this.
 test "a chore's reading doesn't count once its task has become a step" {
   var study = timed([(1, :chore(4)), (30, :tap)])
@@ -178,6 +203,42 @@ test "whatever is pressed or corrected, just the two sides of each missed tap ar
     onlooker.now += gap.centis
     onlooker.press(key.press)
     if correction is some(it) { onlooker.correct(it) }
+    onlooker.check_verdicts()
+  }
+}
+
+test "whatever is pressed, an interruption can be just the chores that weren't under way" (
+  script: List<(Bool, Key, Bool)>,
+) {
+  // Chores only wait on top of each other after interruptions, so there are many of those.
+  var keys = List<(Key, Bool)>()
+  for (is_interrupted, key, is_called_a_chore) in script {
+    if is_interrupted { keys.push((:interruption, false)) }
+    keys.push((key, is_called_a_chore))
+  }
+
+  var onlooker = Onlooker { study: packing() }, choices = Map<Size, List<Int>>()
+  onlooker.study.job.add("Sweep", :chore(30))
+  for (key, is_called_a_chore) in keys {
+    if not onlooker.study.tape.is_running() { onlooker.press(:tap) }
+    before = copy onlooker.study.tape
+    held = before.in_hand() else panic("the watch was started")
+    onlooker.now += 100
+    onlooker.press(key.press)
+    if before.readings[held].is_interruption() and key is not :fumble | :stop {
+      choices[held] = [4, 5, 6].filter(id => before.find_open(:chore(id)) is none)
+    }
+
+    if is_called_a_chore and choices.keys().last() is some(at) {
+      chores = choices.swap_remove(at) else panic("it's one of the keys")
+      onlooker.study.call_it_a_chore(at, chores[0])
+      expect onlooker.study.tape.readings[at].activity == :chore(chores[0])
+    }
+
+    for at in 0..onlooker.study.tape.readings.size {
+      expect onlooker.study.chores_for(at).map(it => it.id) == (choices.get(at) else [])
+    }
+
     onlooker.check_verdicts()
   }
 }
