@@ -163,21 +163,49 @@ fn as_older(study: Study) -> Study {
 const keys: List<Press> = [:interruption, :chore(4), :chore(5), :chore(6), :tap, :stop]
 type KeyNumber = Int where 0 <= it < 6
 
-test "an older study's starts are worked out as they would have been recorded" (
-  script: List<(Bool, KeyNumber)>,
-) {
-  // Chores only wait on top of each other after interruptions, so there are many of those.
+// Chores only wait on top of each other after interruptions, so there are many of those.
+fn timed_with_interruptions(script: [(Bool, KeyNumber)]) -> Study {
   var presses = List<(Int, Press)>()
   for (is_interrupted, number) in script {
     if is_interrupted { presses.push((1, :interruption)) }
     presses.push((1, keys[number]))
   }
 
-  study = timed(presses)
+  timed(presses)
+}
+
+test "an older study's starts are worked out as they would have been recorded" (
+  script: List<(Bool, KeyNumber)>,
+) {
+  study = timed_with_interruptions(script)
   older = as_older(study)
   for at in 0..study.tape.readings.size {
     expect older.tape.start_of(at) == study.tape.start_of(at)
   }
+}
+
+test "an older study's starts stay put when its interruptions are called chores and left out" (
+  script: List<(Bool, KeyNumber)>,
+) {
+  study = timed_with_interruptions(script)
+  var older = as_older(study)
+  for at in 0..study.tape.readings.size {
+    expect older.tape.start_of(at) == study.tape.start_of(at)
+    expect older.chores_for(at) == study.chores_for(at)
+    chore = older.chores_for(at).first() else continue
+    older.call_it_a_chore(at, chore.id)
+    older.tape.set_mark(at, :left_out)
+  }
+
+  expect read_study(json.encode(older)) == older
+}
+
+test "in an older study, an interruption that's now a left-out chore isn't taken to have waited" {
+  var study =
+    as_older(timed([(1, :chore(4)), (10, :interruption), (5, :tap), (3, :interruption), (5, :tap)]))
+  study.call_it_a_chore(2, 5)
+  study.tape.set_mark(2, :left_out)
+  expect study.tape.start_of(3)?.from == 1
 }
 
 test "in an older study, a chore that was left out by hand isn't taken for one that was waiting" {

@@ -171,9 +171,11 @@ fn was_chore_under_way(readings: [Reading], earlier: Size, at: Size) -> Bool {
   if readings[at..].any(it => it.leads_into(earlier, earlier + 1)) { return true }
 
   // Nothing comes back to a chore that's passed over. It's left out by the tap that goes past it,
-  // and only that mark tells it from one that was finished in time.
+  // and only that mark tells it from one that was finished in time. A tap led to it, as none does to
+  // an interruption that has been called a chore.
   work.mark is :left_out
     and readings[next].is_chore()
+    and readings[next..earlier].any(it => it.leads_into(earlier, earlier + 1))
     and not readings[earlier + 1..at].any(it => it.leads_into(next, next + 1))
     and readings[at..].any(it => it.leads_into(next, next + 1))
 }
