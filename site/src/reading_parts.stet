@@ -59,6 +59,10 @@ pub view Corrections(study: Study, judged: Judged) {
     library.record(it => it.tape.set_missed_start(judged.position, is_missed))
   }
 
+  fn call_it_a_chore(id: Int) {
+    library.record(it => it.call_it_a_chore(judged.position, id))
+  }
+
   <menus.Menu
     class="ghost icon small"
     aria-label="Correct {study.job.name_of(@reading.activity)} in cycle {@reading.cycle}"
@@ -80,6 +84,11 @@ pub view Corrections(study: Study, judged: Judged) {
     }
     for mark in Mark.all if mark != @reading.mark and not @reading.is_interruption() {
       <menus.MenuItem on.click={set_mark(mark)}>{mark_label(mark)}</menus.MenuItem>
+    }
+    for chore in study.chores_for(judged.position) {
+      <menus.MenuItem on.click={call_it_a_chore(chore.id)}>
+        "It was a chore: {chore.name}"
+      </menus.MenuItem>
     }
   </menus.Menu>
 }
