@@ -1,7 +1,7 @@
 import test_tabs { css, open_tab }
 import ./driving { eventful_results, open_saved }
 import ./rules/example { example_study }
-import ./rules/samples { brisk_and_slow, night, uneven_runs }
+import ./rules/samples { brisk_and_slow, night, timed, uneven_runs }
 
 with test_tabs
 
@@ -81,4 +81,21 @@ test "nothing that's clicked or typed at random breaks a study of several worker
   tab = open_saved(study)
   tab.click(each("Job", "Stopwatch", "Results", "Readings"))
   tab.run_random_steps(40)
+}
+
+test "an interruption's menu fits a phone, with many chores and long names" {
+  var study = timed([(3, :interruption), (40, :tap), (5, :stop)])
+  for number in 1..=25 { study.job.add("{"W".repeat(60)} {number}", :chore(50)) }
+
+  tab = open_saved(study)
+  tab.resize(360, 740)
+  tab.click(each("Stopwatch", "Readings"))
+  tab.click("Correct Interruption in cycle 1")
+  menu = tab.bounding_box(css("[role=menu]"))
+  expect menu.x >= 0.0 and menu.x + menu.width <= 360.0
+  expect not tab.overflows_horizontally(css("html, [role=menu]"))
+
+  last_chore = "{"W".repeat(60)} 25"
+  tab.click("It was a chore: {last_chore}")
+  expect tab.is_visible("Correct {last_chore} in cycle 1")
 }

@@ -22,3 +22,9 @@ b {
   min-width: 4rem;
   text-align: end;
 }
+
+.choice {
+  padding-block: 0.25rem;
+  white-space: normal;
+  overflow-wrap: anywhere;
+}

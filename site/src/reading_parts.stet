@@ -87,7 +87,7 @@ pub view Corrections(study: Study, judged: Judged) {
     }
     for chore in study.chores_for(judged.position) {
       <menus.MenuItem on.click={call_it_a_chore(chore.id)}>
-        "It was a chore: {chore.name}"
+        <span class="choice">"It was a chore: {chore.name}"</span>
       </menus.MenuItem>
     }
   </menus.Menu>
