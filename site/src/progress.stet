@@ -3,7 +3,10 @@ import icons { Icon }
 import locale
 import ./colors { color_of }
 import ./rules/findings { Evidence, Findings }
+import ./rules/format
 import ./rules/job { Job }
+import ./rules/normal_cycle { find_mismatch, mismatch_percent, normal_cycle_of }
+import ./rules/tallies { Tally }
 
 pub view Advice(job: Job, findings: Findings) {
   live unusual = findings.judged.count(it => findings.is_unusual(it))
@@ -55,6 +58,19 @@ fn reasons(job: Job, findings: Findings) -> Text {
 fn chore_advice(job: Job, chore: Evidence) -> Text {
   readings = chore.more().with_noun("more reading")
   "“{chore.task.name}” needs {readings}, about {chore.cycles_to_watch(job).with_noun("cycle")}."
+}
+
+// Ratings that disagree widen the spreads, so this goes by the advice on how much more to watch.
+pub view RatingWarning(tallies: [Tally]) {
+  live cycles = tallies.filter_map(it => normal_cycle_of(it))
+
+  if find_mismatch(@cycles) is some(found) {
+    (shortest, longest) = (@cycles[found.0], @cycles[found.1])
+    <p class="warning">
+      <b>"Check {shortest.name}'s and {longest.name}'s ratings. "</b>
+      "Their normal cycles, {format.normal(shortest.time())} and {format.normal(longest.time())}, are more than {mismatch_percent}% apart."
+    </p>
+  }
 }
 
 pub view Meters(job: Job, findings: Findings) {

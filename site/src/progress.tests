@@ -1,6 +1,8 @@
-import test_tabs { css, open_tab }
-import ./driving { enter, notice_fetch_late, open_saved, play, play_cycles, start_watch }
-import ./rules/samples { packing }
+import test_tabs { BrowserTab, css, open_tab }
+import ./driving {
+  choose_worker, enter, notice_fetch_late, open_saved, play, play_cycles, start_saved, start_watch,
+}
+import ./rules/samples { day, day_and_night, night, packing }
 
 with test_tabs
 
@@ -60,4 +62,43 @@ test "each chore has a line from the first reading until it has enough" {
   expect tab.texts(lines) == ["“Fetch cartons” needs 1 more reading, about 1 cycle.", roll]
   play(tab, [(0, "1"), (1, "1")])
   expect tab.texts(lines) == [roll]
+}
+
+// Neither worker has been rated. Night has been watched to the end of Fold.
+fn watch_unrated_workers() -> BrowserTab {
+  var study = day_and_night()
+  for worker in [day, night] { study.crew.set_pace(worker, 100) }
+  tab = start_saved(study)
+  play(tab, [(4, "space"), (8, "space"), (0, "s")])
+  choose_worker(tab, "Night")
+  play(tab, [(0, "space"), (5, "space")])
+  tab
+}
+
+// Returns the warning by Stopwatch's advice, which has to be the same as the one under Results.
+fn rating_warning(tab: BrowserTab) -> List<Text> {
+  tab.click("Results")
+  under_results = tab.texts(css(".standard p.warning"))
+  tab.click("Stopwatch")
+  expect tab.texts(css(".card:has(> .advice) > p.warning")) == under_results
+  under_results
+}
+
+test "Stopwatch says to check two workers' ratings whenever Results does" {
+  warning = "Check Day's and Night's ratings. Their normal cycles, 12.00 s and 15.00 s, are more than 10% apart."
+  tab = watch_unrated_workers()
+  expect rating_warning(tab).is_empty()
+  play(tab, [(10, "space")])
+  expect tab.is_visible(warning)
+  play(tab, [(0, "s")])
+  expect rating_warning(tab) == [warning]
+
+  if each(false, true) {
+    for control in ["Job", "Leave out Night"] { tab.click(control) }
+  } else {
+    tab.click("Results")
+    enter(tab, "Night's pace", "80")
+  }
+
+  expect rating_warning(tab).is_empty()
 }

@@ -2,14 +2,13 @@
 import locale
 import ./build_up { BuildUp }
 import ./colors { color_of }
-import ./progress { Advice }
+import ./progress { Advice, RatingWarning }
 import ./quote { Quote }
 import ./rules/findings { Findings }
 import ./rules/format
 import ./rules/job { Job }
-import ./rules/normal_cycle { NormalCycle, find_mismatch, mismatch_percent, normal_cycle_of }
 import ./rules/study { Study }
-import ./rules/tallies { tallies_of }
+import ./rules/tallies { Tally, tallies_of }
 import ./spreads { Spreads }
 import ./timeline { Cycles, TimeObserved }
 import ./worker_results { WorkerResults }
@@ -19,11 +18,7 @@ pub view Results(study: Study, findings: Findings) {
   live tallies = if study.crew.has_several() { tallies_of(study) } else { [] }
 
   <div class="pair answer">
-    <StandardTime
-      job={study.job}
-      findings={findings}
-      cycles={@tallies.filter_map(it => normal_cycle_of(it))}
-    />
+    <StandardTime job={study.job} findings={findings} tallies={@tallies}/>
     <Quote order={study.order} standard={findings.standard}/>
   </div>
   <Spreads job={study.job} crew={study.crew} findings={findings}/>
@@ -38,7 +33,7 @@ pub view Results(study: Study, findings: Findings) {
   }
 }
 
-pub view StandardTime(job: Job, findings: Findings, cycles: List<NormalCycle> = []) {
+pub view StandardTime(job: Job, findings: Findings, tallies: List<Tally> = []) {
   live standard = findings.standard
   live untimed = @standard.shares.filter(it => it.times.is_empty()).map(it => "“{it.task.name}”")
 
@@ -70,18 +65,9 @@ pub view StandardTime(job: Job, findings: Findings, cycles: List<NormalCycle> = 
     } else {
       <p class="muted">"There will be a time here once every step has a reading that counts."</p>
     }
-    if find_mismatch(cycles) is some((shortest, longest)) {
-      <RatingWarning shortest={cycles[shortest]} longest={cycles[longest]}/>
-    }
+    <RatingWarning tallies={tallies}/>
     <Advice job={job} findings={findings}/>
   </section>
-}
-
-view RatingWarning(shortest: NormalCycle, longest: NormalCycle) {
-  <p class="warning">
-    <b>"Check {shortest.name}'s and {longest.name}'s ratings. "</b>
-    "Their normal cycles, {format.normal(shortest.time())} and {format.normal(longest.time())}, are more than {mismatch_percent}% apart."
-  </p>
 }
 
 pub view TrustBadge(findings: Findings) {

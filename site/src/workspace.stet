@@ -4,12 +4,13 @@ import icons { Icon }
 import widgets/shortcuts
 import widgets/tabs
 import ./job_form { Draft, JobForm }
-import ./progress { Advice, Meters }
+import ./progress { Advice, Meters, RatingWarning }
 import ./reading_parts { LatestReadings }
 import ./readings { Readings }
 import ./results { Results }
 import ./rules/findings { Findings, findings_of }
 import ./rules/study { Study }
+import ./rules/tallies { tallies_of }
 import ./stopwatch { KeyGuide, Stopwatch }
 import ./study_menu { StudyMenu }
 import ./watch
@@ -105,6 +106,7 @@ view Timing(study: Study, findings: Findings) {
     <Stopwatch study={study}/>
     <div class="stack">
       <section class="card stack">
+        if study.crew.has_several() { <RatingWarning tallies={tallies_of(study)}/> }
         <Advice job={study.job} findings={findings}/>
         <Meters job={study.job} findings={findings}/>
       </section>
