@@ -22,6 +22,8 @@
 .advice h2 { font-size: 1.2rem }
 .advice p { color: var(--foreground) }
 
+.time { white-space: nowrap }
+
 .meters {
   display: grid;
   grid-template-columns: fit-content(40%) minmax(2rem, 1fr) auto auto;

@@ -68,7 +68,11 @@ pub view RatingWarning(tallies: [Tally]) {
     (shortest, longest) = (@cycles[found.0], @cycles[found.1])
     <p class="warning">
       <b>"Check {shortest.name}'s and {longest.name}'s ratings. "</b>
-      "Their normal cycles, {format.normal(shortest.time())} and {format.normal(longest.time())}, are more than {mismatch_percent}% apart."
+      "Their normal cycles, "
+      <span class="time">{format.normal(shortest.time())}</span>
+      " and "
+      <span class="time">{format.normal(longest.time())}</span>
+      ", are more than {mismatch_percent}% apart."
     </p>
   }
 }

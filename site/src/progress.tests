@@ -102,3 +102,18 @@ test "Stopwatch says to check two workers' ratings whenever Results does" {
 
   expect rating_warning(tab).is_empty()
 }
+
+test "the warning keeps each figure on a line with its unit, however wide the screen" {
+  set_time_limit(120s)
+  tab = watch_unrated_workers()
+  play(tab, [(10, "space"), (0, "s")])
+  tab.click(each("Stopwatch", "Results"))
+  figures = css("p.warning span")
+  expect tab.texts(figures) == ["12.00 s", "15.00 s"]
+
+  // A unit is wider than these steps, so at one of them it's the first thing that doesn't fit.
+  for width in 320..560 by 8 {
+    tab.resize(width, 740)
+    expect tab.bounding_boxes(figures).all(it => it.height < 30.0)
+  }
+}
