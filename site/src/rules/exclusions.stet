@@ -1,11 +1,12 @@
 // What gets into the averages, and what the Missed tap key and the corrections keep out. These are
 // proofs, and never run.
 import ./findings { Findings, findings_of }
+import ./job { Task }
 import ./keys { pressed }
 import ./reading { Centis, Mark, StartTap }
 import ./standard { Share, times_that_count }
 import ./study { Press, Study }
-import ./verdicts { judge }
+import ./verdicts { is_beside_missed_tap, judge }
 
 spec fn counts(study: Study, at: Size) -> Bool { judge(study)[at].verdict == :counted }
 
@@ -207,6 +208,38 @@ pub proof fn a_mark_affects_its_own_reading(study: Study, at: Size, mark: Mark, 
   }
 }
 
+// Calling an interruption a chore never changes whether another reading counts, or why it doesn't.
+pub proof fn calling_it_a_chore_spares_the_rest(
+  study: Study,
+  at: Size,
+  id: Int,
+  other: Size,
+  after: Study,
+) {
+  spec all = study.tape.readings
+
+  require at < all.size and other < all.size and other != at
+  require with_chore(study, at, id) == after
+
+  claim judge(after)[other].verdict == judge(study)[other].verdict
+}
+
+// An interruption that's called a chore counts, but never gets past a missed tap, a mark or its
+// worker's being left out.
+pub proof fn interruption_counts_as_its_chore(study: Study, at: Size, chore: Task, after: Study) {
+  spec all = study.tape.readings
+
+  require at < all.size and study.chores_for(at).has(chore)
+  require with_chore(study, at, chore.id) == after
+
+  spec has_true_taps = not is_beside_missed_tap(all, at)
+  spec is_accepted =
+    all[at].mark is :clean or (all[at].mark is :fumble and study.job.counts_fumbles)
+  spec is_left_out = any it in study.crew.workers { it.id == all[at].worker and it.is_left_out }
+  claim after.tape.readings[at].activity == chore.activity()
+  claim counts(after, at) == (has_true_taps and is_accepted and not is_left_out)
+}
+
 // These give the study as a correction leaves it, as `pressed` does for a key.
 fn with_missed(take study: Study, at: Size, is_missed: Bool) -> Study? {
   study.tape.set_missed(at, is_missed)
@@ -220,5 +253,10 @@ fn with_missed_start(take study: Study, at: Size, is_missed: Bool) -> Study? {
 
 fn with_mark(take study: Study, at: Size, mark: Mark) -> Study? {
   study.tape.set_mark(at, mark)
+  study
+}
+
+fn with_chore(take study: Study, at: Size, id: Int) -> Study? {
+  study.call_it_a_chore(at, id)
   study
 }

@@ -153,11 +153,38 @@ pub fn Study.up_next(self) -> Activity? {
 // The chores that an interruption can be called. One that was waiting for it to end isn't among
 // them, since that would make one trip into two.
 pub fn Study.chores_for(self, at: Size) -> List<Task> {
+  spec all = @tape.readings
+  spec is_offered = all[at].activity is :interruption and all[at].ending is :tap(_, _)
+
+  require at < @tape.readings.size
+  claim is_offered or result.is_empty()
+  claim every chore in result { @job.chores().has(chore) }
+
+  // What it broke into is never offered, and every chore is if that was a step.
+  claim if is_offered and @tape.start_of(at) is some(tap) {
+    (every chore in result { all[tap.from].activity != :chore(chore.id) })
+      and (not all[tap.from].is_step() or result == @job.chores())
+  }
+
   if not @tape.readings[at].is_finished_interruption() { return [] }
   @job.chores().filter(it => not @tape.was_waiting(it.activity(), at))
 }
 
 pub fn Study.call_it_a_chore(edit self, at: Size, id: Int) {
+  require at < @tape.readings.size
+
+  // No reading's time changes, and nor does the time observed or the clock.
+  claim @tape.readings.map(it => it.time) == (old @tape.readings).map(it => it.time)
+  claim @tape.observed() == old @tape.observed() and @tape.last_key_at == old @tape.last_key_at
+
+  // All that changes is what that one reading was of, and only to a chore that's offered.
+  spec is_offered = any chore in old @chores_for(at) { chore.id == id }
+  claim identical(self, Study { ..old self, tape: @tape })
+  claim every position, was in old @tape.readings {
+    @tape.readings.get(position)
+      == if position == at and is_offered { Reading { ..was, activity: :chore(id) } } else { was }
+  }
+
   if @chores_for(at).any(it => it.id == id) { @tape.set_chore(at, id) }
 }
 

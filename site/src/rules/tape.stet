@@ -171,8 +171,8 @@ fn was_chore_under_way(readings: [Reading], earlier: Size, at: Size) -> Bool {
   if readings[at..].any(it => it.leads_into(earlier, earlier + 1)) { return true }
 
   // Nothing comes back to a chore that's passed over. It's left out by the tap that goes past it,
-  // and only that mark tells it from one that was finished in time. A tap led to it, as none does to
-  // an interruption that has been called a chore.
+  // and only that mark tells it from one that was finished in time. A tap led to it, as none does
+  // to an interruption that has been called a chore.
   work.mark is :left_out
     and readings[next].is_chore()
     and readings[next..earlier].any(it => it.leads_into(earlier, earlier + 1))
@@ -182,8 +182,20 @@ fn was_chore_under_way(readings: [Reading], earlier: Size, at: Size) -> Bool {
 
 // Whether a reading of `activity` was waiting while the one at `at` was timed, however deep down.
 pub fn Tape.was_waiting(self, activity: Activity, at: Size) -> Bool {
+  require at < @readings.size
+
+  spec is_from_step = @start_of(at) is some(first) and @readings[first.from].is_step()
+  spec is_from_it = @readings[at].is_interruption()
+    and @start_of(at) is some(first)
+    and @readings[first.from].activity == activity
+  claim if is_from_step and activity is :chore(_) { not result }
+  claim if is_from_it { result }
+
   var begun = at
   while @start_of(begun) is some(tap) {
+    invariant not is_from_step or begun == at or @readings[begun].is_step()
+    invariant not is_from_it or begun == at
+
     work = @readings[tap.from]
     if work.activity == activity and not work.leads_into(begun, begun + 1) { return true }
     begun = tap.from

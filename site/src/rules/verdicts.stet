@@ -23,7 +23,7 @@ pub fn Judged.status(self, is_unusual: Bool) -> Text {
   if is_unusual { "Counted, unusual" } else { @verdict.label }
 }
 
-spec fn is_beside_missed_tap(readings: [Reading], at: Int) -> Bool {
+pub spec fn is_beside_missed_tap(readings: [Reading], at: Int) -> Bool {
   any position, it in readings {
     (it.ending is :tap(next, true) and (at == position or at == next))
       or (it.break_in is some(tap) and tap.is_missed and (at == position or at == tap.from))
