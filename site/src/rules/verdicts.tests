@@ -1,4 +1,4 @@
-import ./reading { StartTap }
+import ./reading { Mark, StartTap }
 import ./samples { packing, timed }
 import ./study { Press }
 
@@ -175,6 +175,35 @@ fn Onlooker.correct(edit self, correction: Correction) {
   }
 }
 
+// If the dial went straight from the interruption to that chore, the worker made one trip.
+fn Onlooker.call_it_a_chore(edit self, at: Size, id: Int) {
+  before = judge(@study)
+  rest = @taps.first_where(
+    it => it.from == at and it.is_start and before[it.to].reading.activity == :chore(id)
+  )?.to
+  @study.call_it_a_chore(at, id)
+
+  after = judge(@study)
+  parts = before.filter(it => it.position == at or it.position == rest).map(it => it.reading)
+  trip = after[at].reading
+  expect trip.activity == :chore(id) and trip.time == parts.sum(it => it.time)
+  expect trip.is_open() == parts.any(it => it.is_open())
+  expect trip.mark == parts[parts.size - 1].mark
+  expect after.filter(it => it.position != at).map(line_of)
+    == before.filter(it => it.position != at and it.position != rest).map(line_of)
+
+  gone = rest else return
+  @taps.retain(it => it.from != at)
+  for edit tap in @taps {
+    if tap.from >= gone { tap.from -= 1 }
+    if tap.to >= gone { tap.to -= 1 }
+  }
+}
+
+fn line_of(it: Judged) -> (Activity, Size, Centis, Mark, Verdict) {
+  (it.reading.activity, it.reading.cycle, it.reading.time, it.reading.mark, it.verdict)
+}
+
 fn Onlooker.check_verdicts(self) {
   for tap in @taps {
     if tap.is_start {
@@ -231,12 +260,38 @@ test "whatever is pressed, an interruption can be just the chores that weren't u
 
     if is_called_a_chore and choices.keys().last() is some(at) {
       chores = choices.swap_remove(at) else panic("it's one of the keys")
-      onlooker.study.call_it_a_chore(at, chores[0])
-      expect onlooker.study.tape.readings[at].activity == :chore(chores[0])
+      onlooker.call_it_a_chore(at, chores[0])
     }
 
     for at in 0..onlooker.study.tape.readings.size {
       expect onlooker.study.chores_for(at).map(it => it.id) == (choices.get(at) else [])
+    }
+
+    onlooker.check_verdicts()
+  }
+}
+
+// Calls one of the latest interruptions one of the two chores, if its menu offers that.
+data Call { interruptions_ago: Int, chore: Int }
+  where 0 <= interruptions_ago < 3 and 4 <= chore <= 5
+
+test "whatever is pressed, corrected or called a chore, each trip is one reading" (
+  script: List<(Bool, Gap, Key, Correction?, Call?)>,
+) {
+  var onlooker = Onlooker { study: packing() }
+  for (is_interrupted, gap, key, correction, call) in script {
+    if not onlooker.study.tape.is_running() { onlooker.press(:tap) }
+    onlooker.now += gap.centis
+    if is_interrupted { onlooker.press(:interruption) }
+    onlooker.now += 100
+    onlooker.press(key.press)
+    if correction is some(it) { onlooker.correct(it) }
+
+    interruptions = judge(onlooker.study).filter(it => it.reading.is_interruption()).reversed()
+    if call is some(it)
+        and interruptions.get(it.interruptions_ago) is some(called)
+        and onlooker.study.chores_for(called.position).any(chore => chore.id == it.chore) {
+      onlooker.call_it_a_chore(called.position, it.chore)
     }
 
     onlooker.check_verdicts()
