@@ -3,9 +3,10 @@
 import ./findings { Findings, findings_of }
 import ./job { Task }
 import ./keys { pressed }
-import ./reading { Centis, Mark, StartTap }
+import ./reading { Centis, Mark, Reading, StartTap }
 import ./standard { Share, times_that_count }
 import ./study { Press, Study }
+import ./tape { is_joined }
 import ./verdicts { is_beside_missed_tap, judge }
 
 spec fn counts(study: Study, at: Size) -> Bool { judge(study)[at].verdict == :counted }
@@ -208,7 +209,8 @@ pub proof fn a_mark_affects_its_own_reading(study: Study, at: Size, mark: Mark, 
   }
 }
 
-// Calling an interruption a chore never changes whether another reading counts, or why it doesn't.
+// Calling an interruption a chore never changes another reading's time, or whether it counts, or
+// why it doesn't. If a trip is joined, the later readings close up.
 pub proof fn calling_it_a_chore_spares_the_rest(
   study: Study,
   at: Size,
@@ -218,19 +220,52 @@ pub proof fn calling_it_a_chore_spares_the_rest(
 ) {
   spec all = study.tape.readings
 
-  require at < all.size and other < all.size and other != at
+  spec is_one_trip = after.tape.readings.size < all.size
+  spec place = if is_one_trip and other > at { other - 1 } else { other }
+
+  require at < all.size and other < all.size and other != at and place != at
   require with_chore(study, at, id) == after
 
-  claim judge(after)[other].verdict == judge(study)[other].verdict
+  claim after.tape.readings[place].time == all[other].time
+  claim judge(after)[place].verdict == judge(study)[other].verdict
+
+  if is_one_trip {
+    joining_spares_the_other_taps(all, after.tape.readings, at, other, place)
+  }
+
+  prove is_beside_missed_tap(after.tape.readings, place) == is_beside_missed_tap(all, other)
 }
 
-// An interruption that's called a chore counts, but never gets past a missed tap, a mark or its
-// worker's being left out.
+proof fn joining_spares_the_other_taps(
+  before: [Reading],
+  after: [Reading],
+  trip: Size,
+  other: Size,
+  place: Size,
+) {
+  require trip + 1 < before.size and other < before.size and is_joined(before, after, trip)
+  require before[trip].leads_into(trip + 1, trip + 2) and before[trip + 1].break_in is none
+  require place != trip and other == if place > trip { place + 1 } else { place }
+
+  claim is_beside_missed_tap(after, place) == is_beside_missed_tap(before, other)
+
+  prove every at, it in before {
+    is_by_end = it.ending is :tap(next, true) and (at == other or next == other)
+    is_by_start = it.break_in is some(tap) and tap.is_missed and (at == other or tap.from == other)
+    kept = after[if at > trip { at - 1 } else { at }]
+    (not is_by_end or (kept.ending is :tap(next, true) and (at == other or next == place)))
+      and (not is_by_start
+        or (kept.break_in is some(tap) and tap.is_missed and (at == other or tap.from == place)))
+  }
+}
+
+// An interruption that's called a chore, and isn't joined, counts. But it never gets past a missed
+// tap, a mark or its worker's being left out.
 pub proof fn interruption_counts_as_its_chore(study: Study, at: Size, chore: Task, after: Study) {
   spec all = study.tape.readings
 
   require at < all.size and study.chores_for(at).has(chore)
-  require with_chore(study, at, chore.id) == after
+  require with_chore(study, at, chore.id) == after and after.tape.readings.size == all.size
 
   spec has_true_taps = not is_beside_missed_tap(all, at)
   spec is_accepted =
@@ -238,6 +273,24 @@ pub proof fn interruption_counts_as_its_chore(study: Study, at: Size, chore: Tas
   spec is_left_out = any it in study.crew.workers { it.id == all[at].worker and it.is_left_out }
   claim after.tape.readings[at].activity == chore.activity()
   claim counts(after, at) == (has_true_taps and is_accepted and not is_left_out)
+}
+
+// Joining never lets in a trip that wasn't seen whole, or that was set aside.
+pub proof fn joined_trip_counts_only_if_whole(study: Study, at: Size, id: Int, after: Study) {
+  spec all = study.tape.readings
+
+  require at < all.size and with_chore(study, at, id) == after
+  require after.tape.readings.size < all.size
+
+  claim after.tape.readings[at].time == all[at].time + all[at + 1].time
+  claim if counts(after, at) {
+    all[at].break_in?.is_missed != true
+      and all[at + 1].ending is :tap(_, false)
+      and all[at].mark is not :left_out
+      and (all[at + 1].mark is :clean or (all[at + 1].mark is :fumble and study.job.counts_fumbles))
+  }
+
+  prove is_joined(all, after.tape.readings, at)
 }
 
 // These give the study as a correction leaves it, as `pressed` does for a key.

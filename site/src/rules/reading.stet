@@ -69,6 +69,34 @@ pub fn Reading.cut_short(self) -> Reading {
   if @is_open() { Reading { ..self, ending: :stopped } } else { self }
 }
 
+// An interruption and the chore that it ran into, as one reading of that chore.
+pub fn Reading.joined_to(self, chore: Reading) -> Reading {
+  Reading {
+    ..self,
+    activity: chore.activity,
+    time: @time + chore.time,
+    ending: chore.ending,
+    mark: if @mark is :left_out { :left_out } else { chore.mark },
+  }
+}
+
+// Where a reading is once the ones at `trip` and `trip + 1` have become one.
+pub fn closed_up(position: Size, trip: Size) -> Size {
+  if position > trip { position - 1 } else { position }
+}
+
+// Its taps lead to the same readings once the ones at `trip` and `trip + 1` have become one.
+pub fn Reading.renumbered(self, trip: Size) -> Reading {
+  Reading {
+    ..self,
+    ending: match @ending {
+      :tap(next, is_missed) => :tap(closed_up(next, trip), is_missed)
+      :open | :stopped => @ending
+    },
+    break_in: @break_in.map(tap => StartTap { ..tap, from: closed_up(tap.from, trip) }),
+  }
+}
+
 // The key takes a fumble back as well as marking one, but never lets in a reading that's left out.
 pub fn Mark.after_fumble_key(self) -> Mark {
   match self {

@@ -7,7 +7,7 @@ import ./keys { does_its_job, keeps_earlier_readings }
 import ./older_study { StudyV1 }
 import ./order { Order }
 import ./reading { Activity, Centis, Reading, WorkerId }
-import ./tape { Tape }
+import ./tape { Tape, is_joined }
 
 pub data Study {
   name: Text = "",
@@ -170,22 +170,34 @@ pub fn Study.chores_for(self, at: Size) -> List<Task> {
   @job.chores().filter(it => not @tape.was_waiting(it.activity(), at))
 }
 
+// If that chore's key ended the interruption, the two were one trip, and become one reading.
 pub fn Study.call_it_a_chore(edit self, at: Size, id: Int) {
+  spec all = old @tape.readings
+  spec is_offered = any chore in old @chores_for(at) { chore.id == id }
+  spec is_one_trip = is_offered
+    and all[at].ending is :tap(next, _)
+    and next == at + 1
+    and all[next].activity == :chore(id)
+    and all[next].break_in is none
+
   require at < @tape.readings.size
 
-  // No reading's time changes, and nor does the time observed or the clock.
-  claim @tape.readings.map(it => it.time) == (old @tape.readings).map(it => it.time)
+  // The time observed doesn't change, and nor does the clock, or anything but the tape.
   claim @tape.observed() == old @tape.observed() and @tape.last_key_at == old @tape.last_key_at
-
-  // All that changes is what that one reading was of, and only to a chore that's offered.
-  spec is_offered = any chore in old @chores_for(at) { chore.id == id }
   claim identical(self, Study { ..old self, tape: @tape })
-  claim every position, was in old @tape.readings {
-    @tape.readings.get(position)
-      == if position == at and is_offered { Reading { ..was, activity: :chore(id) } } else { was }
+
+  claim if is_one_trip { is_joined(all, @tape.readings, at) }
+
+  // Otherwise all that changes is what that one reading was of, and only to a chore that's offered.
+  claim if not is_one_trip {
+    @tape.readings.size == all.size and every position, was in all {
+      @tape.readings[position]
+        == if position == at and is_offered { Reading { ..was, activity: :chore(id) } } else { was }
+    }
   }
 
-  if @chores_for(at).any(it => it.id == id) { @tape.set_chore(at, id) }
+  if not @chores_for(at).any(it => it.id == id) { return }
+  if @tape.runs_into(at, id) { @tape.join(at, id) } else { @tape.set_chore(at, id) }
 }
 
 pub fn Study.choose_worker(edit self, id: WorkerId) {

@@ -187,12 +187,14 @@ test "an older study's starts are worked out as they would have been recorded" (
 test "an older study's starts stay put when its interruptions are called chores and left out" (
   script: List<(Bool, KeyNumber)>,
 ) {
-  study = timed_with_interruptions(script)
+  var study = timed_with_interruptions(script)
   var older = as_older(study)
   for at in 0..study.tape.readings.size {
+    if at == study.tape.readings.size { break }  // Joining a trip takes a reading away.
     expect older.tape.start_of(at) == study.tape.start_of(at)
     expect older.chores_for(at) == study.chores_for(at)
     chore = older.chores_for(at).first() else continue
+    study.call_it_a_chore(at, chore.id)
     older.call_it_a_chore(at, chore.id)
     older.tape.set_mark(at, :left_out)
   }
@@ -212,4 +214,18 @@ test "in an older study, a chore that was left out by hand isn't taken for one t
   var study = timed([(1, :chore(4)), (10, :tap), (1, :interruption), (5, :tap)])
   study.tape.set_mark(1, :left_out)
   expect as_older(study).tape.start_of(2)?.from == 0
+}
+
+test "in an older study, a chore that was passed over is still known to have waited once joined" {
+  var study = as_older(timed([
+    (1, :chore(4)), (10, :interruption), (5, :chore(5)), (7, :interruption), (5, :chore(4)),
+  ]))
+  study.call_it_a_chore(2, 5)
+  expect study.tape.start_of(3)?.from == 2 and study.chores_for(3).is_empty()
+}
+
+test "a trip that was saved as two readings of its chore opens as two" {
+  var study = timed([(3, :interruption), (10, :chore(4)), (30, :tap), (5, :stop)])
+  study.tape.set_chore(1, 4)
+  expect read_study(write_study(study)) == study and study.tape.readings.size == 3
 }

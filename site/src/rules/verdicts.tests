@@ -116,6 +116,38 @@ test "an interruption during which the clock was put back is left out as a chore
   expect verdicts(study) == [:counted, :left_out, :under_way]
 }
 
+test "a joined trip is a fumble if the chore was, and left out if either part was" {
+  (is_clock_put_back, chore_mark, verdict) = each<(Bool, Mark, Verdict)>(
+    (false, :clean, :counted),
+    (false, :fumble, :fumble),
+    (false, :left_out, :left_out),
+    (true, :clean, :left_out),
+    (true, :fumble, :left_out),
+  )
+  wait = if is_clock_put_back { -10 } else { 10 }
+  var study = timed([(3, :interruption), (wait, :chore(4)), (30, :tap), (5, :tap)])
+  study.tape.set_mark(2, chore_mark)
+  study.call_it_a_chore(1, 4)
+  expect verdicts(study) == [:counted, verdict, :under_way]
+}
+
+test "the tap inside a joined trip goes with its mark, and the taps at its ends keep theirs" {
+  var study = timed([(3, :interruption), (10, :chore(4)), (30, :tap), (5, :tap)])
+  study.tape.set_missed(1, true)
+  (is_start_missed, is_end_missed) = (each(false, true), each(false, true))
+  study.tape.set_missed_start(1, is_start_missed)
+  study.tape.set_missed(2, is_end_missed)
+  study.call_it_a_chore(1, 4)
+  verdict: Verdict = if is_start_missed or is_end_missed { :missed_tap } else { :counted }
+  expect verdicts(study) == [verdict, verdict, :under_way]
+}
+
+test "a chore isn't joined if the interruption had ended before its key" {
+  var study = timed([(3, :interruption), (10, :interruption), (0, :chore(4)), (30, :tap)])
+  study.call_it_a_chore(1, 4)
+  expect counted_times(judge(study), :chore(4)) == [1000, 3000]
+}
+
 // Only a file that was edited can do this.
 test "a chore's reading doesn't count once its task has become a step" {
   var study = timed([(1, :chore(4)), (30, :tap)])
