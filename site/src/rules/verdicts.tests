@@ -1,4 +1,4 @@
-import ./reading { Mark, StartTap }
+import ./reading { Mark }
 import ./samples { packing, timed }
 import ./study { Press }
 
@@ -174,9 +174,18 @@ table Key      | press: Press {
   stop         | :stop
 }
 
-// What someone would note who only watched the dial go from one reading to another.
-data Tap { from: Size, to: Size, is_end: Bool, is_start: Bool, is_missed: Bool }
-data Onlooker { study: Study, now: Centis = 0, taps: List<Tap> = [], missed_at: Centis? = none }
+// What someone would note who only watched the dial go from one reading to another. Taps that go
+// together are of one `event` in the work, so they're both on time or both missed.
+data Tap { from: Size, to: Size, is_end: Bool, is_start: Bool, event: Int }
+
+data Onlooker {
+  study: Study,
+  now: Centis = 0,
+  taps: List<Tap> = [],
+  was_missed: List<Bool> = [],  // For each event.
+  missed_at: Centis? = none,
+  step_ended_at: Centis? = none,
+}
 
 fn Onlooker.press(edit self, press: Press) {
   (before, size) = (@study.tape.in_hand(), @study.tape.readings.size)
@@ -187,9 +196,13 @@ fn Onlooker.press(edit self, press: Press) {
     readings = @study.tape.readings
     (is_end, is_start) = (not readings[from].is_open(), to == size and not readings[to].is_step())
     is_late = is_start and press is :chore(_) and @missed_at is some(at) and @now - at <= 300
-    @taps.push(Tap { from, to, is_end, is_start, is_missed: is_late or press is :missed_tap })
+    goes_with_last = is_start and @step_ended_at is some(at) and @now - at <= 300
+    if not goes_with_last { @was_missed.push(is_late or press is :missed_tap) }
+    @taps.push(Tap { from, to, is_end, is_start, event: @was_missed.size - 1 })
   }
 
+  was_on_step = before is some(from) and @study.tape.readings[from].is_step()
+  @step_ended_at = if press is :tap and was_on_step { @now } else { none }
   @missed_at = if press is :missed_tap { @now } else { none }
 }
 
@@ -198,12 +211,12 @@ data Correction { taps_ago: Int, is_by_start: Bool, is_missed: Bool } where 0 <=
 
 fn Onlooker.correct(edit self, correction: Correction) {
   if correction.taps_ago >= @taps.size { return }
-  edit tap = @taps[@taps.size - 1 - correction.taps_ago]
-  tap.is_missed = correction.is_missed
+  tap = @taps[@taps.size - 1 - correction.taps_ago]
+  @was_missed[tap.event] = correction.is_missed
   if tap.is_start and (correction.is_by_start or not tap.is_end) {
-    @study.tape.set_missed_start(tap.to, tap.is_missed)
+    @study.tape.set_missed_start(tap.to, correction.is_missed)
   } else {
-    @study.tape.set_missed(tap.from, tap.is_missed)
+    @study.tape.set_missed(tap.from, correction.is_missed)
   }
 }
 
@@ -238,11 +251,18 @@ fn line_of(it: Judged) -> (Activity, Size, Centis, Mark, Verdict) {
 
 fn Onlooker.check_verdicts(self) {
   for tap in @taps {
+    is_missed = @was_missed[tap.event]
+    if tap.is_end {
+      expect @study.tape.readings[tap.from].ending == :tap(tap.to, is_missed)
+    }
+
     if tap.is_start {
-      expect @study.tape.start_of(tap.to) == StartTap { from: tap.from, is_missed: tap.is_missed }
+      start = @study.tape.start_of(tap.to)
+      expect start?.from == tap.from and start?.is_missed == is_missed
     }
   }
 
+  missed = @taps.filter(it => @was_missed[it.event])
   for it in judge(@study) {
     if it.reading.is_interruption() {
       expect it.verdict == :interruption
@@ -250,12 +270,12 @@ fn Onlooker.check_verdicts(self) {
       expect it.verdict == :unfinished
     } else {
       expect (it.verdict == :missed_tap)
-        == @taps.any(tap => tap.is_missed and (tap.from == it.position or tap.to == it.position))
+        == missed.any(tap => tap.from == it.position or tap.to == it.position)
     }
   }
 }
 
-test "whatever is pressed or corrected, just the two sides of each missed tap are out for it" (
+test "whatever is pressed or corrected, just the sides of taps that were missed are out for it" (
   keys: List<(Gap, Key, Correction?)>,
 ) {
   var onlooker = Onlooker { study: packing() }
