@@ -383,15 +383,16 @@ test "a joined trip is one reading in the CSV file, after a reload and in a save
   }
 }
 
-test "a joined trip's start is the interruption's" {
-  tab = split_trip(fold_and_fill())
+test "a joined trip's start is the interruption's, and goes with the same tap, if any" {
+  (gap, fold, fill) = each((3010ms, "Counted", "8.01"), (3s, "Missed tap", "8.00"))
+  tab = start_saved(fold_and_fill())
+  play(tab, [(4, "space")])
+  wait(gap)
+  play(tab, [(0, "i"), (10, "1"), (30, "1"), (5, "space"), (0, "s")])
   call_it(tab, "Fetch")
-  for control in ["Correct Fetch in cycle 1", "I missed the tap at its start"] {
-    tab.click(control)
-  }
-
+  correct(tab, "Fetch in cycle 1", "I missed the tap at its start")
   expect listed_readings(tab)[..3]
-    == ["Fold 4.00 Counted", "Fill 8.00 Missed tap", "Fetch 40.00 Missed tap"]
+    == ["Fold 4.00 {fold}", "Fill {fill} Missed tap", "Fetch 40.00 Missed tap"]
 }
 
 test "a trip can be joined while it's under way, and then finished or cut short" {

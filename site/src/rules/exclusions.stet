@@ -23,7 +23,8 @@ pub proof fn no_average_has_a_missed_tap(study: Study, share: Share, time: Centi
       and it.ending is :tap(_, false)
       and it.break_in?.is_missed != true
       and every other in all {
-        other.ending != :tap(at, true) and other.break_in != StartTap { from: at, is_missed: true }
+        other.ending != :tap(at, true)
+          and (other.break_in?.from != at or other.break_in?.is_missed == false)
       }
   }
 
@@ -129,7 +130,63 @@ pub proof fn late_correction_excludes_both_steps(
   claim not counts(after, first) and not counts(after, second)
 }
 
-// Marking a tap as missed, or taking that back, affects only the readings on its two sides.
+// A chore's or an interruption's start goes with a step's end just when the key before it was the
+// Space that ended that step, no more than three seconds earlier.
+pub proof fn start_goes_with_the_space_just_before(
+  study: Study,
+  earlier: Press,
+  earlier_at: Centis,
+  between: Study,
+  press: Press,
+  now: Centis,
+  after: Study,
+) {
+  spec begun = between.tape.readings.size
+  spec ends_step = earlier is :tap and study.in_hand() is some(held) and held.is_step()
+
+  require earlier is not :fumble and pressed(study, earlier, earlier_at) == between
+  require pressed(between, press, now) == after
+  require after.tape.readings.get(begun) is some(it) and not it.is_step()
+
+  claim after.tape.readings[begun].break_in?.goes_with
+    == if ends_step and earlier_at <= now <= earlier_at + 300 { study.tape.in_hand() } else { none }
+
+  prove between.tape.in_hand() is not none
+  if between.tape.in_hand() is some(held) {
+    spec all = between.tape.readings
+    if ends_step and study.tape.in_hand() is some(step) {
+      prove held + 1 == begun and all[step].is_step() and all[step].leads_into(held, held + 1)
+      prove every other in 0..begun { other == step or not all[other].leads_into(held, held + 1) }
+      prove after.tape.readings[begun].break_in?.goes_with
+        == if earlier_at <= now <= earlier_at + 300 { some(step) } else { none }
+    } else {
+      prove if held + 1 == begun and earlier is not :missed_tap {
+        every other in 0..begun {
+          not all[other].is_step() or not all[other].leads_into(held, held + 1)
+        }
+      }
+
+      prove after.tape.readings[begun].break_in?.goes_with is none
+    }
+  }
+}
+
+// A chore that was noticed late is partly in the step before it. Whichever of the two taps is
+// marked, neither of those counts, and nor does the step between the taps.
+pub proof fn marking_either_tap_excludes_all_three(
+  study: Study,
+  step: Size,
+  begun: Size,
+  after: Study,
+) {
+  require study.tape.readings.get(begun)?.break_in?.goes_with == step
+  require with_missed(study, step, true) == after or with_missed_start(study, begun, true) == after
+
+  claim not counts(after, step) and not counts(after, begun - 1) and not counts(after, begun)
+}
+
+// Marking a tap as missed, or taking that back, affects only the readings beside it and beside any
+// tap that goes with it.
 pub proof fn correcting_a_tap_spares_the_rest(
   study: Study,
   at: Size,
@@ -141,6 +198,7 @@ pub proof fn correcting_a_tap_spares_the_rest(
 
   require at < all.size and other < all.size and other != at
   require if all[at].ending is :tap(next, _) { other != next }
+  require all[other].break_in?.goes_with != at
   require with_missed(study, at, is_missed) == after
 
   claim counts(after, other) == counts(study, other)
@@ -170,7 +228,7 @@ pub proof fn start_is_from_what_was_in_hand(study: Study, press: Press, now: Cen
 }
 
 // Marking a start as missed excludes both of its sides, and neither that nor taking it back affects
-// any other reading.
+// any other reading, apart from a step whose end goes with it.
 pub proof fn correcting_a_start_affects_its_two_sides(
   study: Study,
   at: Size,
@@ -184,9 +242,27 @@ pub proof fn correcting_a_start_affects_its_two_sides(
   require at < all.size and other < all.size and study.tape.start_of(at) == tap
   require with_missed_start(study, at, is_missed) == after
 
-  claim after.tape.start_of(at) == StartTap { from: tap.from, is_missed }
+  claim after.tape.start_of(at) == StartTap { ..tap, is_missed }
   claim if is_missed { not counts(after, at) and not counts(after, tap.from) }
-  claim other == at or other == tap.from or counts(after, other) == counts(study, other)
+  claim other == at
+    or other == tap.from
+    or tap.goes_with == other
+    or counts(after, other) == counts(study, other)
+
+  if other != at and other != tap.from and tap.goes_with != other {
+    prove after.tape.readings.size == all.size and after.tape.readings[other] == all[other]
+    prove every position, was in all {
+      it = after.tape.readings[position]
+      (it.ending == was.ending
+          or (position != other
+            and not was.leads_into(other, other + 1)
+            and not it.leads_into(other, other + 1)))
+        and (it.break_in == was.break_in
+          or (position == at and it.break_in?.from == tap.from and was.break_in?.from != other))
+    }
+
+    prove is_beside_missed_tap(after.tape.readings, other) == is_beside_missed_tap(all, other)
+  }
 }
 
 pub proof fn a_mark_affects_its_own_reading(study: Study, at: Size, mark: Mark, after: Study) {

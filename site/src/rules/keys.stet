@@ -30,6 +30,14 @@ spec fn is_late_chore(before: Tape, press: Press, now: Centis) -> Bool {
     and before.last_key_at <= now <= before.last_key_at + 300
 }
 
+// The step whose tap led to the reading in hand, if that was Space, within three seconds, and
+// nothing has begun since.
+spec fn step_just_ended(before: Tape, held: Size, now: Centis) -> Size? {
+  if held + 1 < before.readings.size or before.last_key_was_missed_tap { return none }
+  if now < before.last_key_at or now > before.last_key_at + 300 { return none }
+  before.readings.find_where(it => it.is_step() and it.leads_into(held, held + 1))
+}
+
 spec fn mark_after(held: Reading, press: Press, is_clock_put_back: Bool) -> Mark {
   if press is not :fumble {
     return if is_clock_put_back { :left_out } else { held.mark }
@@ -85,7 +93,9 @@ pub spec fn does_its_job(study: Study, after: Tape, press: Press, now: Centis) -
     (:start(activity), _) => ends_nothing(before, after)
       and begins(before, after, activity, (before.readings.last()?.cycle else 0) + 1, none)
     (:break_in(activity), some(held)) => {
-      tap = StartTap { from: held, is_missed: is_late }
+      goes_with = step_just_ended(before, held, now)
+      is_marked = goes_with is some(step) and before.readings[step].ending is :tap(_, true)
+      tap = StartTap { from: held, is_missed: is_late or is_marked, goes_with }
       ends_nothing(before, after)
         and begins(before, after, activity, before.readings[held].cycle, tap)
     }
@@ -174,12 +184,15 @@ pub proof fn keys_do_what_they_say(
   // While the job has a step, only Stop stops the watch, so no work goes untimed.
   claim if not study.job.steps().is_empty() { (timing is none) == (press is :stop) }
 
-  // A tap is never marked as missed unless the observer says so, or has only just said so.
+  // A tap is never marked as missed unless the observer says so, or has only just said so of the
+  // tap before it.
   claim if press is not :missed_tap and not is_late_chore(study.tape, press, now) {
     every at, it in after.tape.readings {
       was = study.tape.readings.get(at)
+      has_steps_mark = it.break_in?.goes_with is some(step)
+        and study.tape.readings.get(step)?.ending is some(:tap(_, true))
       (it.ending is not :tap(_, true) or was == it)
-        and (it.break_in?.is_missed != true or was?.break_in == it.break_in)
+        and (it.break_in?.is_missed != true or was?.break_in == it.break_in or has_steps_mark)
     }
   }
 

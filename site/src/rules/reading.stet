@@ -30,8 +30,8 @@ pub fn Activity.task_id(self) -> Int? {
 pub type Ending = open | tap(next: Size, is_missed: Bool) | stopped
 
 // The tap that began a chore or an interruption. `from` is the position of the reading that was
-// being timed until then.
-pub data StartTap { from: Size, is_missed: Bool }
+// being timed until then, and `goes_with` that of a step whose end it came just after.
+pub data StartTap { from: Size, is_missed: Bool, goes_with: Size? = none }
 
 // What the observer has said about a reading.
 pub type Mark = clean | fumble | left_out
@@ -93,7 +93,11 @@ pub fn Reading.renumbered(self, trip: Size) -> Reading {
       :tap(next, is_missed) => :tap(closed_up(next, trip), is_missed)
       :open | :stopped => @ending
     },
-    break_in: @break_in.map(tap => StartTap { ..tap, from: closed_up(tap.from, trip) }),
+    break_in: @break_in.map(tap => StartTap {
+      ..tap,
+      from: closed_up(tap.from, trip),
+      goes_with: tap.goes_with.map(step => closed_up(step, trip)),
+    }),
   }
 }
 

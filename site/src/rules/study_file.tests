@@ -149,6 +149,28 @@ test "a file that someone has already saved still opens" {
   expect read_study(write_study(study)) == study
 }
 
+// The chore's start goes with the end of Fold, which is reading 0.
+const together: List<(Int, Press)> = [(4, :tap), (0, :chore(4)), (10, :tap), (8, :tap), (1, :stop)]
+
+test "in a study from before taps went together, each is still marked by itself" {
+  text = write_study(timed(together)).replace(`,"goes_with":0`, "")
+  var study = read_study(text) else panic("an older study opens")
+  is_start = each(true, false)
+  if is_start { study.tape.set_missed_start(2, true) } else { study.tape.set_missed(0, true) }
+  missed = findings_of(study).judged.filter(it => it.verdict is :missed_tap)
+  expect missed.map(it => Int(it.position)) == if is_start { [1, 2] } else { [0, 1] }
+}
+
+test "a file is refused if taps that go together aren't side by side, or differ in their marks" {
+  text = write_study(timed(together))
+  (good, bad) = each(
+    (`"goes_with":0`, `"goes_with":1`),
+    (`"goes_with":0`, `"goes_with":9`),
+    (`"is_missed":false`, `"is_missed":true`),
+  )
+  expect text.contains(good) and read_study(text.replace(good, bad)) is none
+}
+
 // Older studies have no `break_in`.
 fn as_older(study: Study) -> Study {
   var text = json.encode(study)
@@ -163,12 +185,13 @@ fn as_older(study: Study) -> Study {
 const keys: List<Press> = [:interruption, :chore(4), :chore(5), :chore(6), :tap, :stop]
 type KeyNumber = Int where 0 <= it < 6
 
-// Chores only wait on top of each other after interruptions, so there are many of those.
+// Chores only wait on top of each other after interruptions, so there are many of those. No taps go
+// together in an older study, so the keys are four seconds apart.
 fn timed_with_interruptions(script: [(Bool, KeyNumber)]) -> Study {
   var presses = List<(Int, Press)>()
   for (is_interrupted, number) in script {
-    if is_interrupted { presses.push((1, :interruption)) }
-    presses.push((1, keys[number]))
+    if is_interrupted { presses.push((4, :interruption)) }
+    presses.push((4, keys[number]))
   }
 
   timed(presses)

@@ -6,6 +6,10 @@ import ./reading { Activity, Centis, Ending, Mark, Reading, StartTap, WorkerId, 
 // A chore that's begun this soon after the Missed tap key was probably under way already.
 pub const late_chore_seconds = 3
 
+// A chore or an interruption that's begun this soon after a step was ended probably came straight
+// after that step, so if one of the two taps was late then both were.
+const together_seconds = 3
+
 // The readings are in the order that they began. A step stays open while a chore or an interruption
 // is timed, and the latest open reading is the one in hand.
 pub type Tape {
@@ -27,6 +31,8 @@ pub type Tape {
   claim every at in 0..@readings.size { is_still_waiting(@readings, at) }
   // A chore or an interruption breaks into work of the same step that hadn't ended.
   claim every at in 0..@readings.size { breaks_into_work(@readings, at) }
+  // Two taps that go together are both marked as missed, or neither is.
+  claim every at in 0..@readings.size { shares_its_mark(@readings, at) }
   // All of the readings from a Start to its Stop are one worker's.
   // allow(slow-guard): only an open reading looks ahead, and no further than its own step's chores.
   claim every at in 0..@readings.size { keeps_its_worker(@readings, at) }
@@ -88,6 +94,15 @@ fn breaks_into_work(readings: [Reading], at: Size) -> Bool {
     and not readings[tap.from].is_interruption()
     and not readings[tap.from].leads_into(tap.from, at + 1)
     and has_no_step(readings, tap.from + 1, at + 1)
+}
+
+fn shares_its_mark(readings: [Reading], at: Size) -> Bool {
+  tap = readings[at].break_in else return true
+  step = tap.goes_with else return true
+  step < tap.from
+    and tap.from == at - 1
+    and readings[step].is_step()
+    and readings[step].ending == :tap(tap.from, tap.is_missed)
 }
 
 fn keeps_its_worker(readings: [Reading], at: Size) -> Bool {
@@ -239,9 +254,14 @@ pub fn Tape.step_aside(edit self, activity: Activity, now: Centis) {
   proved require if @in_hand() is some(held) { not @readings[held].is_interruption() }
   claim @observed() == old @observed() + old @since_last_key(now)
 
-  is_missed = activity is :chore(_) and @is_soon_after_missed_tap(now)
+  goes_with = @step_just_ended(now)
+  is_missed = match goes_with {
+    some(step) => @readings[step].has_missed_end()
+    none => activity is :chore(_) and @is_soon_after_missed_tap(now)
+  }
+
   at = @catch_up(now) else return
-  break_in = StartTap { from: at, is_missed }
+  break_in = StartTap { from: at, is_missed, goes_with }
   (cycle, worker) = (@readings[at].cycle, @readings[at].worker)
   spec before = @readings
   prove is_still_waiting(before, at)
@@ -320,6 +340,15 @@ fn Tape.is_soon_after_missed_tap(self, now: Centis) -> Bool {
   @last_key_was_missed_tap and 0 <= now - @last_key_at <= late_chore_seconds * 100
 }
 
+// The position of the step that Space ended a moment ago, if nothing has begun or ended since.
+fn Tape.step_just_ended(self, now: Centis) -> Size? {
+  held = try @in_hand()
+  is_soon = 0 <= now - @last_key_at <= together_seconds * 100
+  if not is_soon or @last_key_was_missed_tap or held != @readings.size - 1 { return none }
+  step = try @readings[..held].find_last_where(it => it.is_step())
+  if @readings[step].leads_into(held, held + 1) { step } else { none }
+}
+
 // Stops the watch. Whatever was under way keeps its time, but is unfinished.
 pub fn Tape.stop(edit self, now: Centis) {
   claim @observed() == old @observed() + old @since_last_key(now)
@@ -338,17 +367,39 @@ pub fn Tape.set_mark(edit self, at: Size, mark: Mark) {
   @readings[at].mark = mark
 }
 
-// Says, after the event, whether the tap that ended a reading was missed.
+// The position of the chore or the interruption whose start goes with this reading's end.
+fn Tape.goes_with_end(self, at: Size) -> Size? {
+  require at < @readings.size
+  claim if result is some(begun) { begun < @readings.size }
+  claim every other, it in @readings { (result == other) == (it.break_in?.goes_with == at) }
+
+  :tap(next, _) = @readings[at].ending else return none
+  tap = try @readings.get(next + 1)?.break_in
+  if tap.goes_with == at { next + 1 } else { none }
+}
+
+// Says, after the event, whether the tap that ended a reading was missed, and so whether any tap
+// that goes with it was.
 pub fn Tape.set_missed(edit self, at: Size, is_missed: Bool) {
   require at < @readings.size
-  claim @observed() == old @observed()
-  claim changes_only(old self, self, at)
-  claim @readings[at] == match old @readings[at].ending {
-    :tap(next, _) => Reading { ..old @readings[at], ending: :tap(next, is_missed) }
-    :open | :stopped => old @readings[at]
+  claim @observed() == old @observed() and keeps_clock_and_size(old self, self)
+  claim every other, was in old @readings {
+    @readings[other]
+      == if other == at and was.ending is :tap(next, _) {
+        Reading { ..was, ending: :tap(next, is_missed) }
+      } else if was.break_in is some(tap) and tap.goes_with == at {
+        Reading { ..was, break_in: StartTap { ..tap, is_missed } }
+      } else {
+        was
+      }
   }
 
-  if @readings[at].ending is :tap(next, _) { @readings[at].ending = :tap(next, is_missed) }
+  :tap(next, _) = @readings[at].ending else return
+  if @goes_with_end(at) is some(begun) and edit @readings[begun].break_in is some(tap) {
+    tap.is_missed = is_missed
+  }
+
+  @readings[at].ending = :tap(next, is_missed)
 }
 
 // Says, after the event, whether the tap that began a chore or an interruption was missed.
@@ -357,7 +408,9 @@ pub fn Tape.set_missed_start(edit self, at: Size, is_missed: Bool) {
   claim @observed() == old @observed()
 
   tap = @start_of(at) else return
-  if @readings[tap.from].leads_into(at, at + 1) {
+  if tap.goes_with is some(step) {
+    @set_missed(step, is_missed)
+  } else if @readings[tap.from].leads_into(at, at + 1) {
     @set_missed(tap.from, is_missed)
   } else {
     @readings[at].break_in = StartTap { ..tap, is_missed }
@@ -442,6 +495,7 @@ spec fn keeps_the_rules(readings: [Reading], at: Size) -> Bool {
     and leads_to_what_took_over(readings, at)
     and is_still_waiting(readings, at)
     and breaks_into_work(readings, at)
+    and shares_its_mark(readings, at)
     and keeps_its_worker(readings, at)
 }
 
@@ -456,6 +510,7 @@ proof fn joining_keeps_the_rules(before: [Reading], after: [Reading], trip: Size
   claim leads_to_what_took_over(after, at)
   claim is_still_waiting(after, at)
   claim breaks_into_work(after, at)
+  claim shares_its_mark(after, at)
   claim keeps_its_worker(after, at)
 
   spec last = if at >= trip { at + 1 } else { at }
@@ -540,11 +595,15 @@ pub fn Tape.give_run(edit self, first: Size, worker: WorkerId) {
 
 // Whether the clock, and every reading but one, are as they were.
 spec fn changes_only(before: Tape, after: Tape, at: Size) -> Bool {
+  keeps_clock_and_size(before, after)
+    and every other, was in before.readings { other == at or after.readings[other] == was }
+}
+
+spec fn keeps_clock_and_size(before: Tape, after: Tape) -> Bool {
   after.started_at == before.started_at
     and after.last_key_at == before.last_key_at
     and after.last_key_was_missed_tap == before.last_key_was_missed_tap
     and after.readings.size == before.readings.size
-    and every other, was in before.readings { other == at or after.readings[other] == was }
 }
 
 // Gives the time since the last key to the reading in hand, and returns its position.

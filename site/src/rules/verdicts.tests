@@ -56,10 +56,38 @@ test "a step between two missed taps stays out until both are taken back" {
 }
 
 test "a chore isn't taken to be late after a correction, but only after the Missed tap key" {
+  var study = timed([(4, :interruption), (9, :tap)])
+  study.tape.set_missed(1, true)
+  study.press(:chore(4), study.tape.last_key_at + 100)
+  expect verdicts(study) == [:missed_tap, :interruption, :under_way]
+}
+
+test "a chore's start shares the mark of a step's end that was corrected just before it" {
   var study = timed([(4, :tap)])
   study.tape.set_missed(0, true)
   study.press(:chore(4), study.tape.last_key_at + 100)
-  expect verdicts(study) == [:missed_tap, :missed_tap, :under_way]
+  expect verdicts(study) == [:missed_tap, :missed_tap, :missed_tap]
+  study.tape.set_missed(0, false)
+  expect verdicts(study) == [:counted, :under_way, :under_way]
+}
+
+test "a start doesn't go with a step's end if the clock was put back between them" {
+  var study = timed([(4, :tap), (-1, :chore(4)), (10, :tap)])
+  study.tape.set_missed_start(2, true)
+  expect verdicts(study) == [:counted, :missed_tap, :missed_tap]
+}
+
+test "a joined trip's start still goes with the step's end, and so do later ones" {
+  var study = timed([
+    (4, :tap), (0, :interruption), (10, :chore(4)), (30, :tap), (8, :tap),
+    (1, :chore(5)), (20, :tap), (2, :tap),
+  ])
+  study.call_it_a_chore(2, 4)
+  study.tape.set_missed_start(4, true)
+  expect verdicts(study) == [:counted, :missed_tap, :counted, :missed_tap, :missed_tap, :under_way]
+  study.tape.set_missed(1, false)
+  study.tape.set_missed(0, true)
+  expect verdicts(study) == [:missed_tap, :missed_tap, :missed_tap, :counted, :counted, :under_way]
 }
 
 test "a late chore stays out when the Missed tap key's own mark is taken back" {
