@@ -1,6 +1,6 @@
 import test_tabs { BrowserTab, css, open_tab, wait }
-import ./driving { enter, open_saved, play, set_up_job, start_watch }
-import ./rules/samples { packing, timed }
+import ./driving { enter, listed_readings, open_saved, play, set_up_job, start_saved, start_watch }
+import ./rules/samples { fold_and_fill, packing, timed }
 
 with test_tabs
 
@@ -157,6 +157,41 @@ test "no key reaches the watch from an open menu or dialog, and the next key aft
   expect face(tab)[0] == "Fill" and tab.attribute("Fumble", "aria-pressed") == "false"
   tab.press("space")
   expect face(tab)[0] == "Tape"
+}
+
+const menu = css("[role=menu]")
+
+fn open_menu(tab: BrowserTab, button: Str, is_by_key: Bool) {
+  if is_by_key { tab.press_in(button, "enter") } else { tab.click(button) }
+  expect tab.count(menu) == 1
+}
+
+// Clicks whatever is over the target's middle. Measuring it moves the test to Chromium, since the
+// simulated browser would click a button that's covered.
+fn click_over(tab: BrowserTab, target: Str) {
+  box = tab.bounding_box(target)
+  page = tab.bounding_box(css("html"))
+  tab.point_at(css("html"), box.x + box.width / 2.0 - page.x, box.y + box.height / 2.0 - page.y)
+  tab.pointer_down()
+  tab.pointer_up()
+}
+
+test "Space or End step ends the step with a menu open, and closes the menu" {
+  (button, is_by_key, is_clicked) = each(
+    ("Correct Fold in cycle 1", false, false),
+    ("Correct Fold in cycle 1", true, false),
+    ("Study", false, false),
+    ("Correct Fold in cycle 1", false, true),
+  )
+  tab = start_saved(fold_and_fill())
+  play(tab, [(4, "space")])
+  open_menu(tab, button, is_by_key)
+  wait(8s)
+  if is_clicked { click_over(tab, "End step") } else { tab.press("space") }
+  expect tab.count(menu) == 0
+  play(tab, [(4, "space"), (0, "s")])
+  expect listed_readings(tab)
+    == ["Fold 4.00 Counted", "Fill 8.00 Counted", "Fold 4.00 Counted", "Fill 0.00 Unfinished"]
 }
 
 test "a chore's key is heard while Shift is held" {
