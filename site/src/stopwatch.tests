@@ -194,6 +194,39 @@ test "Space or End step ends the step with a menu open, and closes the menu" {
     == ["Fold 4.00 Counted", "Fill 8.00 Counted", "Fold 4.00 Counted", "Fill 0.00 Unfinished"]
 }
 
+// Every key and its button, in an order in which each one has something to do.
+const every_control: List<(Text, Text)> = [
+  ("space", "End step"), ("f", "Fumble"), ("i", "Interruption"), ("space", "Back to work"),
+  ("1", "Fetch"), ("space", "End chore"), ("m", "Missed tap"), ("z", "Undo"), ("y", "Redo"),
+  ("s", "Stop"),
+]
+
+// Returns what the page shows after each control, which `use_control` is to press.
+fn screens_after(use_control: fn(BrowserTab, Str, Str)) -> List<Text> {
+  tab = start_saved(fold_and_fill())
+  tab.press("space")
+  var screens = List<Text>()
+  for (key, label) in every_control {
+    use_control(tab, key, css(".stopwatch button", showing: label))
+    screens.push(tab.screen())
+  }
+
+  tab.close()
+  screens
+}
+
+test "while the watch runs, every key and button does with a menu open what it does without" {
+  set_time_limit(120s)
+  (button, is_clicked) = (each("Study", "Correct Fold in cycle 1"), each(false, true))
+  expected = screens_after((tab, key, _) => tab.press(key))
+  screens = screens_after((tab, key, target) => {
+    open_menu(tab, button, not is_clicked)
+    if is_clicked { click_over(tab, target) } else { tab.press(key) }
+  })
+
+  for at, screen in screens { expect screen == expected[at] }
+}
+
 test "a chore's key is heard while Shift is held" {
   tab = start_watch()
   tab.press("shift+1")
