@@ -31,6 +31,12 @@ header b { color: #f3f7f5 }
 
 .watching > :first-child { color: #a9c2be }
 
+/* These stay above what workspace.css puts behind an open menu. */
+button:enabled {
+  position: relative;
+  z-index: 2;
+}
+
 .tap {
   height: 4.25rem;
   border: 0;

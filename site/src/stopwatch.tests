@@ -145,18 +145,29 @@ test "Undo passes over a key that did nothing" {
   expect face(tab) == ["Fold", "4.0", "Next: Fill"]
 }
 
-test "no key reaches the watch from an open menu or dialog, and the next key after it does" {
+test "no key reaches the watch from a dialog, and the next key after it does" {
   tab = open_saved(packing())
   tab.click("Stopwatch")
   for key in ["space", "space", "space", "z"] { tab.press(key) }
-  openers: List<Text> = each(["Study"], ["Correct Fold in cycle 1"], ["Study", "Delete…"])
-  for control in openers { tab.press_in(control, "enter") }
-  tab.press("down")  // The Study menu's first item would turn to the results.
+  for control in ["Study", "Delete…"] { tab.press_in(control, "enter") }
   tab.press(each("space", "f", "i", "m", "s", "z", "y", "1"))
   tab.press("escape")
   expect face(tab)[0] == "Fill" and tab.attribute("Fumble", "aria-pressed") == "false"
   tab.press("space")
   expect face(tab)[0] == "Tape"
+}
+
+test "no key reaches a stopped watch from an open menu, and the next key after it does" {
+  tab = open_saved(packing())
+  tab.click("Stopwatch")
+  for key in ["space", "space", "s", "space", "z"] { tab.press(key) }
+  tab.press_in(each("Study", "Correct Fold in cycle 1"), "enter")
+  tab.press("down")  // The Study menu's first item would turn to the results.
+  tab.press(each("space", "z", "y"))
+  tab.press("escape")
+  expect face(tab)[0] == "Ready"
+  tab.press("space")
+  expect face(tab)[0] == "Fold"
 }
 
 const menu = css("[role=menu]")
@@ -225,6 +236,41 @@ test "while the watch runs, every key and button does with a menu open what it d
   })
 
   for at, screen in screens { expect screen == expected[at] }
+}
+
+test "a key that's held down in a menu counts once, and doesn't open the menu again" {
+  tab = start_saved(fold_and_fill())
+  open_menu(tab, "Study", true)
+  tab.key_down("space")
+  tab.key_repeat("space")
+  tab.key_up("space")
+  expect face(tab)[0] == "Fill" and tab.count(menu) == 0
+}
+
+test "a menu still keeps the keys under Readings, and those with Ctrl under Stopwatch" {
+  (part, key) = each(("Readings", "s"), ("Stopwatch", "ctrl+s"))
+  tab = start_saved(fold_and_fill())
+  tab.click(part)
+  open_menu(tab, "Study", false)
+  tab.press(key)
+  expect tab.count(menu) == 1
+  tab.press("escape")
+  tab.click("Stopwatch")
+  expect face(tab)[0] == "Fold"
+}
+
+test "a click on anything but a running watch's button only closes an open menu" {
+  tab = start_saved(fold_and_fill())
+  for target in ["Results", "Redo", "Study", css(".dial")] {
+    open_menu(tab, "Study", false)
+    click_over(tab, target)
+    expect tab.count(menu) == 0 and face(tab)[0] == "Fold"
+  }
+
+  tab.press("s")
+  open_menu(tab, "Study", false)
+  click_over(tab, "Start the watch")
+  expect tab.count(menu) == 0 and face(tab)[0] == "Ready"
 }
 
 test "a chore's key is heard while Shift is held" {

@@ -1,5 +1,6 @@
 // The watch's clock, and its keys.
 import browser
+import widgets/menus
 import widgets/shortcuts { Command, Keys }
 import ./library
 import ./rules/reading { Centis }
@@ -50,6 +51,7 @@ pub type Control = press(Press) | undo | redo
 pub fn run(control: Control) {
   now_exactly = read_clock()
   @now = now_exactly
+  menus.close_menu()
   match control {
     :press(press) => library.record(study => study.press(press, now_exactly))
     :undo => library.undo_last(now_exactly)

@@ -1,6 +1,7 @@
 // The frame round an open study, which also hears the stopwatch's keys.
 import browser
 import icons { Icon }
+import widgets/menus
 import widgets/shortcuts
 import widgets/tabs
 import ./job_form { Draft, JobForm }
@@ -27,10 +28,20 @@ fn part_to_open(study: Study) -> Part {
   if study.tape.readings.is_empty() { :job } else { :results }
 }
 
-// An open menu keeps letters to itself, but lets Space through, which should pick its item.
-fn is_in_menu(key: KeyEvent) -> Bool {
-  target = browser.event_of(key.handle)?.target?.as<Element>() else return false
+fn is_in_menu(event: Event?) -> Bool {
+  target = event?.target?.as<Element>() else return false
   target.closest("[role=menu]") is not none
+}
+
+fn key_of(event: KeyboardEvent) -> KeyEvent {
+  KeyEvent {
+    key: event.key,
+    code: event.code,
+    ctrl: event.ctrl_key,
+    alt: event.alt_key,
+    meta: event.meta_key,
+    repeat: event.repeat,
+  }
 }
 
 pub view Workspace(study: Study) {
@@ -39,14 +50,29 @@ pub view Workspace(study: Study) {
   var listener = shortcuts.Listener()
   var is_watch_key_down = false
   live findings = findings_of(study)
+  live is_timing = @part == :stopwatch and study.tape.is_running()
 
-  fn hear(key: KeyEvent) {
-    if @part != :stopwatch or is_in_menu(key) { return }
-    control = @listener.press(watch.as_meant(key), watch.commands_for(study)) else return
+  // Returns whether it's one of the watch's keys.
+  fn work_watch(key: KeyEvent) -> Bool {
+    control = @listener.press(watch.as_meant(key), watch.commands_for(study)) else return false
     @is_watch_key_down = true
 
     // A key that's held down would otherwise race through the steps.
     if not key.repeat { watch.run(control) }
+    true
+  }
+
+  // A menu lets Space through, which should pick its item if the watch is stopped.
+  fn hear(key: KeyEvent) {
+    if @part == :stopwatch and not is_in_menu(browser.event_of(key.handle)) { _ = work_watch(key) }
+  }
+
+  // A menu keeps letters to itself, so a running watch has to hear them on their way down to it.
+  fn hear_before_menu(event: KeyboardEvent) {
+    if @is_timing and is_in_menu(event) and work_watch(key_of(event)) {
+      event.prevent_default()
+      event.stop_propagation()
+    }
   }
 
   // Some browsers click the focused button when Space comes up, which would be a second tap.
@@ -62,7 +88,14 @@ pub view Workspace(study: Study) {
     Window.print()
   }
 
-  <main class="page" on.keydown={hear(event)} on.keyup={hear_release(event)}>
+  <main
+    class="page"
+    class.timing={@is_timing}
+    on.mount={element.on_keydown(key => hear_before_menu(key), capture: true)}
+    on.keydown={hear(event)}
+    on.keyup={hear_release(event)}
+    on.click={if event.target_is_self { menus.close_menu() }}
+  >
     <title>"{study.title()} · Work Cycle Stopwatch"</title>
     <header>
       <a class="button ghost icon" href="?" aria-label="All studies">
