@@ -1,4 +1,5 @@
-import test_tabs { BrowserTab, css, open_tab, wait }
+import json
+import test_tabs { BrowserTab, css, open_blank_tab, open_tab, wait }
 import ./driving { enter, listed_readings, open_saved, play, set_up_job, start_saved, start_watch }
 import ./rules/samples { fold_and_fill, packing, timed }
 
@@ -295,4 +296,45 @@ fn screen_after(key: Str) -> Text {
 test "every key does something, and does the same with Shift" {
   key = each("space", "f", "i", "m", "s", "z", "y", "1", "2", "3", "4", "5", "6", "7", "8", "9")
   expect screen_after("shift+{key}") == screen_after(key)
+}
+
+// The page is longer than the screen, and the watch has just been started.
+fn start_on_phone() -> BrowserTab {
+  tab = open_blank_tab()
+  tab.add_touch_screen()
+  tab.resize(390, 664)
+  tab.visit("/")
+  tab.store_file("studies/saved", json.encode(fold_and_fill()).bytes)
+  tab.visit("/?study=saved")
+  for control in ["Stopwatch", "Start the watch"] { tab.tap(control) }
+  tab
+}
+
+fn scrolled(tab: BrowserTab) -> F64 { -tab.bounding_box(css("html")).y }
+
+fn rest_thumb(tab: BrowserTab) { tab.finger_down(css("html"), 3.0, 300.0, finger: 2) }
+
+test "a finger that slips sideways ends a step, and so does one beside a resting thumb" {
+  tab = start_on_phone()
+  wait(4s)
+  tab.finger_down("End step", 150.0, 30.0)
+  tab.finger_move("End step", 170.0, 30.0)
+  tab.finger_up()
+  expect face(tab)[0] == "Fill"
+
+  wait(8s)
+  rest_thumb(tab)
+  tab.finger_down("End step", 150.0, 30.0)
+  tab.finger_up()
+  tab.finger_up(finger: 2)
+  expect tab.texts(css(".latest li")) == ["Fill Counted 8.00 s", "Fold Counted 4.00 s"]
+  expect face(tab)[0] == "Fold" and tab.texts(css(".stopwatch .cycle")) == ["Cycle 2"]
+}
+
+test "a swipe that begins on a button scrolls the page, and ends no step" {
+  tab = start_on_phone()
+  tab.finger_down("End step", 150.0, 30.0)
+  tab.finger_move("End step", 150.0, -120.0)
+  tab.finger_up()
+  expect scrolled(tab) > 100.0 and face(tab)[0] == "Fold"
 }
