@@ -338,3 +338,50 @@ test "a swipe that begins on a button scrolls the page, and ends no step" {
   tab.finger_up()
   expect scrolled(tab) > 100.0 and face(tab)[0] == "Fold"
 }
+
+// The points that a finger slides through before it lifts, from where it landed on a button.
+const paths: List<List<(F64, F64)>> = [
+  [],
+  [(20.0, 0.0)],
+  [(-30.0, -6.0)],
+  [(300.0, 0.0)],
+  [(300.0, 0.0), (0.0, 0.0)],
+  [(0.0, 20.0)],  // The page is at its top, so this can't scroll it.
+  [(0.0, 150.0)],
+  [(0.0, -20.0)],
+  [(0.0, -150.0)],
+  [(0.0, -150.0), (0.0, 0.0), (0.0, 10.0)],
+]
+
+fn steps_ended(tab: BrowserTab) -> Int {
+  cycle = tab.texts(css(".cycle b"))[0].to_int() else panic("the watch is running")
+  2 * (cycle - 1) + if face(tab)[0] == "Fill" { 1 } else { 0 }
+}
+
+test "a touch presses a button once as it lifts, unless it has scrolled the page or slid off" {
+  set_time_limit(120s)
+  (button, has_thumb) = (each("End step", "Missed tap"), each(false, true))
+  tab = start_on_phone()
+  box = tab.bounding_box(button)
+  for path in paths {
+    before = steps_ended(tab)
+    if has_thumb { rest_thumb(tab) }
+    var has_scrolled = false, is_on_button = true
+    tab.finger_down(button, box.width / 2.0, box.height / 2.0)
+    for (x, y) in path {
+      // The button may have scrolled, so these go by where it was.
+      tab.finger_move(button, box.width / 2.0 + x, box.height / 2.0 + y + scrolled(tab))
+      has_scrolled = has_scrolled or scrolled(tab) != 0.0
+      is_on_button = x.abs() < box.width / 2.0 and y.abs() < box.height / 2.0
+    }
+
+    expect steps_ended(tab) == before
+    tab.finger_up()
+    presses = if is_on_button and not has_scrolled { 1 } else { 0 }
+    expect (path, steps_ended(tab)) == (path, before + presses)
+    if has_thumb { tab.finger_up(finger: 2) }
+    wait(1s)
+    expect steps_ended(tab) == before + presses
+    if has_scrolled { tab.scroll_by(css(".dial"), 0.0, -1000.0) }
+  }
+}
