@@ -31,6 +31,9 @@ header b { color: #f3f7f5 }
 
 .watching > :first-child { color: #a9c2be }
 
+/* A finger that slips sideways, or lands beside another, mustn't pan or zoom the page. */
+button { touch-action: pan-y }
+
 /* These stay above what workspace.css puts behind an open menu. */
 button:enabled {
   position: relative;

@@ -1,4 +1,5 @@
 // The stopwatch: its face, and a button for each key.
+import browser
 import widgets/shortcuts { KeyCaps }
 import ./dial { Dial }
 import ./library
@@ -6,6 +7,7 @@ import ./rules/format
 import ./rules/history { slip_seconds }
 import ./rules/study { Study }
 import ./rules/tape { late_chore_seconds }
+import ./touches { hear_touches }
 import ./watch { Control }
 import ./worker_menu { WorkerMenu }
 
@@ -75,7 +77,7 @@ pub view Stopwatch(study: Study) {
 
 view KeyButton(study: Study, control: Control, ...button) {
   command = watch.commands_for(study).first_where(it => it.id == control) else return
-  <button type="button" on.click={watch.run(control)} ...>
+  <button type="button" on.click={watch.run(control)} on.mount={hear_touches(element, control)} ...>
     <span class="name">{command.label}</span>
     <span class="cap" aria-hidden="true"><KeyCaps keys={command.keys}/></span>
   </button>

@@ -344,10 +344,10 @@ const paths: List<List<(F64, F64)>> = [
   [],
   [(20.0, 0.0)],
   [(-30.0, -6.0)],
-  [(300.0, 0.0)],
-  [(300.0, 0.0), (0.0, 0.0)],
+  [(-180.0, 0.0)],
+  [(-180.0, 0.0), (0.0, 0.0)],
   [(0.0, 20.0)],  // The page is at its top, so this can't scroll it.
-  [(0.0, 150.0)],
+  [(0.0, 80.0)],
   [(0.0, -20.0)],
   [(0.0, -150.0)],
   [(0.0, -150.0), (0.0, 0.0), (0.0, 10.0)],
@@ -384,4 +384,33 @@ test "a touch presses a button once as it lifts, unless it has scrolled the page
     expect steps_ended(tab) == before + presses
     if has_scrolled { tab.scroll_by(css(".dial"), 0.0, -1000.0) }
   }
+}
+
+test "a touch that's interrupted presses nothing, and a click after a touch still counts" {
+  tab = start_on_phone()
+  tab.finger_down("End step", 150.0, 30.0)
+  tab.cancel_touch()
+  expect steps_ended(tab) == 0
+  tab.tap("End step")
+  tab.click("End step")
+  expect steps_ended(tab) == 2
+}
+
+test "two fingers on two buttons press each once" {
+  tab = start_on_phone()
+  tab.finger_down("End step", 150.0, 30.0)
+  tab.finger_down("Fumble", 20.0, 20.0, finger: 2)
+  tab.finger_up(finger: 2)
+  tab.finger_up()
+  expect tab.texts(css(".latest li")) == ["Fold Fumble 0.00 s"]
+}
+
+test "a finger that slips presses a button with a menu open, and closes the menu" {
+  tab = start_on_phone()
+  tab.tap("Study")
+  expect tab.count(menu) == 1
+  tab.finger_down("End step", 150.0, 30.0)
+  tab.finger_move("End step", 170.0, 30.0)
+  tab.finger_up()
+  expect steps_ended(tab) == 1 and tab.count(menu) == 0
 }
