@@ -1,8 +1,10 @@
 import test_tabs { BrowserTab, css, open_tab }
 import ./driving {
-  choose_worker, enter, notice_fetch_late, open_saved, play, play_cycles, start_saved, start_watch,
+  choose_worker, enter, listed_readings, notice_fetch_late, open_saved, play, play_cycles,
+  start_saved, start_watch,
 }
-import ./rules/samples { day, day_and_night, night, packing }
+import ./rules/samples { add_run, day, day_and_night, fold_and_fill, night, packing }
+import ./rules/study { Press }
 
 with test_tabs
 
@@ -116,4 +118,37 @@ test "the warning keeps each figure on a line with its unit, however wide the sc
     tab.resize(width, 740)
     expect tab.bounding_boxes(figures).all(it => it.height < 30.0)
   }
+}
+
+// Fetch is once per 100 pieces. Each fetch takes so many hundredths, and a cycle follows it.
+fn after_fetches(fetches: [Int]) -> BrowserTab {
+  var study = fold_and_fill()
+  study.job.change_task(3, it => it.kind = :chore(100))
+  cycle: List<(Int, Press)> = [(400, :tap), (800, :tap)]
+  var presses = cycle + cycle
+  for fetch in fetches {
+    presses.extend([(0, :chore(3)), (fetch, :chore(3))])
+    presses.extend(cycle)
+  }
+
+  add_run(edit study, day, presses)
+  open_saved(study)
+}
+
+test "a double press is pointed out among three fetches, and counts until it's left out" {
+  tab = after_fetches([4000, 4000, 20])
+  warning = "The averages include 1 unusual reading. Check under Readings."
+  expect tab.is_visible("14.11 s per piece") and tab.is_visible("Trusted")
+  expect tab.is_visible(warning)
+  expect listed_readings(tab).filter(it => it.ends_with("unusual"))
+    == ["Fetch 0.20 Counted, unusual"]
+
+  for control in ["Correct Fetch in cycle 5", "Leave it out", "Results"] { tab.click(control) }
+  expect tab.is_visible("14.26 s per piece") and tab.is_visible("Provisional")
+  expect not tab.is_visible(warning)
+}
+
+test "a double press isn't unusual among just two fetches" {
+  expect listed_readings(after_fetches([4000, 20])).filter(it => it.starts_with("Fetch"))
+    == ["Fetch 40.00 Counted", "Fetch 0.20 Counted"]
 }
