@@ -115,6 +115,24 @@ pub proof fn trusted_when_every_task_has_enough(study: Study, findings: Findings
   }
 }
 
+// No task has enough readings to be trusted before it has enough for a stray one to be pointed out.
+pub proof fn enough_to_trust_is_enough_to_warn(
+  study: Study,
+  findings: Findings,
+  at: Size,
+  time: Int,
+) {
+  spec row = findings.evidence[at]
+
+  require findings_of(study) returns _ and identical(findings_of(study), findings)
+  require at < findings.evidence.size and row.count() >= row.needed
+
+  claim row.spread is some(spread)
+    and spread.is_unusual(time) == ((F64(time) - spread.median).abs() > spread.median / 2.0)
+
+  prove has_enough(findings.standard.shares[at], study.job, average_cycle(findings.standard))
+}
+
 // A step's margin is measured against its own time. A chore is too rare to be timed that closely,
 // and matters less, so its margin is measured against the whole time of the pieces that it serves.
 fn evidence_of(share: Share, job: Job, cycle_time: F64) -> Evidence {
