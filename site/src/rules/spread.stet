@@ -58,9 +58,10 @@ pub fn Spread.readings_needed(self, tolerance: F64) -> Int {
   count
 }
 
-// Whether a reading is so far from the others that it may be a slip of the finger.
+// Whether a reading is so far from the others that it may be a slip of the finger. Of just two,
+// there's no telling which is the odd one.
 pub fn Spread.is_unusual(self, time: Int) -> Bool {
-  @count >= 4 and (F64(time) - @median).abs() > @median / 2.0
+  @count >= 3 and (F64(time) - @median).abs() > @median / 2.0
 }
 
 const normal_z = 1.96
