@@ -20,7 +20,11 @@ pub fn hear_touches(button: Element, control: Control) {
 
 fn land(event: TouchEvent, button: Element) {
   for touch in touches_on(button, event) {
-    @fingers[touch.identifier] = Finger { x: touch.screen_x, y: touch.screen_y, page_top: page_top() }
+    @fingers[touch.identifier] = Finger {
+      x: touch.screen_x,
+      y: touch.screen_y,
+      page_top: page_top(),
+    }
   }
 }
 
