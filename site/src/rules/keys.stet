@@ -24,6 +24,13 @@ pub spec fn keeps_earlier_readings(before: Tape, after: Tape, press: Press, now:
   }
 }
 
+pub spec fn times_only_what_was_in_hand(before: Tape, after: Tape) -> Bool {
+  every at, was in before.readings {
+    gain = if before.in_hand() == at { after.observed() - before.observed() } else { 0 }
+    at < after.readings.size and after.readings[at].time == was.time + gain
+  }
+}
+
 spec fn is_late_chore(before: Tape, press: Press, now: Centis) -> Bool {
   press is :chore(_)
     and before.last_key_was_missed_tap
@@ -32,7 +39,9 @@ spec fn is_late_chore(before: Tape, press: Press, now: Centis) -> Bool {
 
 // The step whose tap led to the reading in hand, if that was Space, within three seconds, and
 // nothing has begun since.
-spec fn step_just_ended(before: Tape, held: Size, now: Centis) -> Size? {
+pub spec fn ended_by_recent_space(before: Tape, held: Size, now: Centis) -> Size? {
+  opaque
+
   if held + 1 < before.readings.size or before.last_key_was_missed_tap { return none }
   if now < before.last_key_at or now > before.last_key_at + 300 { return none }
   before.readings.find_where(it => it.is_step() and it.leads_into(held, held + 1))
@@ -93,7 +102,7 @@ pub spec fn does_its_job(study: Study, after: Tape, press: Press, now: Centis) -
     (:start(activity), _) => ends_nothing(before, after)
       and begins(before, after, activity, (before.readings.last()?.cycle else 0) + 1, none)
     (:break_in(activity), some(held)) => {
-      goes_with = step_just_ended(before, held, now)
+      goes_with = ended_by_recent_space(before, held, now)
       is_marked = goes_with is some(step) and before.readings[step].ending is :tap(_, true)
       tap = StartTap { from: held, is_missed: is_late or is_marked, goes_with }
       ends_nothing(before, after)

@@ -3,7 +3,7 @@
 import json { Json }
 import ./crew { Crew }
 import ./job { Job, Task }
-import ./keys { does_its_job, keeps_earlier_readings }
+import ./keys { does_its_job, keeps_earlier_readings, times_only_what_was_in_hand }
 import ./older_study { StudyV1 }
 import ./order { Order }
 import ./reading { Activity, Centis, Reading, WorkerId }
@@ -71,10 +71,7 @@ pub fn Study.press(edit self, press: Press, now: Centis) {
   }
 
   // That time goes to the reading in hand, so a step that's waiting gets none of an interruption.
-  claim every position, earlier in old @tape.readings {
-    gain = if old @tape.in_hand() == position { @tape.observed() - old @tape.observed() } else { 0 }
-    position < @tape.readings.size and @tape.readings[position].time == earlier.time + gain
-  }
+  claim times_only_what_was_in_hand(old @tape, @tape)
 
   // Missed tap marks the end of the step in hand, which is what excludes it and the next one.
   claim if press is :missed_tap
@@ -102,15 +99,19 @@ pub fn Study.press(edit self, press: Press, now: Centis) {
     :missed_tap => @end(in_hand, true, now)
     :fumble if in_hand.is_interruption() => {}
     :fumble => @tape.set_mark(at, in_hand.mark.after_fumble_key())
-    :interruption if in_hand.is_interruption() => @tape.resume(false, now)
-    :interruption => @tape.step_aside(:interruption, now)
+    :interruption => @press_interruption(in_hand, now)
     :chore(id) => @press_chore(in_hand, id, now)
     :stop => @tape.stop(now)
   }
 }
 
 fn Study.end(edit self, in_hand: Reading, is_missed: Bool, now: Centis) {
+  spec press = if is_missed { Press.missed_tap } else { Press.tap }
+
   proved require @in_hand() == in_hand
+  claim times_only_what_was_in_hand(old @tape, @tape)
+  claim keeps_earlier_readings(old @tape, @tape, press, now)
+  claim does_its_job(old self, @tape, press, now)
 
   :step(id) = in_hand.activity else return @tape.resume(is_missed, now)
   if @job.step_after(id) is some(next) {
@@ -122,10 +123,26 @@ fn Study.end(edit self, in_hand: Reading, is_missed: Bool, now: Centis) {
   }
 }
 
+fn Study.press_interruption(edit self, in_hand: Reading, now: Centis) {
+  proved require @in_hand() == in_hand
+  claim times_only_what_was_in_hand(old @tape, @tape)
+  claim keeps_earlier_readings(old @tape, @tape, :interruption, now)
+  claim does_its_job(old self, @tape, :interruption, now)
+
+  if in_hand.is_interruption() {
+    @tape.resume(false, now)
+  } else {
+    @tape.step_aside(:interruption, now)
+  }
+}
+
 // A chore's key begins it and ends it. It also goes back to the chore after an interruption, so
 // that one trip isn't counted as two short ones.
 fn Study.press_chore(edit self, in_hand: Reading, id: Int, now: Centis) {
   proved require @in_hand() == in_hand
+  claim times_only_what_was_in_hand(old @tape, @tape)
+  claim keeps_earlier_readings(old @tape, @tape, :chore(id), now)
+  claim does_its_job(old self, @tape, :chore(id), now)
 
   if in_hand.is_step() {
     @tape.step_aside(:chore(id), now)

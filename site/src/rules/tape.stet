@@ -1,6 +1,7 @@
 // The tape is the record of all that the watch has timed. The watch never rests between readings:
 // each key first gives the time since the last key to the reading in hand, so none can go astray.
 import json { Json }
+import ./keys { ended_by_recent_space }
 import ./reading { Activity, Centis, Ending, Mark, Reading, StartTap, WorkerId, closed_up }
 
 // A chore that's begun this soon after the Missed tap key was probably under way already.
@@ -342,6 +343,8 @@ fn Tape.is_soon_after_missed_tap(self, now: Centis) -> Bool {
 
 // The position of the step that Space ended a moment ago, if nothing has begun or ended since.
 fn Tape.step_just_ended(self, now: Centis) -> Size? {
+  claim if @in_hand() is some(at) { result == ended_by_recent_space(self, at, now) }
+
   held = try @in_hand()
   is_soon = 0 <= now - @last_key_at <= together_seconds * 100
   if not is_soon or @last_key_was_missed_tap or held != @readings.size - 1 { return none }
