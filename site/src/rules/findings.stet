@@ -104,13 +104,7 @@ pub proof fn trusted_when_every_task_has_enough(study: Study, findings: Findings
   // The shares and the evidence are in the same order, and have the job's steps first.
   prove findings.evidence.size == standard.shares.size
   if every share in standard.shares { has_enough(share, study.job, average_cycle(standard)) } {
-    prove every at in 0..standard.shares.size {
-      has_enough(standard.shares[at], study.job, average_cycle(standard))
-        and findings.evidence[at].count() >= findings.evidence[at].needed
-    }
-
     prove every share in standard.shares { share.times.size == share.normal_times.size }
-    prove every share in standard.shares { share.times.size > 0 }
     if study.job.steps().first() is some(first) { prove standard.covers_every_step() }
   }
 }
@@ -129,8 +123,6 @@ pub proof fn enough_to_trust_is_enough_to_warn(
 
   claim row.spread is some(spread)
     and spread.is_unusual(time) == ((F64(time) - spread.median).abs() > spread.median / 2.0)
-
-  prove has_enough(findings.standard.shares[at], study.job, average_cycle(findings.standard))
 }
 
 // A step's margin is measured against its own time. A chore is too rare to be timed that closely,

@@ -446,11 +446,9 @@ pub fn Tape.join(edit self, trip: Size, chore: Int) {
 
   @record_break_ins(trip + 1)
   spec before = @readings
-  prove every at in 0..before.size { leaves_the_join_alone(before, trip, at) }
   rest = @readings.remove(trip + 1)
   @readings[trip] = @readings[trip].joined_to(rest)
   @readings = @readings.map(it => it.renumbered(trip))
-  prove closes_up(before, @readings, trip)
   prove every at in 0..@readings.size { keeps_the_rules(@readings, at) } by {
     joining_keeps_the_rules(before, @readings, trip, at)
   }
