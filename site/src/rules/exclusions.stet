@@ -305,6 +305,11 @@ pub proof fn calling_it_a_chore_spares_the_rest(
   claim after.tape.readings[place].time == all[other].time
   claim judge(after)[place].verdict == judge(study)[other].verdict
 
+  // A verdict goes by these and by the taps beside the reading, and joining changes none of them.
+  spec was = all[other]
+  spec kept = after.tape.readings[place]
+  prove kept.activity == was.activity and kept.mark == was.mark and kept.worker == was.worker
+  prove kept.is_open() == was.is_open() and (kept.ending is :stopped) == (was.ending is :stopped)
   if is_one_trip {
     joining_spares_the_other_taps(all, after.tape.readings, at, other, place)
   }

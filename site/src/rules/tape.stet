@@ -481,6 +481,7 @@ spec fn leaves_the_join_alone(readings: [Reading], trip: Size, at: Size) -> Bool
     and (at >= trip or not readings[at].leads_into(trip + 1, trip + 2))
 }
 
+// What `Tape.join` does to all that the tape's claims look at, apart from the times.
 spec fn closes_up(before: [Reading], after: [Reading], trip: Size) -> Bool {
   after.size == before.size - 1 and every at, it in after {
     (first, last) = parts_of(before, trip, at)
