@@ -83,5 +83,8 @@ test "the table can be filtered by worker, and the CSV file ends each line with 
   tab.click("Download all as CSV")
   text = tab.downloads()[0].text()
   expect text.lines()[0].ends_with("number,cycle,activity,seconds,status,worker")
-  expect text.lines()[6..8] == ["6,3,Fetch,32.00,Counted,Day", "7,4,Fold,10.00,Counted,Night"]
+
+  // Fold's normal times are 5, 5 and 8 seconds, so Night's is unusual.
+  expect text.lines()[6..8]
+    == ["6,3,Fetch,32.00,Counted,Day", `7,4,Fold,10.00,"Counted, unusual",Night`]
 }
