@@ -78,10 +78,11 @@ test "a study is deleted only once that's confirmed" {
   expect tab.is_visible("New study") and not tab.is_visible("Mugs")
 }
 
-test "keys pressed in a menu or a dialog don't reach the watch" {
+test "a menu keeps the keys that aren't the watch's, and its dialog keeps them all" {
   tab = start_watch()
   tab.click("Study")
-  for key in ["s", "m"] { tab.press(key) }
+  tab.press("d")
+  expect tab.is_focused("Delete…")
   tab.click("Delete…")
   for key in ["s", "escape"] { tab.press(key) }
   expect tab.texts(css(".doing")) == ["Fold"]
