@@ -1,6 +1,6 @@
 // The steps that the page tests share.
 import json
-import test_tabs { BrowserTab, css, open_tab, wait }
+import test_tabs { BrowserTab, css, open_blank_tab, open_tab, wait }
 import ./rules/samples { fold_and_fill, timed }
 import ./rules/study { Study }
 
@@ -56,6 +56,19 @@ pub fn open_stored(contents: [u8]) -> BrowserTab {
   tab
 }
 
+pub fn open_phone(width: Int, height: Int) -> BrowserTab {
+  tab = open_blank_tab()
+  tab.add_touch_screen()
+  tab.resize(width, height)
+  tab.visit("/")
+  tab
+}
+
+pub fn visit_saved(tab: BrowserTab, study: Study) {
+  tab.store_file("studies/saved", json.encode(study).bytes)
+  tab.visit("/?study=saved")
+}
+
 pub fn open_elsewhere(contents: [u8]) -> BrowserTab {
   tab = open_tab("/", browser: "office")
   tab.add_file("study.json", "application/json", contents)
@@ -83,6 +96,11 @@ pub fn notice_fetch_late(delay: Duration) -> BrowserTab {
   play(tab, [(0, "1"), (10, "1"), (4, "space"), (6, "space"), (0, "s")])
   tab
 }
+
+pub fn face(tab: BrowserTab) -> List<Text> { tab.texts(css(".face p")) }
+
+// How far the page is from its top, in pixels.
+pub fn scrolled(tab: BrowserTab) -> F64 { -tab.bounding_box(css("html")).y }
 
 // Returns each row under Readings, as "Fold 4.00 Counted", and turns to the stopwatch.
 pub fn listed_readings(tab: BrowserTab) -> List<Text> {

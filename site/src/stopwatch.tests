@@ -1,11 +1,8 @@
-import json
-import test_tabs { BrowserTab, css, open_blank_tab, open_tab, wait }
-import ./driving { enter, listed_readings, open_saved, play, set_up_job, start_saved, start_watch }
+import test_tabs { BrowserTab, css, open_tab, wait }
+import ./driving { enter, face, listed_readings, open_phone, open_saved, play, scrolled, set_up_job, start_saved, start_watch, visit_saved }
 import ./rules/samples { fold_and_fill, packing, timed }
 
 with test_tabs
-
-fn face(tab: BrowserTab) -> List<Text> { tab.texts(css(".face p")) }
 
 test "Space starts the watch, and goes round the steps" {
   tab = set_up_job()
@@ -300,17 +297,11 @@ test "every key does something, and does the same with Shift" {
 
 // The page is longer than the screen, and the watch has just been started.
 fn start_on_phone() -> BrowserTab {
-  tab = open_blank_tab()
-  tab.add_touch_screen()
-  tab.resize(390, 664)
-  tab.visit("/")
-  tab.store_file("studies/saved", json.encode(fold_and_fill()).bytes)
-  tab.visit("/?study=saved")
+  tab = open_phone(390, 664)
+  visit_saved(tab, fold_and_fill())
   for control in ["Stopwatch", "Start the watch"] { tab.tap(control) }
   tab
 }
-
-fn scrolled(tab: BrowserTab) -> F64 { -tab.bounding_box(css("html")).y }
 
 fn rest_thumb(tab: BrowserTab) { tab.finger_down(css("html"), 3.0, 300.0, finger: 2) }
 

@@ -1,0 +1,98 @@
+import test_tabs { BrowserTab, css, open_tab, wait }
+import ./driving { add_step, face, listed_readings, open_phone, play, scrolled, visit_saved }
+import ./rules/samples { fold_and_fill }
+
+with test_tabs
+
+const go = "Go to the stopwatch"
+
+// A step scrolls to its target by itself, so only this says whether a person could have seen it.
+fn is_on_screen(tab: BrowserTab, target: Str, screen_height: Int) -> Bool {
+  box = tab.bounding_box(target)
+  box.y >= 0.0 and box.y + box.height <= F64(screen_height)
+}
+
+fn scroll_to_foot(tab: BrowserTab) {
+  tab.scroll_by("Add worker", 0.0, 5000.0)
+  expect scrolled(tab) > 0.0
+}
+
+fn job_on_phone() -> BrowserTab {
+  tab = open_phone(390, 664)
+  visit_saved(tab, fold_and_fill())
+  tab
+}
+
+test "once a job is set up, Go to the stopwatch shows the tabs, the dial and Start the watch" {
+  set_time_limit(120s)
+  (width, height, steps, is_phone) = each(
+    (390, 664, 2, true),
+    (390, 844, 2, true),
+    (360, 740, 2, true),
+    (1366, 650, 2, false),
+    (390, 664, 12, true),
+  )
+  tab = if is_phone { open_phone(width, height) } else { open_tab("/") }
+  tab.resize(width, height)
+  tab.click("New study")
+  for name in ["Fold", "Fill"] { add_step(tab, name) }
+  for number in 3..=steps { add_step(tab, "Step {number}") }
+  tab.type("New chore", "Fetch")
+  tab.type("Pieces per new chore", "20")
+  tab.click("Add chore")
+  scroll_to_foot(tab)
+
+  if is_phone { tab.tap(go) } else { tab.click(go) }
+  expect scrolled(tab) == 0.0
+  for target in [css("[role=tablist]"), css(".dial"), "Start the watch"] {
+    expect is_on_screen(tab, target, height)
+  }
+
+  expect face(tab)[0] == "Ready" and listed_readings(tab).is_empty()
+}
+
+test "Enter on Go to the stopwatch shows the page's top, and Space then starts the watch" {
+  tab = job_on_phone()
+  scroll_to_foot(tab)
+  tab.press_in(go, "enter")
+  expect scrolled(tab) == 0.0
+  tab.press("space")
+  expect face(tab)[0] == "Fold" and tab.texts(css(".cycle")) == ["Cycle 1"]
+}
+
+test "coming back from Job shows End step, and the step has been timed all along" {
+  tab = job_on_phone()
+  for control in ["Stopwatch", "Start the watch"] { tab.tap(control) }
+  wait(4s)
+  for control in ["End step", "Job"] { tab.tap(control) }
+  scroll_to_foot(tab)
+  wait(2s)
+  tab.tap(go)
+  expect is_on_screen(tab, "End step", 664)
+  wait(6s)
+  tab.tap("End step")
+  expect tab.texts(css(".latest li")) == ["Fill Counted 8.00 s", "Fold Counted 4.00 s"]
+  expect face(tab)[0] == "Fold" and tab.texts(css(".cycle")) == ["Cycle 2"]
+}
+
+test "when Go to the stopwatch is refused, the page stays where it is" {
+  tab = job_on_phone()
+  tab.type("New worker", "Ann")
+  scroll_to_foot(tab)
+  before = scrolled(tab)
+  tab.tap(go)
+  expect tab.is_visible("“Ann” hasn't been added yet. Add it or clear it.")
+  expect scrolled(tab) == before and is_on_screen(tab, go, 664)
+}
+
+test "a correction or a key leaves Latest readings on the screen" {
+  tab = job_on_phone()
+  tab.tap(go)
+  play(tab, [(0, "space"), (4, "space")])
+  tab.scroll_by(css(".dial"), 0.0, 600.0)
+  for control in ["Correct Fold in cycle 1", "Leave it out"] { tab.tap(control) }
+  expect is_on_screen(tab, css(".latest"), 664)
+  play(tab, [(8, "space")])
+  expect is_on_screen(tab, css(".latest"), 664)
+  expect tab.texts(css(".latest li")) == ["Fill Counted 8.00 s", "Fold Left out 4.00 s"]
+}
