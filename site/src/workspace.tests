@@ -1,6 +1,6 @@
 import test_tabs { BrowserTab, css, open_tab, wait }
 import ./driving { add_step, face, listed_readings, open_phone, play, scrolled, visit_saved }
-import ./rules/samples { fold_and_fill }
+import ./rules/samples { day_and_night, fold_and_fill }
 
 with test_tabs
 
@@ -95,4 +95,57 @@ test "a correction or a key leaves Latest readings on the screen" {
   play(tab, [(8, "space")])
   expect is_on_screen(tab, css(".latest"), 664)
   expect tab.texts(css(".latest li")) == ["Fill Counted 8.00 s", "Fold Left out 4.00 s"]
+}
+
+// What a browser's bars leave of upright phones, from the smallest up, and then a laptop's window.
+const screens: List<(Int, Int)> = [
+  (320, 449), (320, 520), (375, 553), (360, 600), (390, 664), (360, 740), (430, 932), (1366, 650),
+]
+
+// Any key changes what's saved, so this shows whether the watch or a reading was touched.
+fn saved_study(tab: BrowserTab) -> List<u8> {
+  tab.stored_file("studies/saved")?.body else panic("the study is saved")
+}
+
+test "on any screen, by any press, Go to the stopwatch shows the big button and changes nothing" {
+  set_time_limit(120s)
+  (study, big_button) =
+    (each(fold_and_fill(), day_and_night()), each("Start the watch", "End step"))
+  tab = open_phone(390, 664)
+  visit_saved(tab, study)
+  tab.click("Stopwatch")
+  play(tab, [(0, "space"), (4, "space")])
+  if big_button == "Start the watch" { tab.press("s") }
+  before = saved_study(tab)
+
+  for (width, height) in screens {
+    tab.resize(width, height)
+    for press in ["touch", "click", "enter", "space"] {
+      tab.click("Job")
+      scroll_to_foot(tab)
+      match press {
+        "touch" => tab.tap(go)
+        "click" => tab.click(go)
+        else => tab.press_in(go, press)
+      }
+
+      expect (height, press, scrolled(tab)) == (height, press, 0.0)
+      expect (height, is_on_screen(tab, big_button, height)) == (height, true)
+      expect saved_study(tab) == before
+    }
+  }
+}
+
+test "no tab and no key of the watch sends the page to its top" {
+  tab = job_on_phone()
+  tab.scroll_by("Stopwatch", 0.0, 40.0)
+  for part in ["Stopwatch", "Results", "Job", "Stopwatch"] {
+    tab.tap(part)
+    expect (part, scrolled(tab)) == (part, 40.0)
+  }
+
+  for key in ["space", "space", "f", "i", "i", "1", "1", "m", "z", "y", "s"] {
+    tab.press(key)
+    expect (key, scrolled(tab)) == (key, 40.0)
+  }
 }
