@@ -6,6 +6,12 @@
   container-type: inline-size;
 }
 
+/* On the shortest phones the dial gives way, so that the big button below it stays in sight. */
+@media (orientation: portrait) and (max-height: 35rem) {
+  .dial { width: clamp(7.5rem, 100svh - 20.5rem, 14rem) }
+  .next { align-self: start }
+}
+
 svg {
   display: block;
   fill: none;
@@ -48,7 +54,7 @@ svg {
 
 .doing {
   align-self: end;
-  font-size: 6.5cqi;
+  font-size: max(0.8rem, 6.5cqi);
   font-weight: 700;
 }
 

@@ -80,6 +80,12 @@ pub view Workspace(study: Study) {
     if replace(edit @is_watch_key_down, false) { key.prevent_default() }
   }
 
+  // The button for this is at the foot of Job, and the watch is at the top of the page.
+  fn go_to_stopwatch() {
+    @part = :stopwatch
+    Window.scroll("html", 0, 0)
+  }
+
   action print_results() {
     skip if running
 
@@ -125,7 +131,7 @@ pub view Workspace(study: Study) {
     }
     <tabs.Panel id="parts" class="stack">
       match @part {
-        :job => <JobForm study={study} draft={edit @draft} on.done={@part = :stopwatch}/>
+        :job => <JobForm study={study} draft={edit @draft} on.done={go_to_stopwatch()}/>
         :stopwatch => <Timing study={study} findings={@findings}/>
         :results => <Results study={study} findings={@findings}/>
         :readings => <Readings study={study} findings={@findings}/>
