@@ -149,3 +149,26 @@ test "no tab and no key of the watch sends the page to its top" {
     expect (key, scrolled(tab)) == (key, 40.0)
   }
 }
+
+// Touches whatever is at a point of the screen.
+fn touch_at(tab: BrowserTab, x: F64, y: F64) {
+  tab.finger_down(css("html"), x, y + scrolled(tab))
+  tab.finger_up()
+}
+
+test "a double tap on Go to the stopwatch doesn't start the watch" {
+  tab = open_phone(375, 553)
+  visit_saved(tab, fold_and_fill())
+  scroll_to_foot(tab)
+  box = tab.bounding_box(go)
+  (x, y) = (box.x + box.width / 2.0, box.y + box.height / 2.0)
+  touch_at(tab, x, y)
+  wait(150ms)
+  touch_at(tab, x, y)
+  expect face(tab)[0] == "Ready"
+
+  // The big button really is under that finger.
+  wait(1s)
+  touch_at(tab, x, y)
+  expect face(tab)[0] == "Fold"
+}
