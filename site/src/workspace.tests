@@ -172,3 +172,46 @@ test "a double tap on Go to the stopwatch doesn't start the watch" {
   touch_at(tab, x, y)
   expect face(tab)[0] == "Fold"
 }
+
+// Goes to Job and touches its last button. Returns the point of the screen that was touched.
+fn touch_go(tab: BrowserTab) -> (F64, F64) {
+  tab.click("Job")
+  scroll_to_foot(tab)
+  box = tab.bounding_box(go)
+  (x, y) = (box.x + box.width - 40.0, box.y + box.height / 2.0)
+  touch_at(tab, x, y)
+  (x, y)
+}
+
+test "whichever button comes up under a double tap, it's pressed only by a touch of its own" {
+  set_time_limit(120s)
+  (height, button) = each((553, "End step"), (610, "Missed tap"), (664, "Fetch"), (844, "Stop"))
+  tab = open_phone(390, height)
+  visit_saved(tab, fold_and_fill())
+  for control in ["Stopwatch", "Start the watch"] { tab.tap(control) }
+
+  // These are the second touch's delay, how far to the left it lands, and whether it's meant.
+  touches = [(50ms, 0.0, false), (450ms, 15.0, false), (550ms, 0.0, true)]
+  for (delay, offset, is_meant) in touches {
+    before = saved_study(tab)
+    (x, y) = touch_go(tab)
+    box = tab.bounding_box(button)
+    expect box.x < x - offset < box.x + box.width and box.y < y < box.y + box.height
+    wait(delay)
+    touch_at(tab, x - offset, y)
+    wait(1s)
+    expect (delay, saved_study(tab) != before) == (delay, is_meant)
+  }
+}
+
+test "a touch elsewhere counts straight after Go to the stopwatch, and a double click doesn't" {
+  tab = job_on_phone()
+  _ = touch_go(tab)
+  tab.tap("Start the watch")
+  expect face(tab)[0] == "Fold"
+
+  tab.click("Job")
+  scroll_to_foot(tab)
+  tab.double_click(go)
+  expect face(tab)[0] == "Fold"
+}
