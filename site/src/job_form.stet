@@ -17,9 +17,9 @@ pub fn Draft.left_over(self) -> Text? {
   if @worker.is_blank() { none } else { @worker }
 }
 
-pub view JobForm(study: Study, edit draft: Draft, on.done) {
-  fn finish() {
-    left_over = @draft.left_over() else return on.done()
+pub view JobForm(study: Study, edit draft: Draft, on.done: PointerEvent) {
+  fn finish(click: PointerEvent) {
+    left_over = @draft.left_over() else return on.done(click)
     toasts.show("“{left_over}” hasn't been added yet. Add it or clear it.", kind: :warning)
   }
 
@@ -51,7 +51,7 @@ pub view JobForm(study: Study, edit draft: Draft, on.done) {
     <RemovedTasks study={study}/>
     <WorkerForm study={study} name={edit @draft.worker}/>
     <div class="row">
-      <button class="primary end" disabled={study.job.steps().is_empty()} on.click={finish()}>
+      <button class="primary end" disabled={study.job.steps().is_empty()} on.click={finish(event)}>
         "Go to the stopwatch" <Icon name={icons.arrow_right}/>
       </button>
     </div>

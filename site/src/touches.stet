@@ -6,10 +6,33 @@ import ./watch { Control }
 // A finger that has gone no further than this is keeping still.
 const tremble_pixels = 5.0
 
+// The two halves of a double tap are no further apart than this.
+const double_tap_time = 500ms
+const double_tap_pixels = 40.0
+
 // `x` and `y` are where it landed on the screen, and `page_top` is where the page was then.
-data Finger { x: F64, y: F64, page_top: F64, has_set_off: Bool = false, has_scrolled: Bool = false }
+data Finger {
+  x: F64,
+  y: F64,
+  page_top: F64,
+  is_second_tap: Bool,
+  has_set_off: Bool = false,
+  has_scrolled: Bool = false,
+}
 
 var fingers = Map<Int, Finger>()
+var first_tap: PointerEvent? = none
+
+// For a click that may bring one of the buttons under the finger. Stet drops the rest of a double
+// click by itself, but not the touch that comes before it.
+pub action ignore_double_tap(click: PointerEvent) {
+  restart if running
+
+  @first_tap = click
+  await next_draw()  // A long study is slow to draw, and no touch is heard meanwhile.
+  await sleep(double_tap_time)
+  @first_tap = none
+}
 
 pub fn hear_touches(button: Element, control: Control) {
   button.on_touchstart(event => land(event, button), passive: true)
@@ -24,8 +47,14 @@ fn land(event: TouchEvent, button: Element) {
       x: touch.screen_x,
       y: touch.screen_y,
       page_top: page_top(),
+      is_second_tap: is_second_tap(touch),
     }
   }
+}
+
+fn is_second_tap(touch: Touch) -> Bool {
+  first = @first_tap else return false
+  (touch.client_x - first.client_x).hypot(touch.client_y - first.client_y) <= double_tap_pixels
 }
 
 fn follow(event: TouchEvent, button: Element) {
@@ -51,7 +80,7 @@ fn lift(event: TouchEvent, button: Element, control: Control) {
 
     // The click that may follow would be a second press.
     if event.cancelable { event.prevent_default() }
-    watch.run(control)
+    if not finger.is_second_tap { watch.run(control) }
   }
 }
 

@@ -14,6 +14,7 @@ import ./rules/study { Study }
 import ./rules/tallies { tallies_of }
 import ./stopwatch { KeyGuide, Stopwatch }
 import ./study_menu { StudyMenu }
+import ./touches
 import ./watch
 
 table Part  | label: Str {
@@ -81,9 +82,10 @@ pub view Workspace(study: Study) {
   }
 
   // The button for this is at the foot of Job, and the watch is at the top of the page.
-  fn go_to_stopwatch() {
+  fn go_to_stopwatch(click: PointerEvent) {
     @part = :stopwatch
     Window.scroll("html", 0, 0)
+    touches.ignore_double_tap(click)
   }
 
   action print_results() {
@@ -131,7 +133,7 @@ pub view Workspace(study: Study) {
     }
     <tabs.Panel id="parts" class="stack">
       match @part {
-        :job => <JobForm study={study} draft={edit @draft} on.done={go_to_stopwatch()}/>
+        :job => <JobForm study={study} draft={edit @draft} on.done={go_to_stopwatch(value)}/>
         :stopwatch => <Timing study={study} findings={@findings}/>
         :results => <Results study={study} findings={@findings}/>
         :readings => <Readings study={study} findings={@findings}/>

@@ -185,7 +185,7 @@ fn touch_go(tab: BrowserTab) -> (F64, F64) {
 
 test "whichever button comes up under a double tap, it's pressed only by a touch of its own" {
   set_time_limit(120s)
-  (height, button) = each((553, "End step"), (610, "Missed tap"), (664, "Fetch"), (844, "Stop"))
+  (height, button) = each((553, "End step"), (610, "Missed tap"), (664, "Fetch"), (790, "Stop"))
   tab = open_phone(390, height)
   visit_saved(tab, fold_and_fill())
   for control in ["Stopwatch", "Start the watch"] { tab.tap(control) }
