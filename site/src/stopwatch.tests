@@ -1,5 +1,8 @@
 import test_tabs { BrowserTab, css, open_tab, wait }
-import ./driving { enter, face, listed_readings, open_phone, open_saved, play, scrolled, set_up_job, start_saved, start_watch, visit_saved }
+import ./driving {
+  enter, face, listed_readings, open_phone, open_saved, play, scrolled, set_up_job, start_saved,
+  start_watch, visit_saved,
+}
 import ./rules/samples { fold_and_fill, packing, timed }
 
 with test_tabs
