@@ -10,6 +10,15 @@ test "the first screen's preview is the example that it offers" {
   expect preview.size == 1 and tab.texts(css(".standard")) == preview
 }
 
+// README.md gives these figures.
+test "the example has a provisional standard, advice and a quote" {
+  tab = open_tab("/")
+  tab.click("Try the example")
+  expect tab.texts(css(".standard :is(.badge, .figure, .advice h2)"))
+    == ["Provisional", "55.89 s per piece", "Watch 15 more cycles"]
+  expect tab.texts(css(".quote dd")) == ["64.4", "77 h 38 min", "1,668.99"]
+}
+
 test "studies are listed newest first, and one whose watch was left running says so" {
   tab = eventful_results()
   for control in ["All studies", "Try the example", "Stopwatch", "Start the watch", "All studies"] {

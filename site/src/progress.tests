@@ -21,6 +21,17 @@ test "the step that varies is the one that needs more readings" {
   expect tab.attribute(css(".meters li:nth-of-type(2) .track span"), "style") == "width: 27%;"
 }
 
+test "the advice gives the least to watch, and then an estimate while many tasks need readings" {
+  var study = fold_and_fill()
+  study.job.add("Sweep", :chore(50))
+  tab = open_saved(study)
+  tab.click("Stopwatch")
+  expect tab.is_visible("Watch at least 5 cycles")
+  play(tab, [(0, "space"), (4, "space"), (0, "s")])
+  expect tab.is_visible("Watch 5 more cycles")
+  expect tab.is_visible("The count is an estimate, and moves as readings come in.")
+}
+
 test "a steady job is trusted once its chore has been timed too" {
   tab = start_watch()
   play_cycles(tab, [2, 2, 2, 2])

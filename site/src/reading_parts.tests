@@ -220,6 +220,14 @@ test "taps go together up to three seconds apart, and no further" {
   expect observed_and_standard(tab)[1] == standard
 }
 
+test "a start doesn't go with a step's end once an interruption has come between them" {
+  tab = start_saved(fold_and_fill())
+  play(tab, [(4, "space"), (1, "i"), (1, "1"), (30, "1"), (7, "space"), (0, "s")])
+  correct(tab, "Fetch in cycle 1", "I missed the tap at its start")
+  expect missed_readings(tab) == ["Fetch 30.00"]
+  expect listed_readings(tab)[..2] == ["Fold 4.00 Counted", "Fill 8.00 Counted"]
+}
+
 fn interrupt_once() -> BrowserTab {
   tab = start_saved(fold_and_fill())
   play(tab, [(4, "space"), (3, "i"), (40, "i"), (5, "space"), (0, "s")])
@@ -348,6 +356,16 @@ test "an interruption that's called a chore is rated at its own worker's pace fo
   average_and_count = css(".spreads tbody tr:last-child > :is(:nth-child(3), :nth-child(6))")
   expect tab.texts(average_and_count) == ["80.00 s", "2"]
   expect tab.texts(css(".tally dl > :first-child dd")) == ["44.00 s", "143.00 s"]
+}
+
+test "an interruption just after M counts as a chore, until its start is marked as missed" {
+  tab = start_saved(fold_and_fill())
+  play(tab, [(4, "space"), (38, "m"), (1, "i"), (10, "i"), (3, "space"), (8, "space"), (0, "s")])
+  call_it(tab, "Fetch", cycle: 2)
+  expect listed_readings(tab)[3] == "Fetch 10.00 Counted"
+  expect observed_and_standard(tab)[1] == "14.38 s"
+  correct(tab, "Fetch in cycle 2", "I missed the tap at its start")
+  expect observed_and_standard(tab)[1] == "13.80 s"
 }
 
 // A fetch of 40 seconds is taken for an interruption for its first 10.

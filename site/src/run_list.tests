@@ -1,6 +1,6 @@
 import test_tabs { BrowserTab, css, wait }
 import ./driving { observed_and_standard, open_saved, play, start_saved }
-import ./rules/samples { add_cycles, day, day_and_night, night, uneven_runs }
+import ./rules/samples { add_cycles, day, day_and_night, fold_and_fill, night, uneven_runs }
 
 with test_tabs
 
@@ -50,4 +50,21 @@ test "a run on a later page is the one that's given" {
   tab.click(css(".runs [aria-label='Next page']"))
   give(tab, 26, "Day", "Night")
   expect runs(tab) == ["Run 26, 51–52, 12.00 s, Night", "Run 27, 53–54, 12.00 s, Day"]
+}
+
+test "a run can be given away after a trip in an earlier run has been joined" {
+  var study = fold_and_fill()
+  study.crew.add("Night")
+  tab = start_saved(study)
+  play(tab, [(4, "space"), (4, "i"), (10, "1"), (30, "1"), (4, "space"), (0, "s")])
+  play(tab, [(0, "space"), (5, "space"), (10, "space"), (0, "s")])
+  for control in ["Readings", "Correct Interruption in cycle 1", "It was a chore: Fetch"] {
+    tab.click(control)
+  }
+
+  give(tab, 2, "Worker 1", "Night")
+  expect runs(tab) == ["Run 1, 1–2, 52.00 s, Worker 1", "Run 2, 3–4, 15.00 s, Night"]
+  expect tab.texts(css(".readings tbody tr > :nth-child(6)"))
+    == List<Text>.filled(4, "Worker 1") + List<Text>.filled(3, "Night")
+  expect observed_and_standard(tab)[1] == "17.83 s"
 }

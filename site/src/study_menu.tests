@@ -1,4 +1,4 @@
-import test_tabs { BrowserTab, css }
+import test_tabs { BrowserTab, css, open_tab }
 import ./driving { enter, eventful_results, open_elsewhere, open_stored, play_cycles, start_watch }
 
 with test_tabs
@@ -46,6 +46,14 @@ test "a new study of a job has its steps and no readings, and leaves the first a
   expect tab.texts(css(".meters .count")) == List.filled(4, "0 counted")
   tab.back()
   expect tab.is_visible("23.00 s per piece")
+}
+
+test "a study with no name is untitled, and so is a new study of its job" {
+  tab = open_tab("/")
+  for control in ["New study", "Stopwatch"] { tab.click(control) }
+  expect tab.texts(css("h1")) == ["Untitled study"] and tab.is_visible("No steps yet")
+  choose(tab, "New study of this job")
+  expect tab.texts(css("h1")) == ["Untitled study, again"]
 }
 
 fn paces(tab: BrowserTab) -> List<Text> {

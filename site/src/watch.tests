@@ -1,5 +1,5 @@
 import test_tabs { BrowserTab, css, wait }
-import ./driving { listed_readings, observed_and_standard, play, start_saved }
+import ./driving { face, listed_readings, observed_and_standard, play, start_saved }
 import ./rules/samples { fold_and_fill }
 
 with test_tabs
@@ -8,6 +8,17 @@ const late_undo = "It's too late to undo that Stop. Space begins a new cycle."
 const late_redo = "It's too late to redo that Start. Space begins a new cycle."
 
 fn header(tab: BrowserTab) -> List<Text> { tab.texts(css(".stopwatch header p")) }
+
+test "Undo goes back 100 keys, and no further" {
+  set_time_limit(120s)
+  tab = start_saved(fold_and_fill())
+  for key in ["space", "z"] {
+    for _ in 0..101 { tab.press(key) }
+  }
+
+  expect tab.is_disabled("Undo") and face(tab)[0] == "Fill" and header(tab)[0] == "Cycle 1"
+  expect listed_readings(tab) == ["Fold 0.00 Counted", "Fill 0.00 Under way"]
+}
 
 test "a Stop can't be undone after a break, though the keys since then can" {
   tab = start_saved(fold_and_fill())
