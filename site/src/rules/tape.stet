@@ -1,15 +1,10 @@
-// The tape is the record of all that the watch has timed. The watch never rests between readings:
-// each key first gives the time since the last key to the reading in hand, so none can go astray.
+// The tape is the record of all that the watch has timed, and the watch never rests between its
+// readings. This file has the rules that every tape keeps, and its parts have what changes one.
 import json { Json }
 import ./keys { ended_by_recent_space }
 import ./reading { Activity, Centis, Ending, Mark, Reading, StartTap, WorkerId, closed_up }
 
-// A chore that's begun this soon after the Missed tap key was probably under way already.
-pub const late_chore_seconds = 3
-
-// A chore or an interruption that's begun this soon after a step was ended probably came straight
-// after that step, so if one of the two taps was late then both were.
-const together_seconds = 3
+part tape/corrections, tape/moves
 
 // The readings are in the order that they began. A step stays open while a chore or an interruption
 // is timed, and the latest open reading is the one in hand.
@@ -227,209 +222,6 @@ pub fn Tape.since_last_key(self, now: Centis) -> Int {
   if @is_running() { max(0, now - @last_key_at) } else { 0 }
 }
 
-// Starts the watch at the top of a new cycle.
-pub fn Tape.start(edit self, first_step: Int, worker: WorkerId, now: Centis) {
-  claim @is_running() and @observed() == old @observed()
-
-  if @is_running() { return }
-  @count_from(now)
-  @last_key_was_missed_tap = false
-  cycle = (@readings.last()?.cycle else 0) + 1
-  @readings.push(Reading { activity: :step(first_step), cycle, worker })
-}
-
-// Ends the step in hand, and begins `next_step`.
-pub fn Tape.end_step(edit self, next_step: Int, cycle: Size, is_missed: Bool, now: Centis) {
-  claim @observed() == old @observed() + old @since_last_key(now)
-
-  at = @catch_up(now) else return
-  if not @readings[at].is_step() { return }
-  @readings[at].ending = :tap(@readings.size, is_missed)
-  @readings.push(Reading { activity: :step(next_step), cycle, worker: @readings[at].worker })
-  @last_key_was_missed_tap = is_missed
-}
-
-// Begins a chore or an interruption. What was in hand waits, and gets none of its time.
-pub fn Tape.step_aside(edit self, activity: Activity, now: Centis) {
-  require activity is not :step(_)
-  proved require if @in_hand() is some(held) { not @readings[held].is_interruption() }
-  claim @observed() == old @observed() + old @since_last_key(now)
-
-  goes_with = @step_just_ended(now)
-  is_missed = match goes_with {
-    some(step) => @readings[step].has_missed_end()
-    none => activity is :chore(_) and @is_soon_after_missed_tap(now)
-  }
-
-  at = @catch_up(now) else return
-  break_in = StartTap { from: at, is_missed, goes_with }
-  (cycle, worker) = (@readings[at].cycle, @readings[at].worker)
-  spec before = @readings
-  prove is_still_waiting(before, at)
-  prove has_no_step(before, at + 1, before.size)
-  prove every position in 0..before.size { breaks_into_work(before, position) }
-  @readings.push(Reading { activity, cycle, break_in, worker })
-  prove breaks_into_work(@readings, before.size)
-  prove every position in 0..before.size { breaks_into_work(@readings, position) }
-}
-
-// Ends the chore or the interruption in hand, and goes back to what was waiting.
-pub fn Tape.resume(edit self, is_missed: Bool, now: Centis) {
-  claim @observed() == old @observed() + old @since_last_key(now)
-
-  at = @catch_up(now) else return
-  if @readings[at].is_step() { return }
-  @readings[at].ending = if @waiting() is some(next) { :tap(next, is_missed) } else { :stopped }
-  @last_key_was_missed_tap = is_missed
-}
-
-// Ends the chore or the interruption in hand, and goes back to a chore that's waiting. Any chore
-// that's passed over on the way was never seen to finish, so it's left out.
-pub fn Tape.return_to(edit self, chore: Size, now: Centis) {
-  proved require @in_hand() is some(held) and chore < held
-  proved require @readings[chore].is_chore() and @readings[chore].is_open()
-  claim @observed() == old @observed() + old @since_last_key(now)
-
-  at = @catch_up(now) else return
-  spec before = @readings
-  prove is_still_waiting(before, chore)
-  prove has_no_step(before, chore, before.size)
-  prove every position in 0..before.size { leads_to_what_took_over(before, position) }
-  @readings = List.filled_by(@readings.size, position => {
-    it = @readings[position]
-    if position <= chore or not it.is_open() { return it }
-    Reading {
-      ..it,
-      ending: :tap(chore, false),
-      mark: if position == at { it.mark } else { :left_out },
-    }
-  })
-
-  prove every position in 0..@readings.size { leads_to_what_took_over(@readings, position) } by {
-    returning_keeps_taps(before, @readings, chore, position)
-  }
-}
-
-// Every reading that's open above a waiting chore broke into it, so each may end by leading there.
-proof fn returning_keeps_taps(before: [Reading], after: [Reading], chore: Size, at: Size) {
-  require chore < before.size and at < before.size and after.size == before.size
-  require before[chore].is_chore() and before[chore].is_open() and is_still_waiting(before, chore)
-  require has_no_step(before, chore, before.size)
-  require every other in 0..before.size { leads_to_what_took_over(before, other) }
-  require every other, was in before {
-    ending: Ending = if other > chore and was.is_open() { :tap(chore, false) } else { was.ending }
-    after[other].activity == was.activity and after[other].ending == ending
-  }
-
-  claim leads_to_what_took_over(after, at)
-}
-
-// Ends the chore or the interruption in hand, and goes straight on to a chore.
-pub fn Tape.switch_to_chore(edit self, chore: Int, now: Centis) {
-  claim @observed() == old @observed() + old @since_last_key(now)
-
-  is_missed = @is_soon_after_missed_tap(now)
-  at = @catch_up(now) else return
-  if @readings[at].is_step() { return }
-  @readings[at].ending = :tap(@readings.size, is_missed)
-  (cycle, worker) = (@readings[at].cycle, @readings[at].worker)
-  @readings.push(Reading { activity: :chore(chore), cycle, worker })
-}
-
-// Fumble and the corrections begin and end nothing, so they don't count as the last key.
-fn Tape.is_soon_after_missed_tap(self, now: Centis) -> Bool {
-  @last_key_was_missed_tap and 0 <= now - @last_key_at <= late_chore_seconds * 100
-}
-
-// The position of the step that Space ended a moment ago, if nothing has begun or ended since.
-fn Tape.step_just_ended(self, now: Centis) -> Size? {
-  claim if @in_hand() is some(at) { result == ended_by_recent_space(self, at, now) }
-
-  held = try @in_hand()
-  is_soon = 0 <= now - @last_key_at <= together_seconds * 100
-  if not is_soon or @last_key_was_missed_tap or held != @readings.size - 1 { return none }
-  step = try @readings[..held].find_last_where(it => it.is_step())
-  if @readings[step].leads_into(held, held + 1) { step } else { none }
-}
-
-// Stops the watch. Whatever was under way keeps its time, but is unfinished.
-pub fn Tape.stop(edit self, now: Centis) {
-  claim @observed() == old @observed() + old @since_last_key(now)
-  claim not @is_running()
-
-  _ = @catch_up(now)
-  @readings = @readings.map(it => it.cut_short())
-}
-
-pub fn Tape.set_mark(edit self, at: Size, mark: Mark) {
-  require at < @readings.size
-  claim @observed() == old @observed()
-  claim changes_only(old self, self, at)
-  claim @readings[at] == Reading { ..old @readings[at], mark }
-
-  @readings[at].mark = mark
-}
-
-// The position of the chore or the interruption whose start goes with this reading's end.
-fn Tape.goes_with_end(self, at: Size) -> Size? {
-  require at < @readings.size
-  claim if result is some(begun) { begun < @readings.size }
-  claim every other, it in @readings { (result == other) == (it.break_in?.goes_with == at) }
-
-  :tap(next, _) = @readings[at].ending else return none
-  tap = try @readings.get(next + 1)?.break_in
-  if tap.goes_with == at { next + 1 } else { none }
-}
-
-// Says, after the event, whether the tap that ended a reading was missed, and so whether any tap
-// that goes with it was.
-pub fn Tape.set_missed(edit self, at: Size, is_missed: Bool) {
-  require at < @readings.size
-  claim @observed() == old @observed() and keeps_clock_and_size(old self, self)
-  claim every other, was in old @readings {
-    @readings[other]
-      == if other == at and was.ending is :tap(next, _) {
-        Reading { ..was, ending: :tap(next, is_missed) }
-      } else if was.break_in is some(tap) and tap.goes_with == at {
-        Reading { ..was, break_in: StartTap { ..tap, is_missed } }
-      } else {
-        was
-      }
-  }
-
-  :tap(next, _) = @readings[at].ending else return
-  if @goes_with_end(at) is some(begun) and edit @readings[begun].break_in is some(tap) {
-    tap.is_missed = is_missed
-  }
-
-  @readings[at].ending = :tap(next, is_missed)
-}
-
-// Says, after the event, whether the tap that began a chore or an interruption was missed.
-pub fn Tape.set_missed_start(edit self, at: Size, is_missed: Bool) {
-  require at < @readings.size
-  claim @observed() == old @observed()
-
-  tap = @start_of(at) else return
-  if tap.goes_with is some(step) {
-    @set_missed(step, is_missed)
-  } else if @readings[tap.from].leads_into(at, at + 1) {
-    @set_missed(tap.from, is_missed)
-  } else {
-    @readings[at].break_in = StartTap { ..tap, is_missed }
-  }
-}
-
-// Says, after the event, that an interruption was a chore. It keeps its taps and its mark.
-pub fn Tape.set_chore(edit self, at: Size, chore: Int) {
-  require at < @readings.size and @readings[at].is_finished_interruption()
-  claim @observed() == old @observed()
-  claim changes_only(old self, self, at)
-  claim @readings[at] == Reading { ..old @readings[at], activity: :chore(chore) }
-
-  @readings[at].activity = :chore(chore)
-}
-
 // Whether it's an interruption that ended with the very tap that began this chore.
 pub fn Tape.runs_into(self, at: Size, chore: Int) -> Bool {
   @readings[at].is_interruption()
@@ -593,39 +385,4 @@ pub fn Tape.give_run(edit self, first: Size, worker: WorkerId) {
     it = @readings[at]
     Reading { ..it, worker: if first <= at < end { worker } else { it.worker } }
   })
-}
-
-// Whether the clock, and every reading but one, are as they were.
-spec fn changes_only(before: Tape, after: Tape, at: Size) -> Bool {
-  keeps_clock_and_size(before, after)
-    and every other, was in before.readings { other == at or after.readings[other] == was }
-}
-
-spec fn keeps_clock_and_size(before: Tape, after: Tape) -> Bool {
-  after.started_at == before.started_at
-    and after.last_key_at == before.last_key_at
-    and after.last_key_was_missed_tap == before.last_key_was_missed_tap
-    and after.readings.size == before.readings.size
-}
-
-// Gives the time since the last key to the reading in hand, and returns its position.
-fn Tape.catch_up(edit self, now: Centis) -> Size? {
-  at = try @in_hand()
-  @last_key_was_missed_tap = false
-  if now < @last_key_at {
-    // The device's clock has been put back, so nobody knows how long this reading took.
-    @readings[at].mark = :left_out
-    @count_from(now)
-  } else {
-    @readings[at].time += now - @last_key_at
-    @last_key_at = now
-  }
-
-  at
-}
-
-fn Tape.count_from(edit self, now: Centis) {
-  @observed_before_start = @observed()
-  @started_at = now
-  @last_key_at = now
 }
