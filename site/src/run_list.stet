@@ -3,8 +3,8 @@ import fields
 import extra/data_table
 import ./library
 import ./rules/format
-import ./rules/runs { Run, runs_of }
 import ./rules/study { Study }
+import ./rules/tape { Run, runs_of }
 import ./tables { drawn, words }
 import ./worker_menu { WorkerMenu }
 

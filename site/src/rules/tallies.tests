@@ -1,9 +1,9 @@
 import ./crew { Pace }
 import ./reading { Reading }
-import ./runs { runs_of }
 import ./samples { add_run, day_and_night }
 import ./study { Press }
 import ./study_file { read_study, write_study }
+import ./tape { runs_of }
 
 table Key      | press: Press {
   space        | :tap
