@@ -4,7 +4,7 @@ import json { Json }
 import ./keys { ended_by_recent_space }
 import ./reading { Activity, Centis, Ending, Mark, Reading, StartTap, WorkerId, closed_up }
 
-part tape/corrections, tape/joining, tape/moves, tape/runs
+part tape/corrections, tape/joining, tape/moves, tape/older_starts, tape/runs
 
 // The readings are in the order that they began. A step stays open while a chore or an interruption
 // is timed, and the latest open reading is the one in hand.
@@ -157,38 +157,17 @@ pub fn Tape.find_open(self, activity: Activity) -> Size? {
 // The tap that began a chore or an interruption, wherever its mark is kept.
 pub fn Tape.start_of(self, at: Size) -> StartTap? {
   if @readings[at].is_step() { return none }
+
+  // Either it left other work waiting, and keeps the tap itself,
   if @readings[at].break_in is some(tap) { return tap }
+
+  // or its key also ended a chore or an interruption, which keeps the tap as its ending.
   if @readings[..at].find_last_where(it => it.leads_into(at, at + 1)) is some(from) {
     return StartTap { from, is_missed: @readings[from].has_missed_end() }
   }
 
-  StartTap { from: try find_broken_into(@readings, at), is_missed: false }
-}
-
-// An older study doesn't say what a reading broke into. That's the latest work that hadn't ended.
-fn find_broken_into(readings: [Reading], at: Size) -> Size? {
-  for earlier in reverse 0..at {
-    if readings[earlier].is_step() or was_chore_under_way(readings, earlier, at) { return earlier }
-  }
-
-  none
-}
-
-fn was_chore_under_way(readings: [Reading], earlier: Size, at: Size) -> Bool {
-  work = readings[earlier]
-  if not work.is_chore() { return false }
-  :tap(next, _) = work.ending else return true
-  if next >= earlier { return next > at }
-  if readings[at..].any(it => it.leads_into(earlier, earlier + 1)) { return true }
-
-  // Nothing comes back to a chore that's passed over. It's left out by the tap that goes past it,
-  // and only that mark tells it from one that was finished in time. A tap led to it, as none does
-  // to an interruption that has been called a chore.
-  work.mark is :left_out
-    and readings[next].is_chore()
-    and readings[next..earlier].any(it => it.leads_into(earlier, earlier + 1))
-    and not readings[earlier + 1..at].any(it => it.leads_into(next, next + 1))
-    and readings[at..].any(it => it.leads_into(next, next + 1))
+  // Only an older study can have neither.
+  @guess_older_start(at)
 }
 
 // Whether a reading of `activity` was waiting while the one at `at` was timed, however deep down.
@@ -220,24 +199,4 @@ pub fn Tape.is_running(self) -> Bool { @in_hand() is not none }
 // The time that has run on the watch, and that no reading has been given yet.
 pub fn Tape.since_last_key(self, now: Centis) -> Int {
   if @is_running() { max(0, now - @last_key_at) } else { 0 }
-}
-
-// An older study's starts are worked out with the help of the tap that led to a chore. So before
-// that tap goes, this writes down which readings broke into the chore.
-fn Tape.record_break_ins(edit self, chore: Size) {
-  proved require chore < @readings.size
-  claim identical(self, Tape { ..old self, readings: @readings })
-  claim @readings.size == old @readings.size and every at, was in old @readings {
-    tap = StartTap { from: chore, is_missed: false }
-    @readings[at] == was
-      or (was.break_in is none and @readings[at] == Reading { ..was, break_in: tap })
-  }
-
-  cycle = @readings[chore].cycle
-  @readings = List.filled_by(@readings.size, at => {
-    it = @readings[at]
-    if it.cycle != cycle or @readings[chore].leads_into(at, at + 1) { return it }
-    tap = @start_of(at) else return it
-    if tap.from == chore { Reading { ..it, break_in: tap } } else { it }
-  })
 }

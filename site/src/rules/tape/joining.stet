@@ -16,7 +16,7 @@ pub fn Tape.join(edit self, trip: Size, chore: Int) {
   claim @observed() == old @observed() and @last_key_at == old @last_key_at
   claim is_joined(old @readings, @readings, trip)
 
-  @record_break_ins(trip + 1)
+  @record_older_starts(trip + 1)
   spec before = @readings
   rest = @readings.remove(trip + 1)
   @readings[trip] = @readings[trip].joined_to(rest)
