@@ -47,12 +47,12 @@ pub view VerdictBadge(judged: Judged, is_unusual: Bool) {
 pub view Corrections(study: Study, judged: Judged) {
   live reading = judged.reading
 
-  fn set_mark(mark: Mark) {
-    library.record(it => it.tape.set_mark(judged.position, mark))
+  fn mark_reading(mark: Mark) {
+    library.record(it => it.tape.mark_reading(judged.position, mark))
   }
 
-  fn set_missed(is_missed: Bool) {
-    library.record(it => it.tape.set_missed(judged.position, is_missed))
+  fn set_missed_end(is_missed: Bool) {
+    library.record(it => it.tape.set_missed_end(judged.position, is_missed))
   }
 
   fn set_missed_start(is_missed: Bool) {
@@ -78,12 +78,12 @@ pub view Corrections(study: Study, judged: Judged) {
       </menus.MenuItem>
     }
     if @reading.ending is :tap(_, is_missed) {
-      <menus.MenuItem on.click={set_missed(not is_missed)}>
+      <menus.MenuItem on.click={set_missed_end(not is_missed)}>
         if is_missed { "The tap at its end was on time" } else { "I missed the tap at its end" }
       </menus.MenuItem>
     }
     for mark in Mark.all if mark != @reading.mark and not @reading.is_interruption() {
-      <menus.MenuItem on.click={set_mark(mark)}>{mark_label(mark)}</menus.MenuItem>
+      <menus.MenuItem on.click={mark_reading(mark)}>{mark_label(mark)}</menus.MenuItem>
     }
     for chore in study.chores_for(judged.position) {
       <menus.MenuItem on.click={call_it_a_chore(chore.id)}>

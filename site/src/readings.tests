@@ -63,7 +63,7 @@ test "the CSV file has a line for each reading" {
 
 test "the CSV file points out an unusual reading, unless a fumble explains it" {
   var study = after_cycles([10, 10, 10, 30, 40])
-  study.tape.set_mark(13, :fumble)
+  study.tape.mark_reading(13, :fumble)
   study.job.counts_fumbles = true
   tab = open_saved(study)
   for control in ["Readings", "Download all as CSV"] { tab.click(control) }

@@ -125,7 +125,7 @@ pub proof fn late_correction_excludes_both_steps(
 
   require first < second < all.size and all[first].is_step() and all[second].is_step()
   require every between in first + 1..second { not all[between].is_step() }
-  require all[first].ending is :tap(_, _) and with_missed(study, first, true) == after
+  require all[first].ending is :tap(_, _) and with_missed_end(study, first, true) == after
 
   claim not counts(after, first) and not counts(after, second)
 }
@@ -180,7 +180,8 @@ pub proof fn marking_either_tap_excludes_all_three(
   after: Study,
 ) {
   require study.tape.readings.get(begun)?.break_in?.goes_with == step
-  require with_missed(study, step, true) == after or with_missed_start(study, begun, true) == after
+  require with_missed_end(study, step, true) == after
+    or with_missed_start(study, begun, true) == after
 
   claim not counts(after, step) and not counts(after, begun - 1) and not counts(after, begun)
 }
@@ -199,7 +200,7 @@ pub proof fn correcting_a_tap_spares_the_rest(
   require at < all.size and other < all.size and other != at
   require if all[at].ending is :tap(next, _) { other != next }
   require all[other].break_in?.goes_with != at
-  require with_missed(study, at, is_missed) == after
+  require with_missed_end(study, at, is_missed) == after
 
   claim counts(after, other) == counts(study, other)
 }
@@ -375,8 +376,8 @@ pub proof fn joined_trip_counts_only_if_whole(study: Study, at: Size, id: Int, a
 }
 
 // These give the study as a correction leaves it, as `pressed` does for a key.
-fn with_missed(take study: Study, at: Size, is_missed: Bool) -> Study? {
-  study.tape.set_missed(at, is_missed)
+fn with_missed_end(take study: Study, at: Size, is_missed: Bool) -> Study? {
+  study.tape.set_missed_end(at, is_missed)
   study
 }
 
@@ -386,7 +387,7 @@ fn with_missed_start(take study: Study, at: Size, is_missed: Bool) -> Study? {
 }
 
 fn with_mark(take study: Study, at: Size, mark: Mark) -> Study? {
-  study.tape.set_mark(at, mark)
+  study.tape.mark_reading(at, mark)
   study
 }
 

@@ -55,7 +55,7 @@ test "a chore's tolerance goes by each task's own pace" {
 
 test "a long reading isn't unusual if a fumble explains it" {
   var study = watched([10, 10, 10, 30, 40], [])
-  study.tape.set_mark(13, :fumble)
+  study.tape.mark_reading(13, :fumble)
   study.job.counts_fumbles = true
   findings = findings_of(study)
   expect findings.judged.filter(it => findings.is_unusual(it)).map(it => it.reading.time) == [3000]

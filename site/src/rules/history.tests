@@ -33,7 +33,7 @@ fn perform(edit study: Study, edit history: History, act: Act, now: Centis) -> O
     :space => study.press(:tap, now)
     :stop => study.press(:stop, now)
     :correct => if before.readings.first() is some(first) {
-      study.tape.set_mark(0, first.mark.after_fumble_key())
+      study.tape.mark_reading(0, first.mark.after_fumble_key())
     }
   }
 

@@ -98,7 +98,7 @@ pub fn Study.press(edit self, press: Press, now: Centis) {
     :tap => @end(in_hand, false, now)
     :missed_tap => @end(in_hand, true, now)
     :fumble if in_hand.is_interruption() => {}
-    :fumble => @tape.set_mark(at, in_hand.mark.after_fumble_key())
+    :fumble => @tape.mark_reading(at, in_hand.mark.after_fumble_key())
     :interruption => @press_interruption(in_hand, now)
     :chore(id) => @press_chore(in_hand, id, now)
     :stop => @tape.stop(now)

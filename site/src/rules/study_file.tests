@@ -156,7 +156,7 @@ test "in a study from before taps went together, each is still marked by itself"
   text = write_study(timed(together)).replace(`,"goes_with":0`, "")
   var study = read_study(text) else panic("an older study opens")
   is_start = each(true, false)
-  if is_start { study.tape.set_missed_start(2, true) } else { study.tape.set_missed(0, true) }
+  if is_start { study.tape.set_missed_start(2, true) } else { study.tape.set_missed_end(0, true) }
   missed = findings_of(study).judged.filter(it => it.verdict is :missed_tap)
   expect missed.map(it => Int(it.position)) == if is_start { [1, 2] } else { [0, 1] }
 }
@@ -219,7 +219,7 @@ test "an older study's starts stay put when its interruptions are called chores 
     chore = older.chores_for(at).first() else continue
     study.call_it_a_chore(at, chore.id)
     older.call_it_a_chore(at, chore.id)
-    older.tape.set_mark(at, :left_out)
+    older.tape.mark_reading(at, :left_out)
   }
 
   expect read_study(json.encode(older)) == older
@@ -229,13 +229,13 @@ test "in an older study, an interruption that's now a left-out chore isn't taken
   var study =
     as_older(timed([(1, :chore(4)), (10, :interruption), (5, :tap), (3, :interruption), (5, :tap)]))
   study.call_it_a_chore(2, 5)
-  study.tape.set_mark(2, :left_out)
+  study.tape.mark_reading(2, :left_out)
   expect study.tape.start_of(3)?.from == 1
 }
 
 test "in an older study, a chore that was left out by hand isn't taken for one that was waiting" {
   var study = timed([(1, :chore(4)), (10, :tap), (1, :interruption), (5, :tap)])
-  study.tape.set_mark(1, :left_out)
+  study.tape.mark_reading(1, :left_out)
   expect as_older(study).tape.start_of(2)?.from == 0
 }
 

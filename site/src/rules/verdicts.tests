@@ -33,7 +33,7 @@ test "missing the end of an interruption of a chore spoils the chore, and not th
 
 test "a tap that's missed between two chores spoils both, and not the step that waited" {
   var study = timed([(1, :chore(4)), (30, :chore(5)), (50, :tap), (3, :tap)])
-  study.tape.set_missed(1, true)
+  study.tape.set_missed_end(1, true)
   expect verdicts(study) == [:counted, :missed_tap, :missed_tap, :under_way]
 }
 
@@ -43,31 +43,31 @@ test "a chore that's passed over is left out, and the tap leads to the chore tha
     (20, :tap),
   ])
   expect verdicts(study) == [:under_way, :counted, :interruption, :left_out, :interruption]
-  study.tape.set_missed(4, true)
+  study.tape.set_missed_end(4, true)
   expect verdicts(study)[1] == :missed_tap
 }
 
 test "a step between two missed taps stays out until both are taken back" {
   var study = timed([(15, :missed_tap), (0, :missed_tap), (1, :tap), (1, :stop)])
-  study.tape.set_missed(0, false)
+  study.tape.set_missed_end(0, false)
   expect verdicts(study) == [:counted, :missed_tap, :missed_tap, :unfinished]
-  study.tape.set_missed(1, false)
+  study.tape.set_missed_end(1, false)
   expect verdicts(study) == [:counted, :counted, :counted, :unfinished]
 }
 
 test "a chore isn't taken to be late after a correction, but only after the Missed tap key" {
   var study = timed([(4, :interruption), (9, :tap)])
-  study.tape.set_missed(1, true)
+  study.tape.set_missed_end(1, true)
   study.press(:chore(4), study.tape.last_key_at + 100)
   expect verdicts(study) == [:missed_tap, :interruption, :under_way]
 }
 
 test "a chore's start shares the mark of a step's end that was corrected just before it" {
   var study = timed([(4, :tap)])
-  study.tape.set_missed(0, true)
+  study.tape.set_missed_end(0, true)
   study.press(:chore(4), study.tape.last_key_at + 100)
   expect verdicts(study) == [:missed_tap, :missed_tap, :missed_tap]
-  study.tape.set_missed(0, false)
+  study.tape.set_missed_end(0, false)
   expect verdicts(study) == [:counted, :under_way, :under_way]
 }
 
@@ -85,14 +85,14 @@ test "a joined trip's start still goes with the step's end, and so do later ones
   study.call_it_a_chore(2, 4)
   study.tape.set_missed_start(4, true)
   expect verdicts(study) == [:counted, :missed_tap, :counted, :missed_tap, :missed_tap, :under_way]
-  study.tape.set_missed(1, false)
-  study.tape.set_missed(0, true)
+  study.tape.set_missed_end(1, false)
+  study.tape.set_missed_end(0, true)
   expect verdicts(study) == [:missed_tap, :missed_tap, :missed_tap, :counted, :counted, :under_way]
 }
 
 test "a late chore stays out when the Missed tap key's own mark is taken back" {
   var study = timed([(4, :missed_tap), (1, :chore(4)), (10, :tap), (3, :tap)])
-  study.tape.set_missed(0, false)
+  study.tape.set_missed_end(0, false)
   expect verdicts(study) == [:counted, :missed_tap, :missed_tap, :under_way]
 }
 
@@ -101,7 +101,7 @@ test "an interruption's start is from the chore in hand, even one that's passed 
     (1, :chore(4)), (10, :interruption), (5, :chore(5)), (7, :interruption), (5, :chore(4)),
     (20, :tap),
   ])
-  study.tape.set_mark(3, :clean)
+  study.tape.mark_reading(3, :clean)
   study.tape.set_missed_start(4, true)
   expect verdicts(study) == [:under_way, :counted, :interruption, :missed_tap, :interruption]
 }
@@ -129,7 +129,7 @@ test "an interruption that's called a chore counts with its whole time" {
 test "calling an interruption a chore doesn't get it, or its step, past a missed tap" {
   var study = timed([(3, :interruption), (40, :tap), (5, :tap)])
   if each(false, true) {
-    study.tape.set_missed(1, true)
+    study.tape.set_missed_end(1, true)
   } else {
     study.tape.set_missed_start(1, true)
   }
@@ -154,17 +154,17 @@ test "a joined trip is a fumble if the chore was, and left out if either part wa
   )
   wait = if is_clock_put_back { -10 } else { 10 }
   var study = timed([(3, :interruption), (wait, :chore(4)), (30, :tap), (5, :tap)])
-  study.tape.set_mark(2, chore_mark)
+  study.tape.mark_reading(2, chore_mark)
   study.call_it_a_chore(1, 4)
   expect verdicts(study) == [:counted, verdict, :under_way]
 }
 
 test "the tap inside a joined trip goes with its mark, and the taps at its ends keep theirs" {
   var study = timed([(3, :interruption), (10, :chore(4)), (30, :tap), (5, :tap)])
-  study.tape.set_missed(1, true)
+  study.tape.set_missed_end(1, true)
   (is_start_missed, is_end_missed) = (each(false, true), each(false, true))
   study.tape.set_missed_start(1, is_start_missed)
-  study.tape.set_missed(2, is_end_missed)
+  study.tape.set_missed_end(2, is_end_missed)
   study.call_it_a_chore(1, 4)
   verdict: Verdict = if is_start_missed or is_end_missed { :missed_tap } else { :counted }
   expect verdicts(study) == [verdict, verdict, :under_way]
@@ -244,7 +244,7 @@ fn Onlooker.correct(edit self, correction: Correction) {
   if tap.is_start and (correction.is_by_start or not tap.is_end) {
     @study.tape.set_missed_start(tap.to, correction.is_missed)
   } else {
-    @study.tape.set_missed(tap.from, correction.is_missed)
+    @study.tape.set_missed_end(tap.from, correction.is_missed)
   }
 }
 

@@ -3,7 +3,7 @@ part of tape
 
 // Says, after the event, whether the tap that ended a reading was missed, and so whether any tap
 // that goes with it was.
-pub fn Tape.set_missed(edit self, at: Size, is_missed: Bool) {
+pub fn Tape.set_missed_end(edit self, at: Size, is_missed: Bool) {
   require at < @readings.size
   claim @observed() == old @observed() and keeps_clock_and_size(old self, self)
   claim every other, was in old @readings {
@@ -32,9 +32,9 @@ pub fn Tape.set_missed_start(edit self, at: Size, is_missed: Bool) {
 
   tap = @start_of(at) else return
   if tap.goes_with is some(step) {
-    @set_missed(step, is_missed)
+    @set_missed_end(step, is_missed)
   } else if @readings[tap.from].leads_into(at, at + 1) {
-    @set_missed(tap.from, is_missed)
+    @set_missed_end(tap.from, is_missed)
   } else {
     @readings[at].break_in = StartTap { ..tap, is_missed }
   }
@@ -51,7 +51,9 @@ fn Tape.goes_with_end(self, at: Size) -> Size? {
   if tap.goes_with == at { next + 1 } else { none }
 }
 
-pub fn Tape.set_mark(edit self, at: Size, mark: Mark) {
+// Says whether the reading itself was ordinary work or a fumble, or leaves it out. Its taps stay as
+// they are.
+pub fn Tape.mark_reading(edit self, at: Size, mark: Mark) {
   require at < @readings.size
   claim @observed() == old @observed()
   claim changes_only(old self, self, at)
