@@ -2,7 +2,7 @@
 // proofs, and never run.
 import ./findings { Findings, findings_of }
 import ./job { Task }
-import ./keys { pressed }
+import ./proofs/key_spec { pressed }
 import ./reading { Centis, Mark, Reading, StartTap }
 import ./standard { Share, times_that_count }
 import ./study { Press, Study }

@@ -1,7 +1,7 @@
 // The tape is the record of all that the watch has timed, and the watch never rests between its
 // readings. This file has the rules that every tape keeps, and its parts have what changes one.
 import json { Json }
-import ./keys { ended_by_recent_space }
+import ./proofs/key_spec { ended_by_recent_space }
 import ./reading { Activity, Centis, Ending, Mark, Reading, StartTap, WorkerId, closed_up }
 
 part tape/corrections, tape/joining, tape/moves, tape/older_starts, tape/runs

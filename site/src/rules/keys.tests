@@ -1,0 +1,80 @@
+import ./samples { packing, timed }
+
+fn seconds(study: Study) -> List<(Activity, Int)> {
+  study.tape.readings.map(it => (it.activity, it.time / 100))
+}
+
+test "the last step is followed by the first step of a new cycle" {
+  study = timed([(4, :tap), (9, :tap), (3, :tap)])
+  expect seconds(study) == [(:step(1), 4), (:step(2), 9), (:step(3), 3), (:step(1), 0)]
+  expect study.tape.readings.map(it => it.cycle) == [1, 1, 1, 2]
+}
+
+test "a job with no steps can't be started" {
+  var study = Study { created: Moment.epoch() }
+  study.press(:tap, 100)
+  expect not study.tape.is_running()
+}
+
+test "only a tap starts the watch" {
+  var study = packing()
+  study.press(each(Press.missed_tap, :fumble, :interruption, :chore(4), :stop), 100)
+  expect study.tape.readings.is_empty()
+}
+
+test "a removed step is passed over" {
+  var study = timed([])
+  study.job.change_task(2, it => it.is_removed = true)
+  expect study.up_next() == Activity.step(3)
+  study.press(:tap, 6000)
+  expect study.in_hand()?.activity == Activity.step(3)
+}
+
+test "a chore's key goes back to it after an interruption" {
+  study = timed([(1, :chore(4)), (10, :interruption), (60, :chore(4)), (20, :chore(4)), (3, :stop)])
+  expect seconds(study) == [(:step(1), 4), (:chore(4), 30), (:interruption, 60)]
+}
+
+test "one chore's key ends another chore" {
+  study = timed([(1, :chore(4)), (30, :chore(5)), (50, :tap), (3, :stop)])
+  expect seconds(study) == [(:step(1), 4), (:chore(4), 30), (:chore(5), 50)]
+}
+
+test "any presses share out the time as three plain stopwatches would" (
+  presses: List<(u8, Press)>,
+) {
+  var study = packing(), now: Centis = 0
+  var on_steps = 0, on_chores = 0, interrupted = 0
+  for (gap, press) in presses + [(u8(1), Press.stop)] {
+    match study.in_hand()?.activity {
+      some(:step(_)) => on_steps += gap
+      some(:chore(_)) => on_chores += gap
+      some(:interruption) => interrupted += gap
+      none => {}
+    }
+
+    promised = study.up_next()
+    now += gap
+    study.press(press, now)
+    if press is :tap { expect study.in_hand()?.activity == promised }
+  }
+
+  readings = study.tape.readings
+  expect readings.filter(it => it.is_step()).sum(it => it.time) == on_steps
+  expect readings.filter(it => it.is_chore()).sum(it => it.time) == on_chores
+  expect readings.filter(it => it.is_interruption()).sum(it => it.time) == interrupted
+  expect study.tape.observed() == on_steps + on_chores + interrupted
+}
+
+test "a chore that's begun during an interruption goes back to the chore that was waiting" {
+  study =
+    timed([(1, :chore(4)), (10, :interruption), (60, :chore(5)), (7, :tap), (20, :tap), (3, :stop)])
+  expect seconds(study) == [(:step(1), 4), (:chore(4), 30), (:interruption, 60), (:chore(5), 7)]
+}
+
+test "a tap stops the watch if every step has been removed" {
+  var study = timed([])
+  for edit task in study.job.tasks { task.is_removed = true }
+  study.press(each(Press.tap, :missed_tap), 5300)
+  expect seconds(study) == [(:step(1), 3)] and study.tape.readings[0].ending == :stopped
+}
