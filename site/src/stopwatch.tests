@@ -31,22 +31,6 @@ test "a step waits through an interruption and a chore" {
   expect face(tab) == ["Fold", "3.0", "Next: Fill"]
 }
 
-test "Space ends the step even when another button has the focus" {
-  tab = start_watch()
-  tab.click("Fumble")
-  expect tab.attribute("Fumble", "aria-pressed") == "true"
-  tab.press("space")
-  expect face(tab)[0] == "Fill" and tab.attribute("Fumble", "aria-pressed") == "false"
-}
-
-test "a key that's held down counts once" {
-  tab = start_watch()
-  tab.key_down("space")
-  tab.key_repeat("space")
-  tab.key_up("space")
-  expect face(tab)[0] == "Fill"
-}
-
 test "Undo gives an early tap's time back, and Redo restores the tap where it was" {
   tab = start_watch()
   play(tab, [(4, "space"), (2, "z")])
@@ -73,13 +57,6 @@ test "the watch runs on through a reload" {
   expect face(tab) == ["Fill", "3.0", "Next: Tape"]
 }
 
-test "the keys do nothing under Job, which says that the watch is running" {
-  tab = start_watch()
-  tab.click("Job")
-  tab.press("space")
-  expect tab.is_visible("The watch is still timing “Fold”. Its keys work under Stopwatch.")
-}
-
 test "two tabs work one watch, and neither can undo over the other's taps" {
   first = start_watch()
   second = open_tab(first.address())
@@ -99,27 +76,12 @@ test "Undo doesn't reach into the study that was open before" {
   expect face(tab) == ["Ready", "0.0", "Add a step under Job"]
 }
 
-test "a second press takes a fumble back, even as a capital letter" {
-  tab = start_watch()
-  tab.press("f")
-  tab.press("F")
-  expect tab.attribute("Fumble", "aria-pressed") == "false"
-}
-
 test "a tenth chore has a button, though it has no key" {
   var study = timed([(4, :stop)])
   for number in 3..=10 { study.job.add("Chore {number}", :chore(50)) }
   tab = open_saved(study)
   for control in ["Stopwatch", "Start the watch", "Chore 10"] { tab.click(control) }
   expect face(tab)[0] == "Chore 10"
-}
-
-test "the number keys go by the order of the chores" {
-  (key, chore) = each(("1", "Fetch cartons"), ("2", "Change roll"), ("3", "Fold"))
-  tab = open_saved(timed([(4, :stop)]))
-  for control in ["Stopwatch", "Start the watch"] { tab.click(control) }
-  tab.press(key)
-  expect face(tab)[0] == chore
 }
 
 test "a step is timed to the hundredth of a second" {
@@ -144,18 +106,6 @@ test "Undo passes over a key that did nothing" {
   tab = start_watch()
   play(tab, [(2, "i"), (1, "f"), (1, "z")])
   expect face(tab) == ["Fold", "4.0", "Next: Fill"]
-}
-
-test "no key reaches the watch from a dialog, and the next key after it does" {
-  tab = open_saved(packing())
-  tab.click("Stopwatch")
-  for key in ["space", "space", "space", "z"] { tab.press(key) }
-  for control in ["Study", "Delete…"] { tab.press_in(control, "enter") }
-  tab.press(each("space", "f", "i", "m", "s", "z", "y", "1"))
-  tab.press("escape")
-  expect face(tab)[0] == "Fill" and tab.attribute("Fumble", "aria-pressed") == "false"
-  tab.press("space")
-  expect face(tab)[0] == "Tape"
 }
 
 test "no key reaches a stopped watch from an open menu, and the next key after it does" {
@@ -272,30 +222,6 @@ test "a click on anything but a running watch's button only closes an open menu"
   open_menu(tab, "Study", false)
   click_over(tab, "Start the watch")
   expect tab.count(menu) == 0 and face(tab)[0] == "Ready"
-}
-
-test "a chore's key is heard while Shift is held" {
-  tab = start_watch()
-  tab.press("shift+1")
-  expect face(tab)[0] == "Fetch cartons"
-}
-
-// The job has nine chores, and there's a tap to undo and another to redo.
-fn screen_after(key: Str) -> Text {
-  var study = packing()
-  for number in 3..=9 { study.job.add("Chore {number}", :chore(50)) }
-  tab = open_saved(study)
-  tab.click("Stopwatch")
-  for earlier in ["space", "space", "z"] { tab.press(earlier) }
-  before = tab.screen()
-  tab.press(key)
-  expect tab.screen() != before
-  tab.screen()
-}
-
-test "every key does something, and does the same with Shift" {
-  key = each("space", "f", "i", "m", "s", "z", "y", "1", "2", "3", "4", "5", "6", "7", "8", "9")
-  expect screen_after("shift+{key}") == screen_after(key)
 }
 
 // The page is longer than the screen, and the watch has just been started.

@@ -1,4 +1,4 @@
-// The watch's clock, and its keys.
+// The watch's clock and its controls. Each key, click or touch that works the watch ends in `run`.
 import browser
 import widgets/menus
 import widgets/shortcuts { Command, Keys }
@@ -78,28 +78,6 @@ pub fn commands_for(study: Study) -> List<Command<Control>> {
 
   commands
 }
-
-// The observer's eyes are on the work, so a stray Shift or a keyboard's language mustn't cost a
-// tap. If a digit's key gives a sign, or a letter's key another alphabet, its place decides.
-pub fn as_meant(event: KeyEvent) -> KeyEvent {
-  KeyEvent { ..event, key: key_meant(event.key, event.code), shift: false }
-}
-
-fn key_meant(key: Str, code: Str) -> Text {
-  match key.bytes {
-    ['0'..='9' | 'a'..='z' | 'A'..='Z'] => key
-    [_] => code.strip_prefix("Digit") else key
-    else => code.strip_prefix("Digit") else code.strip_prefix("Key") else key
-  }
-}
-
-// These are a French and a Russian keyboard's keys.
-expect key_meant("&", "Digit1") == "1" and key_meant("é", "Digit2") == "2"
-expect key_meant("ш", "KeyI") == "I"
-
-// A German keyboard swaps Z and Y, and a French one has a comma in M's place.
-expect key_meant("z", "KeyY") == "z" and key_meant(",", "KeyM") == ","
-expect key_meant(" ", "Space") == " " and key_meant("End", "Numpad1") == "End"
 
 fn tap_label(study: Study) -> Text {
   match study.in_hand()?.activity {

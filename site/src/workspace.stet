@@ -1,10 +1,10 @@
-// The frame round an open study, which also hears the stopwatch's keys.
+// An open study, with its title and its four tabs.
 import browser
 import icons { Icon }
 import widgets/menus
-import widgets/shortcuts
 import widgets/tabs
 import ./job_form { Draft, JobForm }
+import ./keyboard { KeyboardFrame }
 import ./progress { Advice, Meters, RatingWarning }
 import ./reading_parts { LatestReadings }
 import ./readings { Readings }
@@ -15,7 +15,6 @@ import ./rules/tallies { tallies_of }
 import ./stopwatch { KeyGuide, Stopwatch }
 import ./study_menu { StudyMenu }
 import ./touches
-import ./watch
 
 table Part  | label: Str {
   job       | "Job"
@@ -29,57 +28,11 @@ fn part_to_open(study: Study) -> Part {
   if study.tape.readings.is_empty() { :job } else { :results }
 }
 
-fn is_in_menu(event: Event?) -> Bool {
-  target = event?.target?.as<Element>() else return false
-  target.closest("[role=menu]") is not none
-}
-
-fn key_of(event: KeyboardEvent) -> KeyEvent {
-  KeyEvent {
-    key: event.key,
-    code: event.code,
-    ctrl: event.ctrl_key,
-    alt: event.alt_key,
-    meta: event.meta_key,
-    repeat: event.repeat,
-  }
-}
-
 pub view Workspace(study: Study) {
   var part = part_to_open(study)
   var draft = Draft {}
-  var listener = shortcuts.Listener()
-  var is_watch_key_down = false
   live findings = findings_of(study)
   live is_timing = @part == :stopwatch and study.tape.is_running()
-
-  // Returns whether it's one of the watch's keys.
-  fn work_watch(key: KeyEvent) -> Bool {
-    control = @listener.press(watch.as_meant(key), watch.commands_for(study)) else return false
-    @is_watch_key_down = true
-
-    // A key that's held down would otherwise race through the steps.
-    if not key.repeat { watch.run(control) }
-    true
-  }
-
-  // A menu lets Space through, which should pick its item if the watch is stopped.
-  fn hear(key: KeyEvent) {
-    if @part == :stopwatch and not is_in_menu(browser.event_of(key.handle)) { _ = work_watch(key) }
-  }
-
-  // A menu keeps letters to itself, so a running watch has to hear them on their way down to it.
-  fn hear_before_menu(event: KeyboardEvent) {
-    if @is_timing and is_in_menu(event) and work_watch(key_of(event)) {
-      event.prevent_default()
-      event.stop_propagation()
-    }
-  }
-
-  // Some browsers click the focused button when Space comes up, which would be a second tap.
-  fn hear_release(key: KeyEvent) {
-    if replace(edit @is_watch_key_down, false) { key.prevent_default() }
-  }
 
   // The button for this is at the foot of Job, and the watch is at the top of the page.
   fn go_to_stopwatch(click: PointerEvent) {
@@ -96,12 +49,11 @@ pub view Workspace(study: Study) {
     Window.print()
   }
 
-  <main
+  <KeyboardFrame
+    study={study}
+    is_watch_shown={@part == :stopwatch}
     class="page"
     class.timing={@is_timing}
-    on.mount={element.on_keydown(key => hear_before_menu(key), capture: true)}
-    on.keydown={hear(event)}
-    on.keyup={hear_release(event)}
     on.click={if event.target_is_self { menus.close_menu() }}
   >
     <title>"{study.title()} · Work Cycle Stopwatch"</title>
@@ -139,7 +91,7 @@ pub view Workspace(study: Study) {
         :readings => <Readings study={study} findings={@findings}/>
       }
     </tabs.Panel>
-  </main>
+  </KeyboardFrame>
 }
 
 view Timing(study: Study, findings: Findings) {
