@@ -4,6 +4,8 @@ import test_tabs { BrowserTab, css, open_blank_tab, open_tab, wait }
 import ./rules/samples { fold_and_fill, timed }
 import ./rules/study { Study }
 
+pub const menu = css("[role=menu]")
+
 pub fn add_step(tab: BrowserTab, name: Str) {
   tab.type("New step", name)
   tab.click("Add step")

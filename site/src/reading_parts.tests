@@ -39,28 +39,6 @@ test "a double tap is pointed out, and counts until it's left out" {
   expect tab.texts(css(".meters .count"))[0] == "3 counted" and not tab.is_visible(warning)
 }
 
-test "with the watch stopped, Space picks a correction from its menu, and doesn't start it" {
-  tab = start_watch()
-  play(tab, [(4, "space"), (0, "s")])
-  tab.press_in("Correct Fold in cycle 1", "enter")
-  tab.press("space")
-  expect tab.texts(css(".doing")) == ["Ready"]
-  expect tab.texts(css(".latest .badge")) == ["Unfinished", "Missed tap"]
-}
-
-test "while the watch runs, the arrows, Enter and Escape still work a menu" {
-  tab = start_watch()
-  play(tab, [(4, "space")])
-  for last_key in ["escape", "enter"] {
-    expect tab.texts(css(".latest .badge")) == ["Counted"]
-    tab.press_in("Correct Fold in cycle 1", "enter")
-    for key in ["down", "down", "up", last_key] { tab.press(key) }
-    expect tab.count(css("[role=menu]")) == 0 and tab.texts(css(".doing")) == ["Fill"]
-  }
-
-  expect tab.texts(css(".latest .badge")) == ["Fumble"]
-}
-
 test "a chore that's begun three seconds after M was noticed late, and doesn't count" {
   tab = notice_fetch_late(3s)
   expect listed_readings(tab).filter(it => it.ends_with("Missed tap"))

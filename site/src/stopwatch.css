@@ -34,12 +34,6 @@ header b { color: #f3f7f5 }
 /* A finger that slips sideways, or lands beside another, mustn't pan or zoom the page. */
 button { touch-action: pan-y }
 
-/* These stay above what workspace.css puts behind an open menu. */
-button:enabled {
-  position: relative;
-  z-index: 2;
-}
-
 .tap {
   height: 4.25rem;
   border: 0;

@@ -77,7 +77,13 @@ pub view Stopwatch(study: Study) {
 
 view KeyButton(study: Study, control: Control, ...button) {
   command = watch.commands_for(study).first_where(it => it.id == control) else return
-  <button type="button" on.click={watch.run(control)} on.mount={hear_touches(element, control)} ...>
+  <button
+    type="button"
+    class="above-menu-backdrop"
+    on.click={watch.run(control)}
+    on.mount={hear_touches(element, control)}
+    ...
+  >
     <span class="name">{command.label}</span>
     <span class="cap" aria-hidden="true"><KeyCaps keys={command.keys}/></span>
   </button>

@@ -86,16 +86,6 @@ test "a study is deleted only once that's confirmed" {
   expect tab.is_visible("New study") and not tab.is_visible("Mugs")
 }
 
-test "a menu keeps the keys that aren't the watch's, and its dialog keeps them all" {
-  tab = start_watch()
-  tab.click("Study")
-  tab.press("d")
-  expect tab.is_focused("Delete…")
-  tab.click("Delete…")
-  for key in ["s", "escape"] { tab.press(key) }
-  expect tab.texts(css(".doing")) == ["Fold"]
-}
-
 test "printing turns to the results" {
   tab = start_watch()
   choose(tab, "Print the results")

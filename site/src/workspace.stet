@@ -1,10 +1,10 @@
 // An open study, with its title and its four tabs.
 import browser
 import icons { Icon }
-import widgets/menus
 import widgets/tabs
 import ./job_form { Draft, JobForm }
 import ./keyboard { KeyboardFrame }
+import ./menu_backdrop { MenuBackdrop }
 import ./progress { Advice, Meters, RatingWarning }
 import ./reading_parts { LatestReadings }
 import ./readings { Readings }
@@ -32,7 +32,6 @@ pub view Workspace(study: Study) {
   var part = part_to_open(study)
   var draft = Draft {}
   live findings = findings_of(study)
-  live is_timing = @part == :stopwatch and study.tape.is_running()
 
   // The button for this is at the foot of Job, and the watch is at the top of the page.
   fn go_to_stopwatch(click: PointerEvent) {
@@ -49,13 +48,8 @@ pub view Workspace(study: Study) {
     Window.print()
   }
 
-  <KeyboardFrame
-    study={study}
-    is_watch_shown={@part == :stopwatch}
-    class="page"
-    class.timing={@is_timing}
-    on.click={if event.target_is_self { menus.close_menu() }}
-  >
+  <KeyboardFrame class="page" study={study} is_watch_shown={@part == :stopwatch}>
+    if @part == :stopwatch and study.tape.is_running() { <MenuBackdrop/> }
     <title>"{study.title()} · Work Cycle Stopwatch"</title>
     <header>
       <a class="button ghost icon" href="?" aria-label="All studies">
