@@ -5,6 +5,7 @@ import ./rules/samples { fold_and_fill, timed }
 import ./rules/study { Study }
 
 pub const menu = css("[role=menu]")
+pub const go_button = "Go to the stopwatch"
 
 pub fn add_step(tab: BrowserTab, name: Str) {
   tab.type("New step", name)
@@ -103,6 +104,22 @@ pub fn face(tab: BrowserTab) -> List<Text> { tab.texts(css(".face p")) }
 
 // How far the page is from its top, in pixels.
 pub fn scrolled(tab: BrowserTab) -> F64 { -tab.bounding_box(css("html")).y }
+
+pub fn scroll_to_foot(tab: BrowserTab) {
+  tab.scroll_by("Add worker", 0.0, 5000.0)
+  expect scrolled(tab) > 0.0
+}
+
+pub fn job_on_phone() -> BrowserTab {
+  tab = open_phone(390, 664)
+  visit_saved(tab, fold_and_fill())
+  tab
+}
+
+// Any key changes what's saved, so this shows whether the watch or a reading was touched.
+pub fn saved_study(tab: BrowserTab) -> List<u8> {
+  tab.stored_file("studies/saved")?.body else panic("the study is saved")
+}
 
 // Returns each row under Readings, as "Fold 4.00 Counted", and turns to the stopwatch.
 pub fn listed_readings(tab: BrowserTab) -> List<Text> {

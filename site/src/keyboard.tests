@@ -1,4 +1,4 @@
-import test_tabs { css }
+import test_tabs
 import ./driving { face, open_saved, start_watch }
 import ./rules/samples { packing, timed }
 
