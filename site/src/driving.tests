@@ -91,6 +91,16 @@ pub fn choose_worker(tab: BrowserTab, name: Str) {
   tab.click(css("[role=menuitemradio]", text: name))
 }
 
+pub fn correct(tab: BrowserTab, reading: Str, item: Str) {
+  tab.click("Correct {reading}")
+  tab.click(item)
+}
+
+pub fn call_it(tab: BrowserTab, chore: Str, cycle: Int = 1) {
+  tab.click("Correct Interruption in cycle {cycle}")
+  tab.click("It was a chore: {chore}")
+}
+
 // One fetch takes 40 seconds. The next is noticed late, and its key comes `delay` after M.
 pub fn notice_fetch_late(delay: Duration) -> BrowserTab {
   tab = start_saved(fold_and_fill())
