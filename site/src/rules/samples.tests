@@ -91,3 +91,8 @@ pub fn after_cycles(fills: [Int]) -> Study {
   for fill in fills { presses.extend([(4, :tap), (fill, :tap), (3, :tap)]) }
   timed(presses + [(0, Press.stop)])
 }
+
+// The chore is reading 2, and its start goes with the end of Fold, which is reading 0.
+pub fn with_paired_taps() -> Study {
+  timed([(4, :tap), (0, :chore(4)), (10, :tap), (8, :tap), (1, :stop)])
+}

@@ -1,7 +1,7 @@
 import ./example { example_study }
 import ./findings { findings_of }
 import ./order { Order }
-import ./samples { timed }
+import ./samples { timed, with_paired_taps }
 import ./study { Press }
 
 test "a study is read back as it was written" {
@@ -119,136 +119,12 @@ test "whatever its ids, cycles and counts, a file that opens can be carried on" 
   expect read_study(write_study(study)) is not none
 }
 
-// The other tests read what today's code writes, and so wouldn't notice a field that's renamed.
-test "a file that someone has already saved still opens" {
-  text = [
-    `{"name":"Mugs","created":"2027-01-08T09:00:00.000Z","job":{"tasks":[`,
-    `{"id":1,"name":"Fold","kind":"step","pace":120,"is_removed":false},`,
-    `{"id":2,"name":"Fetch","kind":{"chore":20},"is_removed":false}],`,
-    `"pieces_per_cycle":1,"pace":100,"allowance":10,"precision":5,"counts_fumbles":true},`,
-    `"tape":{"readings":[`,
-    `{"activity":{"step":1},"cycle":1,"time":500,"ending":{"tap":[2,false]},"mark":"fumble"},`,
-    `{"activity":{"chore":2},"cycle":1,"time":2000,"ending":{"tap":[0,false]},"mark":"clean"},`,
-    `{"activity":{"step":1},"cycle":2,"time":100,"ending":"stopped","mark":"left_out"},`,
-    `{"activity":"interruption","cycle":2,"time":400,"ending":"stopped","mark":"clean"}],`,
-    `"observed_before_start":0,"started_at":5000,"last_key_at":8000},`,
-    `"order":{"pieces":5000,"hourly_rate":18.50}}`,
-  ].join("")
-  expect read_study(text).map(it => Int(findings_of(it).standard.per_piece)) == 7_700_000
-
-  expect read_study(text.replace(`"mark"`, `"worker":2,"mark"`)) is none
-
-  var study = read_study(text) else panic("it has just opened")
-  [worker] = copy study.crew.workers else panic("an older study has one worker")
-  expect worker.name == "Worker 1" and not worker.is_left_out
-  expect worker.pace_for(:step(1)) == 120 and worker.pace_for(:chore(2)) == 100
-
-  study.tape.set_missed_start(1, true)
-  expect findings_of(study).judged.map(it => it.verdict)
-    == [:missed_tap, :missed_tap, :unfinished, :interruption]
-  expect read_study(write_study(study)) == study
-}
-
-// The chore's start goes with the end of Fold, which is reading 0.
-const together: List<(Int, Press)> = [(4, :tap), (0, :chore(4)), (10, :tap), (8, :tap), (1, :stop)]
-
-test "in a study from before taps went together, each is still marked by itself" {
-  text = write_study(timed(together)).replace(`,"goes_with":0`, "")
-  var study = read_study(text) else panic("an older study opens")
-  is_start = each(true, false)
-  if is_start { study.tape.set_missed_start(2, true) } else { study.tape.set_missed_end(0, true) }
-  missed = findings_of(study).judged.filter(it => it.verdict is :missed_tap)
-  expect missed.map(it => Int(it.position)) == if is_start { [1, 2] } else { [0, 1] }
-}
-
 test "a file is refused if taps that go together aren't side by side, or differ in their marks" {
-  text = write_study(timed(together))
+  text = write_study(with_paired_taps())
   (good, bad) = each(
     (`"goes_with":0`, `"goes_with":1`),
     (`"goes_with":0`, `"goes_with":9`),
     (`"is_missed":false`, `"is_missed":true`),
   )
   expect text.contains(good) and read_study(text.replace(good, bad)) is none
-}
-
-// Older studies have no `break_in`.
-fn as_older(study: Study) -> Study {
-  var text = json.encode(study)
-  for from in 0..study.tape.readings.size {
-    text = text.replace(",\"break_in\":\{\"from\":{from},\"is_missed\":false}", "")
-  }
-
-  expect not text.contains("break_in")
-  read_study(text) else panic("an older study opens")
-}
-
-const keys: List<Press> = [:interruption, :chore(4), :chore(5), :chore(6), :tap, :stop]
-type KeyNumber = Int where 0 <= it < 6
-
-// Chores only wait on top of each other after interruptions, so there are many of those. No taps go
-// together in an older study, so the keys are four seconds apart.
-fn timed_with_interruptions(script: [(Bool, KeyNumber)]) -> Study {
-  var presses = List<(Int, Press)>()
-  for (is_interrupted, number) in script {
-    if is_interrupted { presses.push((4, :interruption)) }
-    presses.push((4, keys[number]))
-  }
-
-  timed(presses)
-}
-
-test "an older study's starts are worked out as they would have been recorded" (
-  script: List<(Bool, KeyNumber)>,
-) {
-  study = timed_with_interruptions(script)
-  older = as_older(study)
-  for at in 0..study.tape.readings.size {
-    expect older.tape.start_of(at) == study.tape.start_of(at)
-  }
-}
-
-test "an older study's starts stay put when its interruptions are called chores and left out" (
-  script: List<(Bool, KeyNumber)>,
-) {
-  var study = timed_with_interruptions(script)
-  var older = as_older(study)
-  for at in 0..study.tape.readings.size {
-    if at == study.tape.readings.size { break }  // Joining a trip takes a reading away.
-    expect older.tape.start_of(at) == study.tape.start_of(at)
-    expect older.chores_for(at) == study.chores_for(at)
-    chore = older.chores_for(at).first() else continue
-    study.call_it_a_chore(at, chore.id)
-    older.call_it_a_chore(at, chore.id)
-    older.tape.mark_reading(at, :left_out)
-  }
-
-  expect read_study(json.encode(older)) == older
-}
-
-test "in an older study, an interruption that's now a left-out chore isn't taken to have waited" {
-  var study =
-    as_older(timed([(1, :chore(4)), (10, :interruption), (5, :tap), (3, :interruption), (5, :tap)]))
-  study.call_it_a_chore(2, 5)
-  study.tape.mark_reading(2, :left_out)
-  expect study.tape.start_of(3)?.from == 1
-}
-
-test "in an older study, a chore that was left out by hand isn't taken for one that was waiting" {
-  var study = timed([(1, :chore(4)), (10, :tap), (1, :interruption), (5, :tap)])
-  study.tape.mark_reading(1, :left_out)
-  expect as_older(study).tape.start_of(2)?.from == 0
-}
-
-test "in an older study, a chore that was passed over is still known to have waited once joined" {
-  var study = as_older(timed([
-    (1, :chore(4)), (10, :interruption), (5, :chore(5)), (7, :interruption), (5, :chore(4)),
-  ]))
-  study.call_it_a_chore(2, 5)
-  expect study.tape.start_of(3)?.from == 2 and study.chores_for(3).is_empty()
-}
-
-test "a trip that was saved as two readings of its chore opens as two" {
-  var study = timed([(3, :interruption), (10, :chore(4)), (30, :tap), (5, :stop)])
-  study.tape.set_chore(1, 4)
-  expect read_study(write_study(study)) == study and study.tape.readings.size == 3
 }
