@@ -8,6 +8,41 @@ import ./rules/study { Press }
 
 with test_tabs
 
+// Neither worker has been rated. Night has been watched to the end of Fold.
+fn watch_unrated_workers() -> BrowserTab {
+  var study = day_and_night()
+  for worker in [day, night] { study.crew.set_pace(worker, 100) }
+  tab = start_saved(study)
+  play(tab, [(4, "space"), (8, "space"), (0, "s")])
+  choose_worker(tab, "Night")
+  play(tab, [(0, "space"), (5, "space")])
+  tab
+}
+
+// Returns the warning by Stopwatch's advice, which has to be the same as the one under Results.
+fn rating_warning(tab: BrowserTab) -> List<Text> {
+  tab.click("Results")
+  under_results = tab.texts(css(".standard p.warning"))
+  tab.click("Stopwatch")
+  expect tab.texts(css(".card:has(> .advice) > p.warning")) == under_results
+  under_results
+}
+
+// Fetch is once per 100 pieces. Each fetch takes so many hundredths, and a cycle follows it.
+fn after_fetches(fetches: [Int]) -> BrowserTab {
+  var study = fold_and_fill()
+  study.job.change_task(3, it => it.kind = :chore(100))
+  cycle: List<(Int, Press)> = [(400, :tap), (800, :tap)]
+  var presses = cycle + cycle
+  for fetch in fetches {
+    presses.extend([(0, :chore(3)), (fetch, :chore(3))])
+    presses.extend(cycle)
+  }
+
+  add_run(edit study, day, presses)
+  open_saved(study)
+}
+
 test "the step that varies is the one that needs more readings" {
   tab = start_watch()
   play_cycles(tab, [11, 9, 10, 11, 9])
@@ -77,26 +112,6 @@ test "each chore has a line from the first reading until it has enough" {
   expect tab.texts(lines) == [roll]
 }
 
-// Neither worker has been rated. Night has been watched to the end of Fold.
-fn watch_unrated_workers() -> BrowserTab {
-  var study = day_and_night()
-  for worker in [day, night] { study.crew.set_pace(worker, 100) }
-  tab = start_saved(study)
-  play(tab, [(4, "space"), (8, "space"), (0, "s")])
-  choose_worker(tab, "Night")
-  play(tab, [(0, "space"), (5, "space")])
-  tab
-}
-
-// Returns the warning by Stopwatch's advice, which has to be the same as the one under Results.
-fn rating_warning(tab: BrowserTab) -> List<Text> {
-  tab.click("Results")
-  under_results = tab.texts(css(".standard p.warning"))
-  tab.click("Stopwatch")
-  expect tab.texts(css(".card:has(> .advice) > p.warning")) == under_results
-  under_results
-}
-
 test "Stopwatch says to check two workers' ratings whenever Results does" {
   warning = "Check Day's and Night's ratings. Their normal cycles, 12.00 s and 15.00 s, are more than 10% apart."
   tab = watch_unrated_workers()
@@ -129,21 +144,6 @@ test "the warning keeps each figure on a line with its unit, however wide the sc
     tab.resize(width, 740)
     expect tab.bounding_boxes(figures).all(it => it.height < 30.0)
   }
-}
-
-// Fetch is once per 100 pieces. Each fetch takes so many hundredths, and a cycle follows it.
-fn after_fetches(fetches: [Int]) -> BrowserTab {
-  var study = fold_and_fill()
-  study.job.change_task(3, it => it.kind = :chore(100))
-  cycle: List<(Int, Press)> = [(400, :tap), (800, :tap)]
-  var presses = cycle + cycle
-  for fetch in fetches {
-    presses.extend([(0, :chore(3)), (fetch, :chore(3))])
-    presses.extend(cycle)
-  }
-
-  add_run(edit study, day, presses)
-  open_saved(study)
 }
 
 test "a double press is pointed out among three fetches, and counts until it's left out" {

@@ -1,6 +1,6 @@
-import test_tabs { css, open_tab, wait }
-import ./driving { enter, face, open_saved, play, set_up_job, start_watch }
-import ./rules/samples { timed }
+import test_tabs { css, wait }
+import ./driving { face, open_saved, play, set_up_job, start_saved, start_watch }
+import ./rules/samples { fold_and_fill, timed }
 
 with test_tabs
 
@@ -28,14 +28,6 @@ test "a step waits through an interruption and a chore" {
   expect face(tab) == ["Fold", "3.0", "Next: Fill"]
 }
 
-test "Undo gives an early tap's time back, and Redo restores the tap where it was" {
-  tab = start_watch()
-  play(tab, [(4, "space"), (2, "z")])
-  expect face(tab) == ["Fold", "6.0", "Next: Fill"]
-  play(tab, [(1, "y")])
-  expect face(tab) == ["Fill", "3.0", "Next: Tape"]
-}
-
 test "after a click on Stop, Space starts a new cycle, and the break isn't observed" {
   tab = start_watch()
   play(tab, [(4, "space")])
@@ -54,25 +46,6 @@ test "the watch runs on through a reload" {
   expect face(tab) == ["Fill", "3.0", "Next: Tape"]
 }
 
-test "two tabs work one watch, and neither can undo over the other's taps" {
-  first = start_watch()
-  second = open_tab(first.address())
-  play(second, [(4, "space")])
-  wait(1s)
-  expect face(first) == ["Fill", "1.0", "Next: Tape"] and first.is_disabled("Undo")
-  first.press("space")
-  wait(1s)
-  expect face(second) == ["Tape", "1.0", "Next: Fold"] and second.is_disabled("Undo")
-}
-
-test "Undo doesn't reach into the study that was open before" {
-  tab = start_watch()
-  play(tab, [(4, "space")])
-  for control in ["All studies", "New study", "Stopwatch"] { tab.click(control) }
-  tab.press("z")
-  expect face(tab) == ["Ready", "0.0", "Add a step under Job"]
-}
-
 test "a tenth chore has a button, though it has no key" {
   var study = timed([(4, :stop)])
   for number in 3..=10 { study.job.add("Chore {number}", :chore(50)) }
@@ -88,19 +61,8 @@ test "a step is timed to the hundredth of a second" {
   expect tab.texts(css(".latest b")) == ["4.37 s"]
 }
 
-test "Undo and Redo leave a later change to the job alone" {
-  tab = start_watch()
-  play(tab, [(4, "space")])
-  tab.click("Results")
-  enter(tab, "Allowance for rest", "10")
-  for control in ["Stopwatch", "Undo"] { tab.click(control) }
-  expect face(tab)[0] == "Fold"
-  for control in ["Redo", "Results"] { tab.click(control) }
-  expect tab.value("Allowance for rest") == "10"
-}
-
-test "Undo passes over a key that did nothing" {
-  tab = start_watch()
-  play(tab, [(2, "i"), (1, "f"), (1, "z")])
-  expect face(tab) == ["Fold", "4.0", "Next: Fill"]
+test "the guide to the keys gives both limits" {
+  tab = start_saved(fold_and_fill())
+  expect tab.has_text(css(".guide"), "within 3 seconds")
+  expect tab.has_text(css(".guide"), "undone for 10 seconds")
 }

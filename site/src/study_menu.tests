@@ -3,9 +3,17 @@ import ./driving { enter, eventful_results, open_elsewhere, open_stored, play_cy
 
 with test_tabs
 
+const older_example: [u8] = embed "testdata/example_before_workers.json"
+
 fn choose(tab: BrowserTab, item: Str) {
   tab.click("Study")
   tab.click(item)
+}
+
+fn paces(tab: BrowserTab) -> List<Text> {
+  ["Worker's pace", "Pace for Fold", "Pace for Fill", "Pace for Fetch cartons"].map(
+    it => tab.value(it)
+  )
 }
 
 test "a study saved while its watch runs opens on another device with the watch stopped" {
@@ -18,8 +26,6 @@ test "a study saved while its watch runs opens on another device with the watch 
   other.click("Stopwatch")
   expect other.texts(css(".stopwatch header p")) == ["Stopped", "Observed 0:10"]
 }
-
-const older_example: [u8] = embed "testdata/example_before_workers.json"
 
 test "the example from before there were workers has the same figures, from a file or the browser" {
   tab = if each(true, false) { open_elsewhere(older_example) } else { open_stored(older_example) }
@@ -54,12 +60,6 @@ test "a study with no name is untitled, and so is a new study of its job" {
   expect tab.texts(css("h1")) == ["Untitled study"] and tab.is_visible("No steps yet")
   choose(tab, "New study of this job")
   expect tab.texts(css("h1")) == ["Untitled study, again"]
-}
-
-fn paces(tab: BrowserTab) -> List<Text> {
-  ["Worker's pace", "Pace for Fold", "Pace for Fill", "Pace for Fetch cartons"].map(
-    it => tab.value(it)
-  )
 }
 
 test "a new study of a job has no pace ratings, and keeps its allowance" {

@@ -10,6 +10,9 @@ fn rows(tab: BrowserTab, name: Str) -> List<Text> {
   cells.chunks(4).map(it => it.join(", "))
 }
 
+fn normal_cycles(tab: BrowserTab) -> List<Text> { tab.texts(css(".tally dl > :nth-child(2) dd")) }
+fn warnings(tab: BrowserTab) -> List<Text> { tab.texts(css(".standard p.warning")) }
+
 test "each reading is rated at its own worker's pace, and weighs the same" {
   tab = open_saved(day_and_night())
   tab.click("Results")
@@ -47,9 +50,6 @@ test "with one worker, the results name nobody" {
   tab = eventful_results()
   expect tab.count(css(".tally")) == 0 and not tab.screen().contains("Worker 1")
 }
-
-fn normal_cycles(tab: BrowserTab) -> List<Text> { tab.texts(css(".tally dl > :nth-child(2) dd")) }
-fn warnings(tab: BrowserTab) -> List<Text> { tab.texts(css(".standard p.warning")) }
 
 test "the ratings are questioned just when the normal cycles are over 10% apart" {
   (pace, cycle, is_questioned) = each(

@@ -41,6 +41,10 @@ fn perform(edit study: Study, edit history: History, act: Act, now: Centis) -> O
   :done
 }
 
+data Change { before: Tape, after: Tape, act: Act, made_at: Int, undone_at: Int = 0 }
+
+fn is_start(change: Change) -> Bool { change.act == :space and not change.before.is_running() }
+
 test "whatever is undone or redone, no stop of over ten seconds is in the time observed" (
   script: List<(Gap, Act, Repeats)>,
 ) {
@@ -53,8 +57,6 @@ test "whatever is undone or redone, no stop of over ten seconds is in the time o
     expect study.tape.observed() + study.tape.since_last_key(now) <= now - breaks
   }
 }
-
-data Change { before: Tape, after: Tape, act: Act, made_at: Int, undone_at: Int = 0 }
 
 test "Undo and Redo go along a plain list, but not over a late Stop or Start" (
   script: List<(Gap, Act, Repeats)>,
@@ -90,8 +92,6 @@ test "Undo and Redo go along a plain list, but not over a late Stop or Start" (
     expect study.tape == if done == 0 { Tape() } else { changes[done - 1].after }
   }
 }
-
-fn is_start(change: Change) -> Bool { change.act == :space and not change.before.is_running() }
 
 test "a Stop that's undone and redone still goes by when it was pressed" {
   var study = fold_and_fill(), history = History()

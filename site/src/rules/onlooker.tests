@@ -124,6 +124,10 @@ fn Onlooker.check_verdicts(self) {
   }
 }
 
+// Calls one of the latest interruptions one of the two chores, if its menu offers that.
+data Call { interruptions_ago: Int, chore: Int }
+  where 0 <= interruptions_ago < 3 and 4 <= chore <= 5
+
 test "whatever is pressed or corrected, just the sides of taps that were missed are out for it" (
   keys: List<(Gap, Key, Correction?)>,
 ) {
@@ -171,10 +175,6 @@ test "whatever is pressed, an interruption can be just the chores that weren't u
     onlooker.check_verdicts()
   }
 }
-
-// Calls one of the latest interruptions one of the two chores, if its menu offers that.
-data Call { interruptions_ago: Int, chore: Int }
-  where 0 <= interruptions_ago < 3 and 4 <= chore <= 5
 
 test "whatever is pressed, corrected or called a chore, each trip is one reading" (
   script: List<(Bool, Gap, Key, Correction?, Call?)>,

@@ -3,6 +3,12 @@ import ./reading
 
 fn is_close(a: F64, b: F64) -> Bool { (a - b).abs() < 0.001 }
 
+// With t = √freedom × tan(angle), the density of the angle goes as its cosine to the freedom - 1.
+fn area_up_to(angle: F64, freedom: Int) -> F64 {
+  width = angle / 2000.0
+  width * List.filled_by(2000, it => ((F64(it) + 0.5) * width).cos().pow(F64(freedom - 1))).sum()
+}
+
 test "the spread of five readings, worked by hand" {
   spread = spread_of([1100, 900, 1000, 1100, 900]) else panic("there are readings")
   expect spread == Spread {
@@ -35,12 +41,6 @@ test "the deviation and the median agree with plainer definitions" (times: List<
 test "Student's t agrees with the printed tables" {
   (freedom, printed) = each((11, 2.201), (17, 2.110), (30, 2.042), (120, 1.980))
   expect is_close(student_t(freedom), printed)
-}
-
-// With t = √freedom × tan(angle), the density of the angle goes as its cosine to the freedom - 1.
-fn area_up_to(angle: F64, freedom: Int) -> F64 {
-  width = angle / 2000.0
-  width * List.filled_by(2000, it => ((F64(it) + 0.5) * width).cos().pow(F64(freedom - 1))).sum()
 }
 
 test "Student's t takes in 95% of its distribution" {

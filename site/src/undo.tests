@@ -1,5 +1,8 @@
-import test_tabs { BrowserTab, css, wait }
-import ./driving { face, listed_readings, observed_and_standard, play, start_saved }
+// Undo and Redo on the page. rules/history.tests has their model.
+import test_tabs { BrowserTab, css, open_tab, wait }
+import ./driving {
+  enter, face, listed_readings, observed_and_standard, play, start_saved, start_watch,
+}
 import ./rules/samples { fold_and_fill }
 
 with test_tabs
@@ -8,6 +11,50 @@ const late_undo = "It's too late to undo that Stop. Space begins a new cycle."
 const late_redo = "It's too late to redo that Start. Space begins a new cycle."
 
 fn header(tab: BrowserTab) -> List<Text> { tab.texts(css(".stopwatch header p")) }
+
+test "Undo gives an early tap's time back, and Redo restores the tap where it was" {
+  tab = start_watch()
+  play(tab, [(4, "space"), (2, "z")])
+  expect face(tab) == ["Fold", "6.0", "Next: Fill"]
+  play(tab, [(1, "y")])
+  expect face(tab) == ["Fill", "3.0", "Next: Tape"]
+}
+
+test "Undo passes over a key that did nothing" {
+  tab = start_watch()
+  play(tab, [(2, "i"), (1, "f"), (1, "z")])
+  expect face(tab) == ["Fold", "4.0", "Next: Fill"]
+}
+
+test "Undo and Redo leave a later change to the job alone" {
+  tab = start_watch()
+  play(tab, [(4, "space")])
+  tab.click("Results")
+  enter(tab, "Allowance for rest", "10")
+  for control in ["Stopwatch", "Undo"] { tab.click(control) }
+  expect face(tab)[0] == "Fold"
+  for control in ["Redo", "Results"] { tab.click(control) }
+  expect tab.value("Allowance for rest") == "10"
+}
+
+test "Undo doesn't reach into the study that was open before" {
+  tab = start_watch()
+  play(tab, [(4, "space")])
+  for control in ["All studies", "New study", "Stopwatch"] { tab.click(control) }
+  tab.press("z")
+  expect face(tab) == ["Ready", "0.0", "Add a step under Job"]
+}
+
+test "two tabs work one watch, and neither can undo over the other's taps" {
+  first = start_watch()
+  second = open_tab(first.address())
+  play(second, [(4, "space")])
+  wait(1s)
+  expect face(first) == ["Fill", "1.0", "Next: Tape"] and first.is_disabled("Undo")
+  first.press("space")
+  wait(1s)
+  expect face(second) == ["Tape", "1.0", "Next: Fold"] and second.is_disabled("Undo")
+}
 
 test "Undo goes back 100 keys, and no further" {
   set_time_limit(120s)
@@ -91,10 +138,4 @@ test "on a phone, being told that it's too late covers none of the watch's butto
   notices = tab.bounding_boxes(css(".toast"))
   top_button = tab.bounding_box("Start the watch")
   expect not notices.is_empty() and notices.all(it => 0.0 <= it.y <= top_button.y - it.height)
-}
-
-test "the guide to the keys gives both limits" {
-  tab = start_saved(fold_and_fill())
-  expect tab.has_text(css(".guide"), "within 3 seconds")
-  expect tab.has_text(css(".guide"), "undone for 10 seconds")
 }
