@@ -1,8 +1,8 @@
 // An interruption that's called a chore afterward.
 import test_tabs { BrowserTab, css, wait }
 import ./driving {
-  call_it, choose_worker, correct, listed_readings, observed_and_standard, open_elsewhere, play,
-  start_saved,
+  call_it, choose_worker, correct, download_csv, listed_readings, observed_and_standard, play,
+  save_and_open_elsewhere, start_saved,
 }
 import ./rules/samples { day, day_and_night, fold_and_fill, night }
 
@@ -45,10 +45,7 @@ test "an interruption that's called a chore is in the standard, the drawings and
   expect tab.attribute(css(".lane .color-chore"), "data-tip") == "Fetch: 40.00 s · Counted"
   expect tab.attribute(css(".strip.color-chore circle"), "data-tip") == "Cycle 1: 40.00 s · Counted"
   expect ledger(tab) == ["12.00 s", "40.00 s", "0.00 s", "0.00 s", "52.00 s"]
-
-  for control in ["Readings", "Download all as CSV"] { tab.click(control) }
-  text = tab.downloads()[0].text()
-  expect text.lines()[3] == "3,1,Fetch,40.00,Counted,Worker 1"
+  expect download_csv(tab)[3] == "3,1,Fetch,40.00,Counted,Worker 1"
 }
 
 test "calling an interruption a chore can be undone, redone, reloaded and saved" {
@@ -60,8 +57,7 @@ test "calling an interruption a chore can be undone, redone, reloaded and saved"
   expect observed_and_standard(tab) == ["52.00 s", "16.10 s"]
 
   tab.reload()
-  for control in ["Study", "Save as a file"] { tab.click(control) }
-  for opened in [tab, open_elsewhere(tab.downloads()[0].body)] {
+  for opened in [tab, save_and_open_elsewhere(tab)] {
     expect listed_readings(opened)[2] == "Fetch 40.00 Counted"
     expect observed_and_standard(opened) == ["52.00 s", "16.10 s"]
   }
@@ -71,7 +67,7 @@ test "an interruption that's called a chore has a chore's menu, and can be left 
   tab = interrupt_once()
   call_it(tab, "Fetch")
   expect menu_of(tab, "Fetch in cycle 1") == tap_items + ["It was a fumble", "Leave it out"]
-  for control in ["Correct Fetch in cycle 1", "Leave it out"] { tab.click(control) }
+  correct(tab, "Fetch in cycle 1", "Leave it out")
   expect observed_and_standard(tab) == ["52.00 s", "13.80 s"]
   expect ledger(tab) == ["12.00 s", "0.00 s", "40.00 s", "0.00 s", "52.00 s"]
 }

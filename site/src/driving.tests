@@ -1,6 +1,6 @@
 // The steps that the page tests share.
 import json
-import test_tabs { BrowserTab, css, open_blank_tab, open_tab, wait }
+import test_tabs { BrowserTab, TestFile, css, open_blank_tab, open_tab, wait }
 import ./rules/samples { fold_and_fill, timed }
 import ./rules/study { Study }
 
@@ -79,6 +79,26 @@ pub fn open_elsewhere(contents: [u8]) -> BrowserTab {
   tab
 }
 
+// Saves the study as a file, and opens that in another browser.
+pub fn save_and_open_elsewhere(tab: BrowserTab) -> BrowserTab {
+  open_elsewhere(download(tab, ["Study", "Save as a file"]).body)
+}
+
+// Turns to Readings, and returns the lines of its CSV file.
+pub fn download_csv(tab: BrowserTab) -> List<Text> {
+  text = download(tab, ["Readings", "Download all as CSV"]).text()
+  text.lines().map(it => "{it}")
+}
+
+// Clicks each control in turn, which has to download just one file.
+fn download(tab: BrowserTab, controls: [Str]) -> TestFile {
+  earlier = tab.downloads().size
+  for control in controls { tab.click(control) }
+  downloads = tab.downloads()
+  expect downloads.size == earlier + 1
+  downloads[earlier]
+}
+
 pub fn start_saved(study: Study) -> BrowserTab {
   tab = open_saved(study)
   tab.click("Stopwatch")
@@ -91,14 +111,15 @@ pub fn choose_worker(tab: BrowserTab, name: Str) {
   tab.click(css("[role=menuitemradio]", text: name))
 }
 
+// Picks an item from the menu of a reading such as "Fold in cycle 1".
 pub fn correct(tab: BrowserTab, reading: Str, item: Str) {
   tab.click("Correct {reading}")
   tab.click(item)
 }
 
+// Calls that cycle's interruption a chore.
 pub fn call_it(tab: BrowserTab, chore: Str, cycle: Int = 1) {
-  tab.click("Correct Interruption in cycle {cycle}")
-  tab.click("It was a chore: {chore}")
+  correct(tab, "Interruption in cycle {cycle}", "It was a chore: {chore}")
 }
 
 // One fetch takes 40 seconds. The next is noticed late, and its key comes `delay` after M.

@@ -1,7 +1,8 @@
 // An interruption that's called the chore whose key ended it, so that the two become one reading.
 import test_tabs { BrowserTab, css, wait }
 import ./driving {
-  call_it, correct, listed_readings, observed_and_standard, open_elsewhere, play, start_saved,
+  call_it, correct, download_csv, listed_readings, observed_and_standard, play,
+  save_and_open_elsewhere, start_saved,
 }
 import ./rules/samples { fold_and_fill }
 import ./rules/study { Study }
@@ -41,14 +42,11 @@ test "a joined trip is one reading in the CSV file, after a reload and in a save
   tab = split_trip(fold_and_fill())
   tab.click("Readings")
   call_it(tab, "Fetch")
-  tab.click("Download all as CSV")
-  text = tab.downloads()[0].text()
-  expect text.lines()[3..]
+  expect download_csv(tab)[3..]
     == ["3,1,Fetch,40.00,Counted,Worker 1", "4,2,Fold,0.00,Unfinished,Worker 1"]
 
   tab.reload()
-  for control in ["Study", "Save as a file"] { tab.click(control) }
-  for opened in [tab, open_elsewhere(tab.downloads()[1].body)] {
+  for opened in [tab, save_and_open_elsewhere(tab)] {
     expect listed_readings(opened) == joined_trip
     expect observed_and_standard(opened) == ["52.00 s", "16.10 s"]
   }

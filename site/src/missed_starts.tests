@@ -1,7 +1,8 @@
 // A chore or an interruption that was noticed late, and the tap at its start.
 import test_tabs { css }
 import ./driving {
-  listed_readings, notice_fetch_late, observed_and_standard, open_elsewhere, play, start_saved,
+  correct, listed_readings, notice_fetch_late, observed_and_standard, play, save_and_open_elsewhere,
+  start_saved,
 }
 import ./rules/samples { fold_and_fill }
 
@@ -20,10 +21,7 @@ test "a chore that's begun any later after M counts" {
 
 test "a chore that was on time after all counts, and the steps beside M still don't" {
   tab = notice_fetch_late(3s)
-  for control in ["Correct Fetch in cycle 3", "The tap at its start was on time"] {
-    tab.click(control)
-  }
-
+  correct(tab, "Fetch in cycle 3", "The tap at its start was on time")
   expect listed_readings(tab)[4..7]
     == ["Fill 36.00 Missed tap", "Fold 7.00 Missed tap", "Fetch 10.00 Counted"]
   expect observed_and_standard(tab) == ["113.00 s", "12.94 s"]
@@ -41,10 +39,7 @@ test "M still makes a chore late after a reload, but not once it's undone" {
 test "a chore's missed start can be marked afterward, undone, reloaded and saved" {
   tab = start_saved(fold_and_fill())
   play(tab, [(34, "1"), (10, "1"), (2, "space"), (6, "space"), (0, "s")])
-  for control in ["Correct Fetch in cycle 1", "I missed the tap at its start"] {
-    tab.click(control)
-  }
-
+  correct(tab, "Fetch in cycle 1", "I missed the tap at its start")
   marked = listed_readings(tab)
   expect marked[..3] == ["Fold 36.00 Missed tap", "Fetch 10.00 Missed tap", "Fill 6.00 Counted"]
 
@@ -53,8 +48,7 @@ test "a chore's missed start can be marked afterward, undone, reloaded and saved
   play(tab, [(3600, "y")])
 
   tab.reload()
-  for control in ["Study", "Save as a file"] { tab.click(control) }
-  for opened in [tab, open_elsewhere(tab.downloads()[0].body)] {
+  for opened in [tab, save_and_open_elsewhere(tab)] {
     expect listed_readings(opened) == marked and observed_and_standard(opened) == ["52.00 s"]
   }
 }
@@ -62,8 +56,7 @@ test "a chore's missed start can be marked afterward, undone, reloaded and saved
 test "an interruption's missed start excludes the step, and it stays set aside" {
   tab = start_saved(fold_and_fill())
   play(tab, [(34, "i"), (10, "i"), (2, "space"), (6, "space"), (0, "s")])
-  tab.click("Correct Interruption in cycle 1")
-  tab.click("I missed the tap at its start")
+  correct(tab, "Interruption in cycle 1", "I missed the tap at its start")
   expect listed_readings(tab)[..3]
     == ["Fold 36.00 Missed tap", "Interruption 10.00 Set aside", "Fill 6.00 Counted"]
   expect observed_and_standard(tab) == ["52.00 s"]
@@ -75,8 +68,7 @@ test "an interruption's start can be marked while it lasts, and a step's can't" 
   for control in ["Readings", "Correct Fold in cycle 1"] { tab.click(control) }
   expect tab.is_visible("Leave it out") and not tab.is_visible("I missed the tap at its start")
   tab.press("escape")
-  tab.click("Correct Interruption in cycle 1")
-  tab.click("I missed the tap at its start")
+  correct(tab, "Interruption in cycle 1", "I missed the tap at its start")
   expect listed_readings(tab)
     == ["Fold 1.00 Under way", "Fetch 2.00 Missed tap", "Interruption 0.00 Set aside"]
 }
@@ -86,13 +78,10 @@ test "the tap between two chores has one mark, which either menu can take back" 
   study.job.add("Tape", :chore(50))
   tab = start_saved(study)
   play(tab, [(2, "1"), (5, "2"), (7, "2"), (2, "space"), (0, "s")])
-  for control in ["Correct Tape in cycle 1", "I missed the tap at its start"] { tab.click(control) }
+  correct(tab, "Tape in cycle 1", "I missed the tap at its start")
   expect listed_readings(tab)[..3]
     == ["Fold 4.00 Counted", "Fetch 5.00 Missed tap", "Tape 7.00 Missed tap"]
-  for control in ["Correct Fetch in cycle 1", "The tap at its end was on time"] {
-    tab.click(control)
-  }
-
+  correct(tab, "Fetch in cycle 1", "The tap at its end was on time")
   expect listed_readings(tab)[..3]
     == ["Fold 4.00 Counted", "Fetch 5.00 Counted", "Tape 7.00 Counted"]
 }

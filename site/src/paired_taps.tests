@@ -1,7 +1,7 @@
 // A step's end and the start that comes straight after it, which are marked as missed together.
 import test_tabs { BrowserTab, wait }
 import ./driving {
-  correct, listed_readings, observed_and_standard, open_elsewhere, play, start_saved,
+  correct, listed_readings, observed_and_standard, play, save_and_open_elsewhere, start_saved,
 }
 import ./rules/samples { fold_and_fill }
 
@@ -53,8 +53,7 @@ test "taps that go together are taken back together, by one Undo or from either 
 
 test "an interruption's start and a step's end go together too, even in a saved file" {
   tab = notice_late_with_space("i")
-  for control in ["Study", "Save as a file"] { tab.click(control) }
-  for opened in [tab, open_elsewhere(tab.downloads()[0].body)] {
+  for opened in [tab, save_and_open_elsewhere(tab)] {
     opened.click("Stopwatch")
     correct(opened, "Interruption in cycle 2", "I missed the tap at its start")
     expect missed_readings(opened) == ["Fill 38.00", "Fold 4.00"]

@@ -1,6 +1,6 @@
 import test_tabs { BrowserTab, css, open_tab }
 import ./driving {
-  choose_worker, enter, listed_readings, notice_fetch_late, open_saved, play, play_cycles,
+  choose_worker, correct, enter, listed_readings, notice_fetch_late, open_saved, play, play_cycles,
   start_saved, start_watch,
 }
 import ./rules/samples { add_run, day, day_and_night, fold_and_fill, night, packing }
@@ -154,7 +154,8 @@ test "a double press is pointed out among three fetches, and counts until it's l
   expect listed_readings(tab).filter(it => it.ends_with("unusual"))
     == ["Fetch 0.20 Counted, unusual"]
 
-  for control in ["Correct Fetch in cycle 5", "Leave it out", "Results"] { tab.click(control) }
+  correct(tab, "Fetch in cycle 5", "Leave it out")
+  tab.click("Results")
   expect tab.is_visible("14.26 s per piece") and tab.is_visible("Provisional")
   expect not tab.is_visible(warning)
 }

@@ -1,5 +1,5 @@
 import test_tabs { css }
-import ./driving { play, play_cycles, start_watch }
+import ./driving { correct, play, play_cycles, start_watch }
 
 with test_tabs
 
@@ -14,8 +14,7 @@ test "the latest readings are listed newest first, each with its verdict" {
 test "a late tap can be owned up to afterward, and the keys still work" {
   tab = start_watch()
   play_cycles(tab, [10])
-  tab.click("Correct Fold in cycle 1")
-  tab.click("I missed the tap at its end")
+  correct(tab, "Fold in cycle 1", "I missed the tap at its end")
   expect tab.texts(css(".latest .badge")) == ["Counted", "Missed tap", "Missed tap"]
   play(tab, [(0, "z"), (4, "space")])
   expect tab.texts(css(".latest .badge")) == ["Counted", "Counted", "Counted", "Counted"]
@@ -29,7 +28,6 @@ test "a double tap is pointed out, and counts until it's left out" {
   expect tab.texts(css(".latest .badge"))[0] == "Counted, unusual"
   warning = "The averages include 1 unusual reading. Check under Readings."
   expect tab.is_visible(warning)
-  tab.click("Correct Fold in cycle 4")
-  tab.click("Leave it out")
+  correct(tab, "Fold in cycle 4", "Leave it out")
   expect tab.texts(css(".meters .count"))[0] == "3 counted" and not tab.is_visible(warning)
 }

@@ -1,5 +1,5 @@
 import test_tabs { BrowserTab, css, role }
-import ./driving { eventful_results, open_saved }
+import ./driving { correct, download_csv, eventful_results, open_saved }
 import ./rules/samples { after_cycles, night, uneven_runs }
 
 with test_tabs
@@ -21,23 +21,20 @@ test "every reading is listed in the order that it began" {
 test "a correction in a sorted table changes its own reading, and the results" {
   tab = open_readings()
   tab.click(role(:button, "Seconds"))
-  for control in ["Correct Fill in cycle 3", "Leave it out", "Results"] { tab.click(control) }
+  correct(tab, "Fill in cycle 3", "Leave it out")
+  tab.click("Results")
   expect tab.is_visible("21.85 s per piece")
 }
 
 test "taking back a missed tap lets both steps count" {
   tab = open_readings()
-  tab.click("Correct Fill in cycle 2")
-  tab.click("The tap at its end was on time")
+  correct(tab, "Fill in cycle 2", "The tap at its end was on time")
   expect tab.texts(css(".readings tbody .badge"))[5..7] == ["Counted", "Counted"]
 }
 
 test "owning up to a late end of an interruption excludes the step that it broke into" {
   tab = open_readings()
-  for control in ["Correct Interruption in cycle 1", "I missed the tap at its end"] {
-    tab.click(control)
-  }
-
+  correct(tab, "Interruption in cycle 1", "I missed the tap at its end")
   expect tab.texts(css(".readings tbody .badge"))[..4]
     == ["Counted", "Missed tap", "Set aside", "Counted"]
   tab.click("Results")
@@ -46,30 +43,26 @@ test "owning up to a late end of an interruption excludes the step that it broke
 
 test "a fumble can be marked afterward, and another taken back" {
   tab = open_readings()
-  for control in ["Correct Fold in cycle 1", "It was a fumble"] { tab.click(control) }
-  for control in ["Correct Fold in cycle 2", "It was ordinary work"] { tab.click(control) }
+  correct(tab, "Fold in cycle 1", "It was a fumble")
+  correct(tab, "Fold in cycle 2", "It was ordinary work")
   expect tab.texts(css(".readings tbody .badge"))[..5]
     == ["Fumble", "Counted", "Set aside", "Counted", "Counted"]
 }
 
 test "the CSV file has a line for each reading" {
-  tab = open_readings()
-  tab.click("Download all as CSV")
-  [file] = tab.downloads() else panic("one file was asked for")
-  text = file.text()
-  expect file.name == "Mugs.csv" and text.lines().size == 13
-  expect text.lines()[6].replace("\"", "") == "6,2,Fill,13.00,Missed tap,Worker 1"
+  tab = eventful_results()
+  lines = download_csv(tab)
+  expect tab.downloads().map(it => it.name) == ["Mugs.csv"] and lines.size == 13
+  expect lines[6].replace("\"", "") == "6,2,Fill,13.00,Missed tap,Worker 1"
 }
 
 test "the CSV file points out an unusual reading, unless a fumble explains it" {
   var study = after_cycles([10, 10, 10, 30, 40])
   study.tape.mark_reading(13, :fumble)
   study.job.counts_fumbles = true
-  tab = open_saved(study)
-  for control in ["Readings", "Download all as CSV"] { tab.click(control) }
-  text = tab.downloads()[0].text().replace("\"", "")
-  expect text.lines()[11] == "11,4,Fill,30.00,Counted, unusual,Worker 1"
-  expect text.lines()[14] == "14,5,Fill,40.00,Counted fumble,Worker 1"
+  lines = download_csv(open_saved(study)).map(it => it.replace("\"", ""))
+  expect lines[11] == "11,4,Fill,30.00,Counted, unusual,Worker 1"
+  expect lines[14] == "14,5,Fill,40.00,Counted fumble,Worker 1"
 }
 
 test "the table can be filtered by worker, and the CSV file ends each line with theirs" {
@@ -78,13 +71,10 @@ test "the table can be filtered by worker, and the CSV file ends each line with 
   tab.click("Filter by Worker")
   tab.click(css("label", text: "Night 4"))
   tab.press("escape")
+  lines = download_csv(tab)
   expect tab.texts(css(".readings tbody tr > :nth-child(2)")) == ["7", "8", "9", "10"]
-
-  tab.click("Download all as CSV")
-  text = tab.downloads()[0].text()
-  expect text.lines()[0].ends_with("number,cycle,activity,seconds,status,worker")
+  expect lines[0].ends_with("number,cycle,activity,seconds,status,worker")
 
   // Fold's normal times are 5, 5 and 8 seconds, so Night's is unusual.
-  expect text.lines()[6..8]
-    == ["6,3,Fetch,32.00,Counted,Day", `7,4,Fold,10.00,"Counted, unusual",Night`]
+  expect lines[6..8] == ["6,3,Fetch,32.00,Counted,Day", `7,4,Fold,10.00,"Counted, unusual",Night`]
 }

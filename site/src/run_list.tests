@@ -1,5 +1,5 @@
 import test_tabs { BrowserTab, css, wait }
-import ./driving { observed_and_standard, open_saved, play, start_saved }
+import ./driving { call_it, observed_and_standard, open_saved, play, start_saved }
 import ./rules/samples { add_cycles, day, day_and_night, fold_and_fill, night, uneven_runs }
 
 with test_tabs
@@ -58,10 +58,8 @@ test "a run can be given away after a trip in an earlier run has been joined" {
   tab = start_saved(study)
   play(tab, [(4, "space"), (4, "i"), (10, "1"), (30, "1"), (4, "space"), (0, "s")])
   play(tab, [(0, "space"), (5, "space"), (10, "space"), (0, "s")])
-  for control in ["Readings", "Correct Interruption in cycle 1", "It was a chore: Fetch"] {
-    tab.click(control)
-  }
-
+  tab.click("Readings")
+  call_it(tab, "Fetch")
   give(tab, 2, "Worker 1", "Night")
   expect runs(tab) == ["Run 1, 1–2, 52.00 s, Worker 1", "Run 2, 3–4, 15.00 s, Night"]
   expect tab.texts(css(".readings tbody tr > :nth-child(6)"))

@@ -1,5 +1,8 @@
 import test_tabs { BrowserTab, css, open_tab }
-import ./driving { enter, eventful_results, open_elsewhere, open_stored, play_cycles, start_watch }
+import ./driving {
+  enter, eventful_results, open_elsewhere, open_stored, play_cycles, save_and_open_elsewhere,
+  start_watch,
+}
 
 with test_tabs
 
@@ -19,10 +22,8 @@ fn paces(tab: BrowserTab) -> List<Text> {
 test "a study saved while its watch runs opens on another device with the watch stopped" {
   tab = start_watch()
   play_cycles(tab, [3])
-  choose(tab, "Save as a file")
-  expect tab.is_visible("End step")
-  other = open_elsewhere(tab.downloads()[0].body)
-  expect other.is_visible("11.50 s per piece")
+  other = save_and_open_elsewhere(tab)
+  expect tab.is_visible("End step") and other.is_visible("11.50 s per piece")
   other.click("Stopwatch")
   expect other.texts(css(".stopwatch header p")) == ["Stopped", "Observed 0:10"]
 }

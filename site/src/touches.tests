@@ -137,10 +137,7 @@ test "a finger that slips presses a button with a menu open, and closes the menu
 test "a double tap on Go to the stopwatch doesn't start the watch" {
   tab = open_phone(375, 553)
   visit_saved(tab, fold_and_fill())
-  scroll_to_foot(tab)
-  box = tab.bounding_box(go_button)
-  (x, y) = (box.x + box.width / 2.0, box.y + box.height / 2.0)
-  touch_at(tab, x, y)
+  (x, y) = touch_go(tab)
   wait(150ms)
   touch_at(tab, x, y)
   expect face(tab)[0] == "Ready"

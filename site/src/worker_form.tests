@@ -1,6 +1,6 @@
 import test_tabs { BrowserTab, css }
 import ./driving {
-  enter, listed_readings, open_elsewhere, open_saved, play, set_up_job, start_saved,
+  enter, listed_readings, open_saved, play, save_and_open_elsewhere, set_up_job, start_saved,
 }
 import ./rules/samples { day, day_and_night, night, uneven_runs }
 
@@ -77,8 +77,7 @@ test "a worker who's left out stays out after a reload and in a file, but not in
   tab = open_saved(uneven_runs(night))
   for control in ["Job", "Leave out Night"] { tab.click(control) }
   tab.reload()
-  for control in ["Study", "Save as a file"] { tab.click(control) }
-  for opened in [tab, open_elsewhere(tab.downloads()[0].body)] {
+  for opened in [tab, save_and_open_elsewhere(tab)] {
     expect opened.is_visible("19.55 s per piece")
     expect opened.texts(css(".tally :is(h2, .badge)")) == ["Day", "Night", "Left out"]
     expect opened.texts(css(".ledger dd"))

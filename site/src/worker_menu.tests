@@ -1,5 +1,5 @@
 import test_tabs { BrowserTab, css, open_tab, wait }
-import ./driving { choose_worker, enter, listed_readings, open_saved, play, start_saved }
+import ./driving { choose_worker, correct, enter, listed_readings, open_saved, play, start_saved }
 import ./rules/samples { day_and_night, fold_and_fill }
 
 with test_tabs
@@ -40,7 +40,7 @@ test "Space starts the chosen worker's run, and redoing that Start brings them b
 test "the choice outlasts a reload, and any Undo or Redo that brings no run back" {
   tab = start_saved(day_and_night())
   play(tab, [(1, "space"), (0, "s")])
-  for control in ["Correct Fold in cycle 1", "Leave it out"] { tab.click(control) }
+  correct(tab, "Fold in cycle 1", "Leave it out")
   choose_worker(tab, "Night")
   play(tab, [(11, "z"), (0, "z"), (0, "y")])
   tab.reload()
