@@ -84,7 +84,7 @@ test "nothing that's clicked or typed at random breaks a study of several worker
 }
 
 test "an interruption's menu fits a phone, with many chores and long names" {
-  var study = timed([(3, :interruption), (40, :tap), (5, :stop)])
+  var study = timed([(3s, :interruption), (40s, :tap), (5s, :stop)])
   for number in 1..=25 { study.job.add("{"W".repeat(60)} {number}", :chore(50)) }
 
   tab = open_saved(study)

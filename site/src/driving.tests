@@ -172,9 +172,9 @@ pub fn observed_and_standard(tab: BrowserTab) -> List<Text> {
 // 12 for Fill, 3 and 3 for Tape, and 20 for the chore. The watch ran for 99 seconds.
 pub fn eventful_results() -> BrowserTab {
   var study = timed([
-    (4, :tap), (2, :interruption), (15, :tap), (8, :tap), (3, :tap),
-    (8, :fumble), (1, :tap), (13, :missed_tap), (2, :tap),
-    (0, :chore(4)), (20, :tap), (6, :tap), (12, :tap), (3, :tap), (2, :stop),
+    (4s, :tap), (2s, :interruption), (15s, :tap), (8s, :tap), (3s, :tap),
+    (8s, :fumble), (1s, :tap), (13s, :missed_tap), (2s, :tap),
+    (0s, :chore(4)), (20s, :tap), (6s, :tap), (12s, :tap), (3s, :tap), (2s, :stop),
   ])
   study.name = "Mugs"
   study.job.change_task(5, it => it.is_removed = true)

@@ -49,7 +49,7 @@ test "a second press takes a fumble back, even as a capital letter" {
 
 test "the number keys go by the order of the chores" {
   (key, chore) = each(("1", "Fetch cartons"), ("2", "Change roll"), ("3", "Fold"))
-  tab = open_saved(timed([(4, :stop)]))
+  tab = open_saved(timed([(4s, :stop)]))
   for control in ["Stopwatch", "Start the watch"] { tab.click(control) }
   tab.press(key)
   expect face(tab)[0] == chore

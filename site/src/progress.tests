@@ -28,14 +28,14 @@ fn rating_warning(tab: BrowserTab) -> List<Text> {
   under_results
 }
 
-// Fetch is once per 100 pieces. Each fetch takes so many hundredths, and a cycle follows it.
-fn after_fetches(fetches: [Int]) -> BrowserTab {
+// Fetch is once per 100 pieces. A cycle follows each fetch.
+fn after_fetches(fetches: [Duration]) -> BrowserTab {
   var study = fold_and_fill()
   study.job.change_task(3, it => it.kind = :chore(100))
-  cycle: List<(Int, Press)> = [(400, :tap), (800, :tap)]
+  cycle: List<(Duration, Press)> = [(4s, :tap), (8s, :tap)]
   var presses = cycle + cycle
   for fetch in fetches {
-    presses.extend([(0, :chore(3)), (fetch, :chore(3))])
+    presses.extend([(0s, :chore(3)), (fetch, :chore(3))])
     presses.extend(cycle)
   }
 
@@ -147,7 +147,7 @@ test "the warning keeps each figure on a line with its unit, however wide the sc
 }
 
 test "a double press is pointed out among three fetches, and counts until it's left out" {
-  tab = after_fetches([4000, 4000, 20])
+  tab = after_fetches([40s, 40s, 200ms])
   warning = "The averages include 1 unusual reading. Check under Readings."
   expect tab.is_visible("14.11 s per piece") and tab.is_visible("Trusted")
   expect tab.is_visible(warning)
@@ -161,6 +161,6 @@ test "a double press is pointed out among three fetches, and counts until it's l
 }
 
 test "a double press isn't unusual among just two fetches" {
-  expect listed_readings(after_fetches([4000, 20])).filter(it => it.starts_with("Fetch"))
+  expect listed_readings(after_fetches([40s, 200ms])).filter(it => it.starts_with("Fetch"))
     == ["Fetch 40.00 Counted", "Fetch 0.20 Counted"]
 }

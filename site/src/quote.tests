@@ -43,7 +43,7 @@ test "the allowance is a whole 0 to 100, and a tiny standard is quoted in full" 
 }
 
 test "half a cycle gets no quote" with test_tabs {
-  tab = open_saved(timed([(4, :tap), (1, :stop)]))
+  tab = open_saved(timed([(4s, :tap), (1s, :stop)]))
   enter(tab, "Pieces in the order", "10000")
   expect tab.count(css(".quote dd")) == 0
 }

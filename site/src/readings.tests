@@ -57,7 +57,7 @@ test "the CSV file has a line for each reading" {
 }
 
 test "the CSV file points out an unusual reading, unless a fumble explains it" {
-  var study = after_cycles([10, 10, 10, 30, 40])
+  var study = after_cycles([10s, 10s, 10s, 30s, 40s])
   study.tape.mark_reading(13, :fumble)
   study.job.counts_fumbles = true
   lines = download_csv(open_saved(study)).map(it => it.replace("\"", ""))

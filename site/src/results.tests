@@ -77,13 +77,13 @@ test "a cycle that finishes two pieces halves the steps, but not the chore" {
 }
 
 test "a long job has all of its rows on one page" {
-  var study = timed([(4, :stop)])
+  var study = timed([(4s, :stop)])
   for number in 6..=30 { study.job.add("Step {number}", :step) }
   expect column(open_saved(study), 1).size == 30
 }
 
 test "the standard is provisional for as long as any chore needs readings" {
-  tab = open_saved(after_cycles([10, 10, 10, 10, 10]))
+  tab = open_saved(after_cycles([10s, 10s, 10s, 10s, 10s]))
   expect tab.texts(css(".standard .badge")) == ["Provisional"]
   for control in ["Job", "Remove Fetch cartons", "Remove Change roll", "Results"] {
     tab.click(control)

@@ -44,7 +44,7 @@ test "while the watch runs, only the earlier runs can be given away" {
 
 test "a run on a later page is the one that's given" {
   var study = day_and_night()
-  for _ in 0..27 { add_cycles(edit study, day, 1, 400, 800) }
+  for _ in 0..27 { add_cycles(edit study, day, 1, 4s, 8s) }
   tab = open_saved(study)
   tab.click("Readings")
   tab.click(css(".runs [aria-label='Next page']"))

@@ -40,7 +40,7 @@ test "fumbles can be counted, but missed taps never are" {
 
 // Fills of 11, 9, 10, 11 and 9 seconds have a margin of 12.4%.
 test "the line under the dots reaches as far as the margin" {
-  tab = open_saved(after_cycles([11, 9, 10, 11, 9]))
+  tab = open_saved(after_cycles([11s, 9s, 10s, 11s, 9s]))
   line = css(".spreads tbody tr:nth-of-type(2) .margin")
   expect tab.attribute(line, "x1") == "37.6%" and tab.attribute(line, "x2") == "62.4%"
 }
@@ -66,8 +66,8 @@ test "two workers who agree once they're rated need no more cycles" {
 test "a slow worker's readings are unusual only if their rating doesn't explain them" {
   var study = day_and_night()
   study.crew.set_pace(night, 50)
-  add_cycles(edit study, day, 5, 400, 800)
-  add_cycles(edit study, night, 1, 1000, 2000)
+  add_cycles(edit study, day, 5, 4s, 8s)
+  add_cycles(edit study, night, 1, 10s, 20s)
   tab = open_saved(study)
   expect tab.is_visible("17.25 s per piece")
   expect not listed_readings(tab).any(it => it.ends_with("unusual"))

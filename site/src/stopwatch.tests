@@ -47,7 +47,7 @@ test "the watch runs on through a reload" {
 }
 
 test "a tenth chore has a button, though it has no key" {
-  var study = timed([(4, :stop)])
+  var study = timed([(4s, :stop)])
   for number in 3..=10 { study.job.add("Chore {number}", :chore(50)) }
   tab = open_saved(study)
   for control in ["Stopwatch", "Start the watch", "Chore 10"] { tab.click(control) }

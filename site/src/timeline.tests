@@ -30,7 +30,7 @@ test "the cycles are drawn to one scale, with what's excluded hatched" {
 }
 
 test "a very long cycle runs off the end of its row" {
-  presses = List.filled(6, (5, Press.tap)) + [(0, Press.interruption), (1800, Press.stop)]
+  presses = List.filled(6, (5s, Press.tap)) + [(0s, Press.interruption), (1800s, Press.stop)]
   tab = open_saved(timed(presses))
   expect tab.texts(css(".runs-off + .total")) == ["1800.00 s"]
 }

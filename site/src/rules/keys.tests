@@ -5,7 +5,7 @@ fn seconds(study: Study) -> List<(Activity, Int)> {
 }
 
 test "the last step is followed by the first step of a new cycle" {
-  study = timed([(4, :tap), (9, :tap), (3, :tap)])
+  study = timed([(4s, :tap), (9s, :tap), (3s, :tap)])
   expect seconds(study) == [(:step(1), 4), (:step(2), 9), (:step(3), 3), (:step(1), 0)]
   expect study.tape.readings.map(it => it.cycle) == [1, 1, 1, 2]
 }
@@ -31,12 +31,13 @@ test "a removed step is passed over" {
 }
 
 test "a chore's key goes back to it after an interruption" {
-  study = timed([(1, :chore(4)), (10, :interruption), (60, :chore(4)), (20, :chore(4)), (3, :stop)])
+  study =
+    timed([(1s, :chore(4)), (10s, :interruption), (60s, :chore(4)), (20s, :chore(4)), (3s, :stop)])
   expect seconds(study) == [(:step(1), 4), (:chore(4), 30), (:interruption, 60)]
 }
 
 test "one chore's key ends another chore" {
-  study = timed([(1, :chore(4)), (30, :chore(5)), (50, :tap), (3, :stop)])
+  study = timed([(1s, :chore(4)), (30s, :chore(5)), (50s, :tap), (3s, :stop)])
   expect seconds(study) == [(:step(1), 4), (:chore(4), 30), (:chore(5), 50)]
 }
 
@@ -67,8 +68,14 @@ test "any presses share out the time as three plain stopwatches would" (
 }
 
 test "a chore that's begun during an interruption goes back to the chore that was waiting" {
-  study =
-    timed([(1, :chore(4)), (10, :interruption), (60, :chore(5)), (7, :tap), (20, :tap), (3, :stop)])
+  study = timed([
+    (1s, :chore(4)),
+    (10s, :interruption),
+    (60s, :chore(5)),
+    (7s, :tap),
+    (20s, :tap),
+    (3s, :stop),
+  ])
   expect seconds(study) == [(:step(1), 4), (:chore(4), 30), (:interruption, 60), (:chore(5), 7)]
 }
 

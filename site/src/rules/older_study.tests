@@ -42,7 +42,7 @@ test "in a study from before taps went together, each is still marked by itself"
 }
 
 test "a trip that was saved as two readings of its chore opens as two" {
-  var study = timed([(3, :interruption), (10, :chore(4)), (30, :tap), (5, :stop)])
+  var study = timed([(3s, :interruption), (10s, :chore(4)), (30s, :tap), (5s, :stop)])
   study.tape.set_chore(1, 4)
   expect read_study(write_study(study)) == study and study.tape.readings.size == 3
 }

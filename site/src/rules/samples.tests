@@ -32,22 +32,47 @@ pub fn day_and_night() -> Study {
   study
 }
 
-// Adds a run, in which each press comes after a wait of so many hundredths.
-pub fn add_run(edit study: Study, worker: WorkerId, presses: [(Int, Press)]) {
-  var now: Centis = study.tape.last_key_at + 6000
-  study.choose_worker(worker)
+// Starts the watch, and makes each press after its wait.
+fn start_and_press(edit study: Study, start: Centis, presses: [(Duration, Press)]) {
+  var now = start
   study.press(:tap, now)
   for (wait, press) in presses {
-    now += wait
+    now += wait / 10ms
     study.press(press, now)
   }
-
-  study.press(:stop, now)
 }
 
-// Adds a run of `fold_and_fill` whose cycles are all alike. The times are in hundredths.
-pub fn add_cycles(edit study: Study, worker: WorkerId, cycles: Int, fold: Int, fill: Int) {
-  var presses = List<(Int, Press)>()
+// Starts the watch on `packing`, and leaves it as the presses do.
+pub fn timed(presses: [(Duration, Press)]) -> Study {
+  var study = packing()
+  start_and_press(edit study, 5000, presses)
+  study
+}
+
+// Adds a run that begins a minute after the last one, and stops straight after its presses.
+pub fn add_run(edit study: Study, worker: WorkerId, presses: [(Duration, Press)]) {
+  study.choose_worker(worker)
+  start_and_press(edit study, study.tape.last_key_at + 6000, presses + [(0s, Press.stop)])
+}
+
+// A stopped run of `packing`. Folding takes 4 seconds, taping takes 3, and filling takes what's
+// given. Any fetches come after the last cycle.
+pub fn after_cycles(fills: [Duration], fetches: [Duration] = []) -> Study {
+  var presses = List<(Duration, Press)>()
+  for fill in fills { presses.extend([(4s, :tap), (fill, :tap), (3s, :tap)]) }
+  for fetch in fetches { presses.extend([(0s, :chore(4)), (fetch, :tap)]) }
+  timed(presses + [(0s, Press.stop)])
+}
+
+// Adds a run of `fold_and_fill` whose cycles are all alike.
+pub fn add_cycles(
+  edit study: Study,
+  worker: WorkerId,
+  cycles: Int,
+  fold: Duration,
+  fill: Duration,
+) {
+  var presses = List<(Duration, Press)>()
   for _ in 0..cycles { presses.extend([(fold, :tap), (fill, :tap)]) }
   add_run(edit study, worker, presses)
 }
@@ -55,8 +80,8 @@ pub fn add_cycles(edit study: Study, worker: WorkerId, cycles: Int, fold: Int, f
 // Five brisk cycles and five slow ones, which agree exactly once they're rated.
 pub fn brisk_and_slow() -> Study {
   var study = day_and_night()
-  add_cycles(edit study, day, 5, 400, 800)
-  add_cycles(edit study, night, 5, 625, 1250)
+  add_cycles(edit study, day, 5, 4s, 8s)
+  add_cycles(edit study, night, 5, 6250ms, 12500ms)
   study
 }
 
@@ -66,33 +91,18 @@ pub fn uneven_runs(second: WorkerId) -> Study {
   var study = day_and_night()
   study.crew.set_task_pace(night, 2, 70)
   add_run(edit study, day, [
-    (400, :tap), (800, :tap), (400, :tap), (800, :tap), (0, :chore(3)), (3200, :chore(3)),
+    (4s, :tap),
+    (8s, :tap),
+    (4s, :tap),
+    (8s, :tap),
+    (0s, :chore(3)),
+    (32s, :chore(3)),
   ])
-  add_run(edit study, second, [(1000, :tap), (1000, :tap), (0, :chore(3)), (6000, :chore(3))])
+  add_run(edit study, second, [(10s, :tap), (10s, :tap), (0s, :chore(3)), (60s, :chore(3))])
   study
-}
-
-// Starts the watch on `packing`, and makes each press after a wait of so many seconds.
-pub fn timed(presses: [(Int, Press)]) -> Study {
-  var study = packing(), now: Centis = 5000
-  study.press(:tap, now)
-  for (seconds, press) in presses {
-    now += seconds * 100
-    study.press(press, now)
-  }
-
-  study
-}
-
-// Folding takes 4 seconds, taping takes 3, and filling takes what's given. The watch is then
-// stopped.
-pub fn after_cycles(fills: [Int]) -> Study {
-  var presses = List<(Int, Press)>()
-  for fill in fills { presses.extend([(4, :tap), (fill, :tap), (3, :tap)]) }
-  timed(presses + [(0, Press.stop)])
 }
 
 // The chore is reading 2, and its start goes with the end of Fold, which is reading 0.
 pub fn with_paired_taps() -> Study {
-  timed([(4, :tap), (0, :chore(4)), (10, :tap), (8, :tap), (1, :stop)])
+  timed([(4s, :tap), (0s, :chore(4)), (10s, :tap), (8s, :tap), (1s, :stop)])
 }

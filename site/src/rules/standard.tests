@@ -4,7 +4,7 @@ import ./verdicts { judge }
 
 // The steps take 4, 10 and 3 seconds, and fetching cartons takes 60.
 fn one_cycle() -> Study {
-  timed([(4, :tap), (10, :tap), (3, :tap), (0, :chore(4)), (60, :tap)])
+  timed([(4s, :tap), (10s, :tap), (3s, :tap), (0s, :chore(4)), (60s, :tap)])
 }
 
 fn standard(study: Study) -> Standard { standard_of(study.job, judge(study)) }
@@ -31,7 +31,7 @@ test "a cycle that makes several pieces shares its steps, but not the chores aga
 test "there's no standard until every step has a reading that counts" {
   expect standard(one_cycle()).covers_every_step()
   expect not standard(packing()).covers_every_step()
-  expect not standard(timed([(4, :tap), (12, :missed_tap), (1, :tap)])).covers_every_step()
+  expect not standard(timed([(4s, :tap), (12s, :missed_tap), (1s, :tap)])).covers_every_step()
   expect not standard_of(Job {}, []).covers_every_step()
 }
 
@@ -40,8 +40,8 @@ expect time_per_piece([10_000, 10_000, 30_000], 1) == 1_666_667
 // The worker fetches cartons for 10 seconds, changes the roll for 7, and fetches for 20 more.
 test "one trip is one reading, though another chore was begun and interrupted in the middle" {
   study = timed([
-    (1, :chore(4)), (10, :interruption), (5, :chore(5)), (7, :interruption), (5, :chore(4)),
-    (20, :chore(4)), (0, :tap), (0, :tap),
+    (1s, :chore(4)), (10s, :interruption), (5s, :chore(5)), (7s, :interruption), (5s, :chore(4)),
+    (20s, :chore(4)), (0s, :tap), (0s, :tap),
   ])
   expect standard(study).shares[3].times == [3000]
 }

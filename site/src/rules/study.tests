@@ -11,14 +11,14 @@ test "an interruption can be called a chore once a tap has ended it" {
     (:fumble, []),
     (:stop, []),
   )
-  var study = timed([(1, :interruption), (40, press)])
+  var study = timed([(1s, :interruption), (40s, press)])
   expect offered(study, 1) == chores
   study.call_it_a_chore(1, 5)
   expect study.tape.readings[1].activity == if chores.has(5) { :chore(5) } else { :interruption }
 }
 
 test "a step, a chore or an interruption can't be called what isn't offered" {
-  var study = timed([(1, :chore(4)), (10, :interruption), (40, :tap), (5, :tap), (1, :tap)])
+  var study = timed([(1s, :chore(4)), (10s, :interruption), (40s, :tap), (5s, :tap), (1s, :tap)])
   study.job.change_task(5, it => it.is_removed = true)
   before = copy study
   study.call_it_a_chore(each(0..4), each(1, 4, 5, 6))
@@ -27,12 +27,12 @@ test "a step, a chore or an interruption can't be called what isn't offered" {
 
 test "an interruption can't be called a chore that was waiting, even beneath another" {
   var study =
-    timed([(1, :chore(4)), (10, :interruption), (5, :chore(5)), (7, :interruption), (5, :tap)])
+    timed([(1s, :chore(4)), (10s, :interruption), (5s, :chore(5)), (7s, :interruption), (5s, :tap)])
   study.job.add("Sweep", :chore(30))
   expect offered(study, 2) == [5, 6] and offered(study, 4) == [6]
 }
 
 test "an interruption can be called a chore that was over by then" {
-  study = timed([(1, :chore(4)), (10, :chore(5)), (7, :interruption), (5, :tap)])
+  study = timed([(1s, :chore(4)), (10s, :chore(5)), (7s, :interruption), (5s, :tap)])
   expect offered(study, 3) == [4]
 }

@@ -12,7 +12,7 @@ test "a study is read back as it was written" {
 test "whatever keys were pressed, a study is read back, with its watch running or not" (
   presses: List<(u8, Press)>,
 ) {
-  var study = timed(presses.map(((gap, press)) => (Int(gap), press)))
+  var study = timed(presses.map(((gap, press)) => (1s * gap, press)))
   expect read_study(json.encode(study)) == study
   text = write_study(study)
   study.press(:stop, study.tape.last_key_at)
@@ -20,7 +20,7 @@ test "whatever keys were pressed, a study is read back, with its watch running o
 }
 
 test "a file whose times, taps, counts or ids have been broken is refused" {
-  text = write_study(timed([(4, :tap), (9, :tap)]))
+  text = write_study(timed([(4s, :tap), (9s, :tap)]))
   (good, bad) = each(
     (`"time":900`, `"time":700`),
     ("[1,false]", "[2,true]"),
@@ -31,7 +31,7 @@ test "a file whose times, taps, counts or ids have been broken is refused" {
 }
 
 test "a file is refused if it names a worker that it lacks, or two can't be told apart" {
-  var study = timed([(4, :tap), (9, :stop)])
+  var study = timed([(4s, :tap), (9s, :stop)])
   study.crew.add("Night")
   text = write_study(study)
   (good, bad) = each(
@@ -48,7 +48,7 @@ test "a file is refused if it names a worker that it lacks, or two can't be told
 
 test "a file is refused if any one reading of a run is another worker's" {
   var study =
-    timed([(4, :tap), (1, :chore(4)), (5, :tap), (1, :tap), (1, :interruption), (1, :stop)])
+    timed([(4s, :tap), (1s, :chore(4)), (5s, :tap), (1s, :tap), (1s, :interruption), (1s, :stop)])
   study.crew.add("Night")
   text = write_study(study)
   good = `"worker":1`
@@ -65,8 +65,8 @@ test "a file is refused if any one reading of a run is another worker's" {
 // to.
 test "a file is refused if a missed end of a chore leads anywhere but back to its step" {
   text = write_study(timed([
-    (4, :tap), (1, :chore(4)), (5, :interruption), (5, :tap), (5, :chore(5)), (30, :missed_tap),
-    (1, :interruption), (5, :tap), (1, :tap), (1, :chore(4)),
+    (4s, :tap), (1s, :chore(4)), (5s, :interruption), (5s, :tap), (5s, :chore(5)),
+    (30s, :missed_tap), (1s, :interruption), (5s, :tap), (1s, :tap), (1s, :chore(4)),
   ]))
   next = each(0..10)
   expect text.contains("[1,true]")
@@ -75,7 +75,7 @@ test "a file is refused if a missed end of a chore leads anywhere but back to it
 
 // The readings are Fold, Fill, an interruption and a chore.
 test "a file is refused if its chore breaks into anything but its own step" {
-  text = write_study(timed([(4, :tap), (1, :interruption), (5, :missed_tap), (1, :chore(4))]))
+  text = write_study(timed([(4s, :tap), (1s, :interruption), (5s, :missed_tap), (1s, :chore(4))]))
   from = each(0..6)
   good = `"from":1,"is_missed":true`
   expect text.contains(good)
@@ -83,14 +83,14 @@ test "a file is refused if its chore breaks into anything but its own step" {
 }
 
 test "a file is refused if its chore has no step to go back to" {
-  text = json.encode(timed([(1, :chore(4))]))
+  text = json.encode(timed([(1s, :chore(4))]))
   (before, some(after)) = text.cut_text(`"open"`) else panic("the step is open")
   expect read_study(text) is not none
   expect read_study("{before}\"stopped\"{after}") is none
 }
 
 test "a file is refused if any of its fields' names is damaged" {
-  var study = timed([(4, :fumble), (1, :tap)])
+  var study = timed([(4s, :fumble), (1s, :tap)])
   study.crew.set_task_pace(1, 1, 120)
   study.order = Order { pieces: 5000, hourly_rate: 18.50 }
   text = write_study(study)
@@ -101,12 +101,12 @@ test "a file is refused if any of its fields' names is damaged" {
 }
 
 test "a file is refused if its last id leaves no room for another task" {
-  text = write_study(timed([(4, :stop)]))
+  text = write_study(timed([(4s, :stop)]))
   expect read_study(text.replace(`"id":5`, "\"id\":{Int.max_value()}")) is none
 }
 
 test "whatever its ids, cycles and counts, a file that opens can be carried on" {
-  text = write_study(timed([(4, :stop)]))
+  text = write_study(timed([(4s, :stop)]))
   (field, was) = each(("id", 5), ("step", 1), ("cycle", 1), ("chore", 20), ("pieces_per_cycle", 1))
   number = each(Int.min_value(), -1, 0, 1, 10_000_000, 1 << 56, Int.max_value())
   good = "\"{field}\":{was}"

@@ -22,11 +22,11 @@ data Rating { worker: Id, task: Id, pace: Pace? }
 
 fn Watched.owner(self) -> Id { @given_to else @worker }
 
-fn Watched.presses(self) -> List<(Int, Press)> {
-  @keys.flat_map(((first, second, key)) => [(Int(first), Press.tap), (Int(second), key.press)])
+fn Watched.presses(self) -> List<(Duration, Press)> {
+  @keys.flat_map(((first, second, key)) => [(10ms * first, Press.tap), (10ms * second, key.press)])
 }
 
-fn Watched.time(self) -> Int { @presses().sum(it => it.0) }
+fn Watched.time(self) -> Int { @presses().sum(it => it.0 / 10ms) }
 
 // The model times each run as a study of its own, and pools them by hand.
 fn counted_alone(run: Watched, task: Int) -> List<Int> {

@@ -20,10 +20,10 @@ fn as_older(study: Study) -> Study {
 // Chores only wait on top of each other after interruptions, so there are many of those. No taps go
 // together in an older study, so the keys are four seconds apart.
 fn timed_with_interruptions(script: [(Bool, KeyNumber)]) -> Study {
-  var presses = List<(Int, Press)>()
+  var presses = List<(Duration, Press)>()
   for (is_interrupted, number) in script {
-    if is_interrupted { presses.push((4, :interruption)) }
-    presses.push((4, keys[number]))
+    if is_interrupted { presses.push((4s, :interruption)) }
+    presses.push((4s, keys[number]))
   }
 
   timed(presses)
@@ -58,22 +58,31 @@ test "an older study's starts stay put when its interruptions are called chores 
 }
 
 test "in an older study, an interruption that's now a left-out chore isn't taken to have waited" {
-  var study =
-    as_older(timed([(1, :chore(4)), (10, :interruption), (5, :tap), (3, :interruption), (5, :tap)]))
+  var study = as_older(timed([
+    (1s, :chore(4)),
+    (10s, :interruption),
+    (5s, :tap),
+    (3s, :interruption),
+    (5s, :tap),
+  ]))
   study.call_it_a_chore(2, 5)
   study.tape.mark_reading(2, :left_out)
   expect study.tape.start_of(3)?.from == 1
 }
 
 test "in an older study, a chore that was left out by hand isn't taken for one that was waiting" {
-  var study = timed([(1, :chore(4)), (10, :tap), (1, :interruption), (5, :tap)])
+  var study = timed([(1s, :chore(4)), (10s, :tap), (1s, :interruption), (5s, :tap)])
   study.tape.mark_reading(1, :left_out)
   expect as_older(study).tape.start_of(2)?.from == 0
 }
 
 test "in an older study, a chore that was passed over is still known to have waited once joined" {
   var study = as_older(timed([
-    (1, :chore(4)), (10, :interruption), (5, :chore(5)), (7, :interruption), (5, :chore(4)),
+    (1s, :chore(4)),
+    (10s, :interruption),
+    (5s, :chore(5)),
+    (7s, :interruption),
+    (5s, :chore(4)),
   ]))
   study.call_it_a_chore(2, 5)
   expect study.tape.start_of(3)?.from == 2 and study.chores_for(3).is_empty()
