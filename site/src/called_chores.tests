@@ -12,7 +12,7 @@ const tap_items: List<Text> = ["I missed the tap at its start", "I missed the ta
 
 fn interrupt_once() -> BrowserTab {
   tab = start_saved(fold_and_fill())
-  play(tab, [(4, "space"), (3, "i"), (40, "i"), (5, "space"), (0, "s")])
+  play(tab, [(4s, "space"), (3s, "i"), (40s, "i"), (5s, "space"), (0s, "s")])
   tab
 }
 
@@ -51,9 +51,9 @@ test "an interruption that's called a chore is in the standard, the drawings and
 test "calling an interruption a chore can be undone, redone, reloaded and saved" {
   tab = interrupt_once()
   call_it(tab, "Fetch")
-  play(tab, [(3600, "z")])
+  play(tab, [(1h, "z")])
   expect observed_and_standard(tab) == ["52.00 s", "13.80 s"]
-  play(tab, [(3600, "y")])
+  play(tab, [(1h, "y")])
   expect observed_and_standard(tab) == ["52.00 s", "16.10 s"]
 
   tab.reload()
@@ -87,7 +87,10 @@ test "an interruption's menu doesn't offer the chore that it broke into" {
   var study = fold_and_fill()
   study.job.add("Change tape", :chore(50))
   tab = start_saved(study)
-  play(tab, [(4, "space"), (3, "1"), (10, "i"), (50, "i"), (22, "1"), (5, "space"), (0, "s")])
+  play(tab, [
+    (4s, "space"), (3s, "1"), (10s, "i"), (50s, "i"),
+    (22s, "1"), (5s, "space"), (0s, "s"),
+  ])
   expect observed_and_standard(tab) == ["94.00 s", "15.64 s"]
   expect menu_of(tab, "Interruption in cycle 1") == tap_items + ["It was a chore: Change tape"]
   call_it(tab, "Change tape")
@@ -97,14 +100,14 @@ test "an interruption's menu doesn't offer the chore that it broke into" {
 
 test "an interruption can be called a chore as the watch runs, unless it's under way or cut short" {
   tab = start_saved(fold_and_fill())
-  play(tab, [(4, "space"), (3, "i")])
+  play(tab, [(4s, "space"), (3s, "i")])
   tab.click("Readings")
   expect menu_of(tab, "Interruption in cycle 1") == ["I missed the tap at its start"]
   tab.click("Stopwatch")
-  play(tab, [(40, "i")])
+  play(tab, [(40s, "i")])
   wait(2s)
   call_it(tab, "Fetch")
-  play(tab, [(3, "space"), (1, "i"), (5, "s")])
+  play(tab, [(3s, "space"), (1s, "i"), (5s, "s")])
   expect listed_readings(tab)[1..3] == ["Fill 8.00 Counted", "Fetch 40.00 Counted"]
   expect observed_and_standard(tab) == ["58.00 s", "16.10 s"]
   expect menu_of(tab, "Interruption in cycle 2") == ["I missed the tap at its start"]
@@ -115,9 +118,9 @@ test "an interruption that's called a chore is rated at its own worker's pace fo
   study.crew.set_pace(day, 100)
   study.crew.set_task_pace(night, 3, 50)
   tab = start_saved(study)
-  play(tab, [(4, "space"), (8, "space"), (0, "1"), (32, "1"), (0, "s")])
+  play(tab, [(4s, "space"), (8s, "space"), (0s, "1"), (32s, "1"), (0s, "s")])
   choose_worker(tab, "Night")
-  play(tab, [(0, "space"), (5, "space"), (2, "i"), (128, "i"), (8, "space"), (0, "s")])
+  play(tab, [(0s, "space"), (5s, "space"), (2s, "i"), (128s, "i"), (8s, "space"), (0s, "s")])
   expect observed_and_standard(tab) == ["187.00 s", "15.64 s"]
 
   choose_worker(tab, "Day")
@@ -131,7 +134,10 @@ test "an interruption that's called a chore is rated at its own worker's pace fo
 
 test "an interruption just after M counts as a chore, until its start is marked as missed" {
   tab = start_saved(fold_and_fill())
-  play(tab, [(4, "space"), (38, "m"), (1, "i"), (10, "i"), (3, "space"), (8, "space"), (0, "s")])
+  play(tab, [
+    (4s, "space"), (38s, "m"), (1s, "i"), (10s, "i"),
+    (3s, "space"), (8s, "space"), (0s, "s"),
+  ])
   call_it(tab, "Fetch", cycle: 2)
   expect listed_readings(tab)[3] == "Fetch 10.00 Counted"
   expect observed_and_standard(tab)[1] == "14.38 s"

@@ -29,10 +29,10 @@ pub fn enter(tab: BrowserTab, field: Str, text: Str) {
   tab.press("enter")
 }
 
-// Presses each key after a wait of so many seconds.
-pub fn play(tab: BrowserTab, keys: [(Int, Str)]) {
-  for (seconds, key) in keys {
-    wait(1s * seconds)
+// Presses each key after its wait.
+pub fn play(tab: BrowserTab, keys: [(Duration, Str)]) {
+  for (delay, key) in keys {
+    wait(delay)
     tab.press(key)
   }
 }
@@ -45,8 +45,8 @@ pub fn start_watch() -> BrowserTab {
 }
 
 // Folding takes 4 seconds, taping takes 3, and filling takes what's given.
-pub fn play_cycles(tab: BrowserTab, fills: [Int]) {
-  for fill in fills { play(tab, [(4, "space"), (fill, "space"), (3, "space")]) }
+pub fn play_cycles(tab: BrowserTab, fills: [Duration]) {
+  for fill in fills { play(tab, [(4s, "space"), (fill, "space"), (3s, "space")]) }
 }
 
 // Opens a study that was saved earlier, which is quicker than waiting through its readings.
@@ -125,9 +125,8 @@ pub fn call_it(tab: BrowserTab, chore: Str, cycle: Int = 1) {
 // One fetch takes 40 seconds. The next is noticed late, and its key comes `delay` after M.
 pub fn notice_fetch_late(delay: Duration) -> BrowserTab {
   tab = start_saved(fold_and_fill())
-  play(tab, [(4, "space"), (6, "space"), (0, "1"), (40, "1"), (4, "space"), (36, "m")])
-  wait(delay)
-  play(tab, [(0, "1"), (10, "1"), (4, "space"), (6, "space"), (0, "s")])
+  play(tab, [(4s, "space"), (6s, "space"), (0s, "1"), (40s, "1"), (4s, "space"), (36s, "m")])
+  play(tab, [(delay, "1"), (10s, "1"), (4s, "space"), (6s, "space"), (0s, "s")])
   tab
 }
 

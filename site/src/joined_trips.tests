@@ -19,7 +19,7 @@ const joined_trip: List<Text> = [
 // A fetch of 40 seconds is taken for an interruption for its first 10.
 fn split_trip(study: Study) -> BrowserTab {
   tab = start_saved(study)
-  play(tab, [(4, "space"), (3, "i"), (10, "1"), (30, "1"), (5, "space"), (0, "s")])
+  play(tab, [(4s, "space"), (3s, "i"), (10s, "1"), (30s, "1"), (5s, "space"), (0s, "s")])
   tab
 }
 
@@ -55,9 +55,8 @@ test "a joined trip is one reading in the CSV file, after a reload and in a save
 test "a joined trip's start is the interruption's, and goes with the same tap, if any" {
   (gap, fold, fill) = each((3010ms, "Counted", "8.01"), (3s, "Missed tap", "8.00"))
   tab = start_saved(fold_and_fill())
-  play(tab, [(4, "space")])
-  wait(gap)
-  play(tab, [(0, "i"), (10, "1"), (30, "1"), (5, "space"), (0, "s")])
+  play(tab, [(4s, "space")])
+  play(tab, [(gap, "i"), (10s, "1"), (30s, "1"), (5s, "space"), (0s, "s")])
   call_it(tab, "Fetch")
   correct(tab, "Fetch in cycle 1", "I missed the tap at its start")
   expect listed_readings(tab)[..3]
@@ -66,15 +65,15 @@ test "a joined trip's start is the interruption's, and goes with the same tap, i
 
 test "a trip can be joined while it's under way, and then finished or cut short" {
   tab = start_saved(fold_and_fill())
-  play(tab, [(4, "space"), (3, "i"), (10, "1")])
+  play(tab, [(4s, "space"), (3s, "i"), (10s, "1")])
   wait(2s)
   call_it(tab, "Fetch")
   expect tab.texts(css(".face p")) == ["Fetch", "12.0", "Then back to: Fill"]
   if each(true, false) {
-    play(tab, [(28, "1"), (5, "space"), (0, "s")])
+    play(tab, [(28s, "1"), (5s, "space"), (0s, "s")])
     expect listed_readings(tab) == joined_trip
   } else {
-    play(tab, [(28, "s")])
+    play(tab, [(28s, "s")])
     expect listed_readings(tab)[2..] == ["Fetch 40.00 Unfinished"]
   }
 }

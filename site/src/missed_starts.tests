@@ -30,22 +30,22 @@ test "a chore that was on time after all counts, and the steps beside M still do
 test "M still makes a chore late after a reload, but not once it's undone" {
   is_undone = each(false, true)
   tab = start_saved(fold_and_fill())
-  play(tab, [(4, "m")])
+  play(tab, [(4s, "m")])
   if is_undone { tab.press("z") } else { tab.reload() }
-  play(tab, [(1, "1"), (2, "1")])
+  play(tab, [(1s, "1"), (2s, "1")])
   expect tab.texts(css(".latest .badge"))[0] == if is_undone { "Counted" } else { "Missed tap" }
 }
 
 test "a chore's missed start can be marked afterward, undone, reloaded and saved" {
   tab = start_saved(fold_and_fill())
-  play(tab, [(34, "1"), (10, "1"), (2, "space"), (6, "space"), (0, "s")])
+  play(tab, [(34s, "1"), (10s, "1"), (2s, "space"), (6s, "space"), (0s, "s")])
   correct(tab, "Fetch in cycle 1", "I missed the tap at its start")
   marked = listed_readings(tab)
   expect marked[..3] == ["Fold 36.00 Missed tap", "Fetch 10.00 Missed tap", "Fill 6.00 Counted"]
 
-  play(tab, [(3600, "z")])
+  play(tab, [(1h, "z")])
   expect listed_readings(tab)[..2] == ["Fold 36.00 Counted", "Fetch 10.00 Counted"]
-  play(tab, [(3600, "y")])
+  play(tab, [(1h, "y")])
 
   tab.reload()
   for opened in [tab, save_and_open_elsewhere(tab)] {
@@ -55,7 +55,7 @@ test "a chore's missed start can be marked afterward, undone, reloaded and saved
 
 test "an interruption's missed start excludes the step, and it stays set aside" {
   tab = start_saved(fold_and_fill())
-  play(tab, [(34, "i"), (10, "i"), (2, "space"), (6, "space"), (0, "s")])
+  play(tab, [(34s, "i"), (10s, "i"), (2s, "space"), (6s, "space"), (0s, "s")])
   correct(tab, "Interruption in cycle 1", "I missed the tap at its start")
   expect listed_readings(tab)[..3]
     == ["Fold 36.00 Missed tap", "Interruption 10.00 Set aside", "Fill 6.00 Counted"]
@@ -64,7 +64,7 @@ test "an interruption's missed start excludes the step, and it stays set aside" 
 
 test "an interruption's start can be marked while it lasts, and a step's can't" {
   tab = start_saved(fold_and_fill())
-  play(tab, [(1, "1"), (2, "i")])
+  play(tab, [(1s, "1"), (2s, "i")])
   for control in ["Readings", "Correct Fold in cycle 1"] { tab.click(control) }
   expect tab.is_visible("Leave it out") and not tab.is_visible("I missed the tap at its start")
   tab.press("escape")
@@ -77,7 +77,7 @@ test "the tap between two chores has one mark, which either menu can take back" 
   var study = fold_and_fill()
   study.job.add("Tape", :chore(50))
   tab = start_saved(study)
-  play(tab, [(2, "1"), (5, "2"), (7, "2"), (2, "space"), (0, "s")])
+  play(tab, [(2s, "1"), (5s, "2"), (7s, "2"), (2s, "space"), (0s, "s")])
   correct(tab, "Tape in cycle 1", "I missed the tap at its start")
   expect listed_readings(tab)[..3]
     == ["Fold 4.00 Counted", "Fetch 5.00 Missed tap", "Tape 7.00 Missed tap"]

@@ -50,12 +50,12 @@ test "Space or End step ends the step with a menu open, and closes the menu" {
     ("Correct Fold in cycle 1", false, true),
   )
   tab = start_saved(fold_and_fill())
-  play(tab, [(4, "space")])
+  play(tab, [(4s, "space")])
   open_menu(tab, button, is_by_key)
   wait(8s)
   if is_clicked { click_over(tab, "End step") } else { tab.press("space") }
   expect tab.count(menu) == 0
-  play(tab, [(4, "space"), (0, "s")])
+  play(tab, [(4s, "space"), (0s, "s")])
   expect listed_readings(tab)
     == ["Fold 4.00 Counted", "Fill 8.00 Counted", "Fold 4.00 Counted", "Fill 0.00 Unfinished"]
 }
@@ -83,7 +83,7 @@ test "a key that's held down in a menu counts once, and doesn't open the menu ag
 
 test "while the watch runs, the arrows, Enter and Escape still work a menu" {
   tab = start_watch()
-  play(tab, [(4, "space")])
+  play(tab, [(4s, "space")])
   for last_key in ["escape", "enter"] {
     expect tab.texts(css(".latest .badge")) == ["Counted"]
     tab.press_in("Correct Fold in cycle 1", "enter")
@@ -145,7 +145,7 @@ test "no key reaches a stopped watch from an open menu, and the next key after i
 
 test "with the watch stopped, Space picks a correction from its menu, and doesn't start it" {
   tab = start_watch()
-  play(tab, [(4, "space"), (0, "s")])
+  play(tab, [(4s, "space"), (0s, "s")])
   tab.press_in("Correct Fold in cycle 1", "enter")
   tab.press("space")
   expect tab.texts(css(".doing")) == ["Ready"]

@@ -1,5 +1,5 @@
 // A step's end and the start that comes straight after it, which are marked as missed together.
-import test_tabs { BrowserTab, wait }
+import test_tabs { BrowserTab }
 import ./driving {
   correct, listed_readings, observed_and_standard, play, save_and_open_elsewhere, start_saved,
 }
@@ -16,7 +16,7 @@ fn missed_readings(tab: BrowserTab) -> List<Text> {
 // The worker leaves after 8 seconds of Fill, and that's noticed 30 seconds late.
 fn notice_late_with_space(key: Str) -> BrowserTab {
   tab = start_saved(fold_and_fill())
-  play(tab, [(4, "space"), (38, "space"), (0, key), (10, key), (4, "space"), (8, "space")])
+  play(tab, [(4s, "space"), (38s, "space"), (0s, key), (10s, key), (4s, "space"), (8s, "space")])
   tab.press("s")
   tab
 }
@@ -63,16 +63,15 @@ test "an interruption's start and a step's end go together too, even in a saved 
 test "taps go together up to three seconds apart, and no further" {
   (gap, standard) = each((3s, "13.80 s"), (3010ms, "31.05 s"))
   tab = start_saved(fold_and_fill())
-  play(tab, [(4, "space"), (38, "space")])
-  wait(gap)
-  play(tab, [(0, "1"), (10, "1"), (1, "space"), (8, "space"), (0, "s")])
+  play(tab, [(4s, "space"), (38s, "space")])
+  play(tab, [(gap, "1"), (10s, "1"), (1s, "space"), (8s, "space"), (0s, "s")])
   correct(tab, "Fetch in cycle 2", "I missed the tap at its start")
   expect observed_and_standard(tab)[1] == standard
 }
 
 test "a start doesn't go with a step's end once an interruption has come between them" {
   tab = start_saved(fold_and_fill())
-  play(tab, [(4, "space"), (1, "i"), (1, "1"), (30, "1"), (7, "space"), (0, "s")])
+  play(tab, [(4s, "space"), (1s, "i"), (1s, "1"), (30s, "1"), (7s, "space"), (0s, "s")])
   correct(tab, "Fetch in cycle 1", "I missed the tap at its start")
   expect missed_readings(tab) == ["Fetch 30.00"]
   expect listed_readings(tab)[..2] == ["Fold 4.00 Counted", "Fill 8.00 Counted"]

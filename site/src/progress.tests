@@ -13,9 +13,9 @@ fn watch_unrated_workers() -> BrowserTab {
   var study = day_and_night()
   for worker in [day, night] { study.crew.set_pace(worker, 100) }
   tab = start_saved(study)
-  play(tab, [(4, "space"), (8, "space"), (0, "s")])
+  play(tab, [(4s, "space"), (8s, "space"), (0s, "s")])
   choose_worker(tab, "Night")
-  play(tab, [(0, "space"), (5, "space")])
+  play(tab, [(0s, "space"), (5s, "space")])
   tab
 }
 
@@ -45,7 +45,7 @@ fn after_fetches(fetches: [Duration]) -> BrowserTab {
 
 test "the step that varies is the one that needs more readings" {
   tab = start_watch()
-  play_cycles(tab, [11, 9, 10, 11, 9])
+  play_cycles(tab, [11s, 9s, 10s, 11s, 9s])
   expect tab.texts(css(".advice :is(h2, p)")) == [
     "Watch 13 more cycles",
     "“Fill” and “Fetch cartons” need more readings.",
@@ -62,18 +62,18 @@ test "the advice gives the least to watch, and then an estimate while many tasks
   tab = open_saved(study)
   tab.click("Stopwatch")
   expect tab.is_visible("Watch at least 5 cycles")
-  play(tab, [(0, "space"), (4, "space"), (0, "s")])
+  play(tab, [(0s, "space"), (4s, "space"), (0s, "s")])
   expect tab.is_visible("Watch 5 more cycles")
   expect tab.is_visible("The count is an estimate, and moves as readings come in.")
 }
 
 test "a steady job is trusted once its chore has been timed too" {
   tab = start_watch()
-  play_cycles(tab, [2, 2, 2, 2])
+  play_cycles(tab, [2s, 2s, 2s, 2s])
   expect tab.is_visible("Watch 1 more cycle")
-  play_cycles(tab, [2])
+  play_cycles(tab, [2s])
   expect tab.is_visible("Keep watching for chores")
-  for _ in 0..3 { play(tab, [(0, "1"), (5, "1")]) }
+  for _ in 0..3 { play(tab, [(0s, "1"), (5s, "1")]) }
   expect tab.is_visible("You've watched enough")
   expect tab.is_visible("Every step's average is within ±5%, at 95% confidence.")
 }
@@ -82,7 +82,7 @@ test "the example has had a fumble and a missed tap, and can be carried on" {
   tab = open_tab("/")
   tab.click("Try the example")
   tab.click("Stopwatch")
-  play(tab, [(0, "space"), (6, "space")])
+  play(tab, [(0s, "space"), (6s, "space")])
   expect tab.texts(css(".meters .count")) == [15, 14, 13, 12, 14, 3, 1].map(it => "{it} counted")
 }
 
@@ -105,10 +105,10 @@ test "each chore has a line from the first reading until it has enough" {
   lines = css(".advice p + p")
   expect tab.texts(lines).is_empty()
 
-  play(tab, [(0, "space"), (0, "1"), (1, "1"), (0, "1"), (1, "1")])
+  play(tab, [(0s, "space"), (0s, "1"), (1s, "1"), (0s, "1"), (1s, "1")])
   roll = "“Change roll” needs 3 more readings, about 10 cycles."
   expect tab.texts(lines) == ["“Fetch cartons” needs 1 more reading, about 1 cycle.", roll]
-  play(tab, [(0, "1"), (1, "1")])
+  play(tab, [(0s, "1"), (1s, "1")])
   expect tab.texts(lines) == [roll]
 }
 
@@ -116,9 +116,9 @@ test "Stopwatch says to check two workers' ratings whenever Results does" {
   warning = "Check Day's and Night's ratings. Their normal cycles, 12.00 s and 15.00 s, are more than 10% apart."
   tab = watch_unrated_workers()
   expect rating_warning(tab).is_empty()
-  play(tab, [(10, "space")])
+  play(tab, [(10s, "space")])
   expect tab.is_visible(warning)
-  play(tab, [(0, "s")])
+  play(tab, [(0s, "s")])
   expect rating_warning(tab) == [warning]
 
   if each(false, true) {
@@ -134,7 +134,7 @@ test "Stopwatch says to check two workers' ratings whenever Results does" {
 test "the warning keeps each figure on a line with its unit, however wide the screen" {
   set_time_limit(120s)
   tab = watch_unrated_workers()
-  play(tab, [(10, "space"), (0, "s")])
+  play(tab, [(10s, "space"), (0s, "s")])
   tab.click(each("Stopwatch", "Results"))
   figures = css("p.warning span")
   expect tab.texts(figures) == ["12.00 s", "15.00 s"]

@@ -25,7 +25,7 @@ test "an order and a rate just under their limits are quoted to the cent" with t
 
 test "the allowance is a whole 0 to 100, and a tiny standard is quoted in full" with test_tabs {
   tab = start_saved(fold_and_fill())
-  play(tab, [(4, "space"), (8, "space"), (0, "s")])
+  play(tab, [(4s, "space"), (8s, "space"), (0s, "s")])
   tab.click("Results")
   for (allowance, standard) in [("12.5", "13.80 s"), ("0", "12.00 s"), ("100", "24.00 s")] {
     enter(tab, "Allowance for rest", allowance)

@@ -55,7 +55,7 @@ test "a pace or an allowance that makes no sense changes nothing" {
 
 test "no time is given for half a cycle" {
   tab = start_watch()
-  play(tab, [(4, "space"), (1, "s")])
+  play(tab, [(4s, "space"), (1s, "s")])
   tab.click("Results")
   expect tab.is_visible("There will be a time here once every step has a reading that counts.")
   expect column(tab, 5) == ["4.00 s", "–", "–", "–"] and tab.count(css(".build-up dd")) == 0
@@ -63,7 +63,7 @@ test "no time is given for half a cycle" {
 
 test "a chore that hasn't been timed is named beside the standard" {
   tab = start_watch()
-  play_cycles(tab, [3])
+  play_cycles(tab, [3s])
   tab.click("Results")
   expect tab.is_visible("This is too low, since it has no time yet for “Fetch cartons”.")
 }

@@ -29,7 +29,7 @@ test "a run can be given to another worker an hour later, and that can be undone
   expect observed_and_standard(tab) == ["136.00 s", "19.78 s"] and tab.is_visible("Watching: Day")
   tab.press("z")
   expect observed_and_standard(tab) == ["136.00 s", "24.39 s"]
-  play(tab, [(60, "y")])
+  play(tab, [(60s, "y")])
   tab.reload()
   expect observed_and_standard(tab) == ["136.00 s", "19.78 s"]
 }
@@ -56,8 +56,8 @@ test "a run can be given away after a trip in an earlier run has been joined" {
   var study = fold_and_fill()
   study.crew.add("Night")
   tab = start_saved(study)
-  play(tab, [(4, "space"), (4, "i"), (10, "1"), (30, "1"), (4, "space"), (0, "s")])
-  play(tab, [(0, "space"), (5, "space"), (10, "space"), (0, "s")])
+  play(tab, [(4s, "space"), (4s, "i"), (10s, "1"), (30s, "1"), (4s, "space"), (0s, "s")])
+  play(tab, [(0s, "space"), (5s, "space"), (10s, "space"), (0s, "s")])
   tab.click("Readings")
   call_it(tab, "Fetch")
   give(tab, 2, "Worker 1", "Night")

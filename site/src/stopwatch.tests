@@ -8,7 +8,7 @@ test "Space starts the watch, and goes round the steps" {
   tab = set_up_job()
   tab.click("Stopwatch")
   expect face(tab) == ["Ready", "0.0", "First: Fold"] and tab.is_disabled("Missed tap")
-  play(tab, [(30, "space"), (4, "space"), (10, "space"), (3, "space"), (4, "space")])
+  play(tab, [(30s, "space"), (4s, "space"), (10s, "space"), (3s, "space"), (4s, "space")])
   wait(2s)
   expect face(tab) == ["Fill", "2.0", "Next: Tape"]
   expect tab.texts(css(".stopwatch header p")) == ["Cycle 2", "Observed 0:23"]
@@ -17,11 +17,11 @@ test "Space starts the watch, and goes round the steps" {
 
 test "a step waits through an interruption and a chore" {
   tab = start_watch()
-  play(tab, [(2, "i")])
+  play(tab, [(2s, "i")])
   wait(7s)
   expect face(tab) == ["Interruption", "7.0", "Then back to: Fold"] and tab.is_disabled("Fumble")
   tab.click("Back to work")
-  play(tab, [(1, "1")])
+  play(tab, [(1s, "1")])
   wait(5s)
   expect face(tab) == ["Fetch cartons", "5.0", "Then back to: Fold"]
   tab.click("End chore")
@@ -30,16 +30,16 @@ test "a step waits through an interruption and a chore" {
 
 test "after a click on Stop, Space starts a new cycle, and the break isn't observed" {
   tab = start_watch()
-  play(tab, [(4, "space")])
+  play(tab, [(4s, "space")])
   tab.click("Stop")
-  play(tab, [(600, "space")])
+  play(tab, [(600s, "space")])
   expect face(tab)[0] == "Fold"
   expect tab.texts(css(".stopwatch header p")) == ["Cycle 2", "Observed 0:04"]
 }
 
 test "the watch runs on through a reload" {
   tab = start_watch()
-  play(tab, [(4, "space")])
+  play(tab, [(4s, "space")])
   wait(2s)
   tab.reload()
   wait(1s)

@@ -21,7 +21,7 @@ fn paces(tab: BrowserTab) -> List<Text> {
 
 test "a study saved while its watch runs opens on another device with the watch stopped" {
   tab = start_watch()
-  play_cycles(tab, [3])
+  play_cycles(tab, [3s])
   other = save_and_open_elsewhere(tab)
   expect tab.is_visible("End step") and other.is_visible("11.50 s per piece")
   other.click("Stopwatch")

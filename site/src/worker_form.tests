@@ -54,7 +54,7 @@ test "a tenth worker is refused, until another is removed" {
 
 test "only a worker with no readings can be removed, and that clears Undo and Redo" {
   tab = start_saved(day_and_night())
-  play(tab, [(2, "space"), (1, "z")])
+  play(tab, [(2s, "space"), (1s, "z")])
   expect not tab.is_disabled("Undo") and not tab.is_disabled("Redo")
   tab.click("Job")
   expect tab.is_disabled("Remove Day")

@@ -12,10 +12,10 @@ test "with one worker, there's nobody to choose" {
 
 test "undoing a Stop brings the run back with its worker" {
   tab = start_saved(day_and_night())
-  play(tab, [(2, "s")])
+  play(tab, [(2s, "s")])
   choose_worker(tab, "Night")
   expect watched(tab) == ["Night"]
-  play(tab, [(5, "z"), (1, "space")])
+  play(tab, [(5s, "z"), (1s, "space")])
   expect listed_readings(tab)[0] == "Fold 8.00 Counted"
   expect watched(tab) == ["Day"] and tab.is_disabled("Watching: Day")
 
@@ -29,9 +29,9 @@ test "Space starts the chosen worker's run, and redoing that Start brings them b
   tab = open_saved(day_and_night())
   tab.click("Stopwatch")
   choose_worker(tab, "Night")
-  play(tab, [(0, "space"), (1, "z")])
+  play(tab, [(0s, "space"), (1s, "z")])
   choose_worker(tab, "Day")
-  play(tab, [(1, "y")])
+  play(tab, [(1s, "y")])
   expect watched(tab) == ["Night"]
   tab.click("Job")
   expect tab.is_disabled("Remove Night") and not tab.is_disabled("Remove Day")
@@ -39,10 +39,10 @@ test "Space starts the chosen worker's run, and redoing that Start brings them b
 
 test "the choice outlasts a reload, and any Undo or Redo that brings no run back" {
   tab = start_saved(day_and_night())
-  play(tab, [(1, "space"), (0, "s")])
+  play(tab, [(1s, "space"), (0s, "s")])
   correct(tab, "Fold in cycle 1", "Leave it out")
   choose_worker(tab, "Night")
-  play(tab, [(11, "z"), (0, "z"), (0, "y")])
+  play(tab, [(11s, "z"), (0s, "z"), (0s, "y")])
   tab.reload()
   tab.click("Stopwatch")
   expect watched(tab) == ["Night"]
@@ -72,6 +72,6 @@ test "Redo can't bring back a worker that another tab has removed" {
   first = start_saved(day_and_night())
   first.press("z")
   open_tab(first.address()).click("Remove Day")
-  play(first, [(1, "y")])
+  play(first, [(1s, "y")])
   expect first.is_visible("Stopped") and watched(first).is_empty()
 }

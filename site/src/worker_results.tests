@@ -18,10 +18,10 @@ test "each reading is rated at its own worker's pace, and weighs the same" {
   tab.click("Results")
   enter(tab, "Night's pace for Fill", "70")
   tab.click("Stopwatch")
-  play(tab, [(0, "space"), (4, "space"), (8, "space"), (4, "space"), (8, "space")])
-  play(tab, [(0, "1"), (32, "1"), (0, "s")])
+  play(tab, [(0s, "space"), (4s, "space"), (8s, "space"), (4s, "space"), (8s, "space")])
+  play(tab, [(0s, "1"), (32s, "1"), (0s, "s")])
   choose_worker(tab, "Night")
-  play(tab, [(0, "space"), (10, "space"), (10, "space"), (0, "1"), (60, "1"), (0, "s")])
+  play(tab, [(0s, "space"), (10s, "space"), (10s, "space"), (0s, "1"), (60s, "1"), (0s, "s")])
   tab.reload()
 
   expect tab.texts(css(".build-up tbody tr > *")).chunks(5).map(it => it.join(", "))

@@ -83,11 +83,11 @@ test "when Go to the stopwatch is refused, the page stays where it is" {
 test "a correction or a key leaves Latest readings on the screen" {
   tab = job_on_phone()
   tab.tap(go_button)
-  play(tab, [(0, "space"), (4, "space")])
+  play(tab, [(0s, "space"), (4s, "space")])
   tab.scroll_by(css(".dial"), 0.0, 600.0)
   for control in ["Correct Fold in cycle 1", "Leave it out"] { tab.tap(control) }
   expect is_on_screen(tab, css(".latest"), 664)
-  play(tab, [(8, "space")])
+  play(tab, [(8s, "space")])
   expect is_on_screen(tab, css(".latest"), 664)
   expect tab.texts(css(".latest li")) == ["Fill Counted 8.00 s", "Fold Left out 4.00 s"]
 }
@@ -99,7 +99,7 @@ test "on any screen, by any press, Go to the stopwatch shows the big button and 
   tab = open_phone(390, 664)
   visit_saved(tab, study)
   tab.click("Stopwatch")
-  play(tab, [(0, "space"), (4, "space")])
+  play(tab, [(0s, "space"), (4s, "space")])
   if big_button == "Start the watch" { tab.press("s") }
   before = saved_study(tab)
 

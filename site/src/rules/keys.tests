@@ -69,12 +69,8 @@ test "any presses share out the time as three plain stopwatches would" (
 
 test "a chore that's begun during an interruption goes back to the chore that was waiting" {
   study = timed([
-    (1s, :chore(4)),
-    (10s, :interruption),
-    (60s, :chore(5)),
-    (7s, :tap),
-    (20s, :tap),
-    (3s, :stop),
+    (1s, :chore(4)), (10s, :interruption), (60s, :chore(5)),
+    (7s, :tap), (20s, :tap), (3s, :stop),
   ])
   expect seconds(study) == [(:step(1), 4), (:chore(4), 30), (:interruption, 60), (:chore(5), 7)]
 }

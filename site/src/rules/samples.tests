@@ -91,12 +91,8 @@ pub fn uneven_runs(second: WorkerId) -> Study {
   var study = day_and_night()
   study.crew.set_task_pace(night, 2, 70)
   add_run(edit study, day, [
-    (4s, :tap),
-    (8s, :tap),
-    (4s, :tap),
-    (8s, :tap),
-    (0s, :chore(3)),
-    (32s, :chore(3)),
+    (4s, :tap), (8s, :tap), (4s, :tap),
+    (8s, :tap), (0s, :chore(3)), (32s, :chore(3)),
   ])
   add_run(edit study, second, [(10s, :tap), (10s, :tap), (0s, :chore(3)), (60s, :chore(3))])
   study

@@ -59,11 +59,8 @@ test "an older study's starts stay put when its interruptions are called chores 
 
 test "in an older study, an interruption that's now a left-out chore isn't taken to have waited" {
   var study = as_older(timed([
-    (1s, :chore(4)),
-    (10s, :interruption),
-    (5s, :tap),
-    (3s, :interruption),
-    (5s, :tap),
+    (1s, :chore(4)), (10s, :interruption), (5s, :tap),
+    (3s, :interruption), (5s, :tap),
   ]))
   study.call_it_a_chore(2, 5)
   study.tape.mark_reading(2, :left_out)
@@ -78,11 +75,8 @@ test "in an older study, a chore that was left out by hand isn't taken for one t
 
 test "in an older study, a chore that was passed over is still known to have waited once joined" {
   var study = as_older(timed([
-    (1s, :chore(4)),
-    (10s, :interruption),
-    (5s, :chore(5)),
-    (7s, :interruption),
-    (5s, :chore(4)),
+    (1s, :chore(4)), (10s, :interruption), (5s, :chore(5)),
+    (7s, :interruption), (5s, :chore(4)),
   ]))
   study.call_it_a_chore(2, 5)
   expect study.tape.start_of(3)?.from == 2 and study.chores_for(3).is_empty()
