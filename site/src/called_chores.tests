@@ -4,7 +4,7 @@ import ./driving {
   call_it, choose_worker, correct, download_csv, listed_readings, observed_and_standard, play,
   save_and_open_elsewhere, start_saved,
 }
-import ./rules/samples { day, day_and_night, fold_and_fill, night }
+import ./rules/samples { day, day_and_night, fetching, fold_and_fill, night }
 
 with test_tabs
 
@@ -116,7 +116,7 @@ test "an interruption can be called a chore as the watch runs, unless it's under
 test "an interruption that's called a chore is rated at its own worker's pace for that chore" {
   var study = day_and_night()
   study.crew.set_pace(day, 100)
-  study.crew.set_task_pace(night, 3, 50)
+  study.crew.set_task_pace(night, fetching, 50)
   tab = start_saved(study)
   play(tab, [(4s, "space"), (8s, "space"), (0s, "1"), (32s, "1"), (0s, "s")])
   choose_worker(tab, "Night")

@@ -1,7 +1,7 @@
 // The steps that the page tests share.
 import json
 import test_tabs { BrowserTab, TestFile, css, open_blank_tab, open_tab, wait }
-import ./rules/samples { fold_and_fill, timed }
+import ./rules/samples { changing_roll, fetching, fold_and_fill, timed }
 import ./rules/study { Study }
 
 pub const menu = css("[role=menu]")
@@ -173,9 +173,9 @@ pub fn eventful_results() -> BrowserTab {
   var study = timed([
     (4s, :tap), (2s, :interruption), (15s, :tap), (8s, :tap), (3s, :tap),
     (8s, :fumble), (1s, :tap), (13s, :missed_tap), (2s, :tap),
-    (0s, :chore(4)), (20s, :tap), (6s, :tap), (12s, :tap), (3s, :tap), (2s, :stop),
+    (0s, :chore(fetching)), (20s, :tap), (6s, :tap), (12s, :tap), (3s, :tap), (2s, :stop),
   ])
   study.name = "Mugs"
-  study.job.change_task(5, it => it.is_removed = true)
+  study.job.change_task(changing_roll, it => it.is_removed = true)
   open_saved(study)
 }

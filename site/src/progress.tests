@@ -3,7 +3,7 @@ import ./driving {
   choose_worker, correct, enter, listed_readings, notice_fetch_late, open_saved, play, play_cycles,
   start_saved, start_watch,
 }
-import ./rules/samples { add_run, day, day_and_night, fold_and_fill, night, packing }
+import ./rules/samples { add_run, day, day_and_night, fetching, fold_and_fill, night, packing }
 import ./rules/study { Press }
 
 with test_tabs
@@ -31,11 +31,11 @@ fn rating_warning(tab: BrowserTab) -> List<Text> {
 // Fetch is once per 100 pieces. A cycle follows each fetch.
 fn after_fetches(fetches: [Duration]) -> BrowserTab {
   var study = fold_and_fill()
-  study.job.change_task(3, it => it.kind = :chore(100))
+  study.job.change_task(fetching, it => it.kind = :chore(100))
   cycle: List<(Duration, Press)> = [(4s, :tap), (8s, :tap)]
   var presses = cycle + cycle
   for fetch in fetches {
-    presses.extend([(0s, :chore(3)), (fetch, :chore(3))])
+    presses.extend([(0s, :chore(fetching)), (fetch, :chore(fetching))])
     presses.extend(cycle)
   }
 

@@ -1,9 +1,10 @@
-import ./samples { after_cycles, packing }
+import ./reading { first_worker }
+import ./samples { after_cycles, changing_roll, fetching, filling, packing }
 
 // The job's only chore is fetching cartons.
 fn with_one_chore(fills: [Duration], fetches: [Duration]) -> Study {
   var study = after_cycles(fills, fetches)
-  study.job.change_task(5, it => it.is_removed = true)
+  study.job.change_task(changing_roll, it => it.is_removed = true)
   study
 }
 
@@ -36,7 +37,7 @@ test "a chore's tolerance goes by the cycles that share it, and a step's by its 
   var study = with_one_chore([9s, 11s], [50s, 70s])
   study.job.pieces_per_cycle = 4
   study.job.precision = 10
-  study.crew.set_pace(1, 120)
+  study.crew.set_pace(first_worker, 120)
   expect findings_of(study).evidence.map(it => it.tolerance)
     == [40.0, 100.0, 30.0, 1450.0].map(it => it * 120.0)
 }
@@ -44,8 +45,8 @@ test "a chore's tolerance goes by the cycles that share it, and a step's by its 
 // At a normal pace the steps take 4 + 5 + 3 seconds and the chore 120, so twenty pieces take 360.
 test "a chore's tolerance goes by each task's own pace" {
   var study = with_one_chore([10s], [50s, 70s])
-  study.crew.set_task_pace(1, 2, 50)
-  study.crew.set_task_pace(1, 4, 200)
+  study.crew.set_task_pace(first_worker, filling, 50)
+  study.crew.set_task_pace(first_worker, fetching, 200)
   expect findings_of(study).evidence[3].tolerance == 180_000.0
 }
 

@@ -1,4 +1,4 @@
-import ./samples { packing, timed }
+import ./samples { changing_roll, fetching, filling, folding, packing, taping, timed }
 
 fn seconds(study: Study) -> List<(Activity, Int)> {
   study.tape.readings.map(it => (it.activity, it.time / 100))
@@ -6,7 +6,8 @@ fn seconds(study: Study) -> List<(Activity, Int)> {
 
 test "the last step is followed by the first step of a new cycle" {
   study = timed([(4s, :tap), (9s, :tap), (3s, :tap)])
-  expect seconds(study) == [(:step(1), 4), (:step(2), 9), (:step(3), 3), (:step(1), 0)]
+  expect seconds(study)
+    == [(:step(folding), 4), (:step(filling), 9), (:step(taping), 3), (:step(folding), 0)]
   expect study.tape.readings.map(it => it.cycle) == [1, 1, 1, 2]
 }
 
@@ -18,27 +19,33 @@ test "a job with no steps can't be started" {
 
 test "only a tap starts the watch" {
   var study = packing()
-  study.press(each(Press.missed_tap, :fumble, :interruption, :chore(4), :stop), 100)
+  study.press(each(Press.missed_tap, :fumble, :interruption, :chore(fetching), :stop), 100)
   expect study.tape.readings.is_empty()
 }
 
 test "a removed step is passed over" {
   var study = timed([])
-  study.job.change_task(2, it => it.is_removed = true)
-  expect study.up_next() == Activity.step(3)
+  study.job.change_task(filling, it => it.is_removed = true)
+  expect study.up_next() == Activity.step(taping)
   study.press(:tap, 6000)
-  expect study.in_hand()?.activity == Activity.step(3)
+  expect study.in_hand()?.activity == Activity.step(taping)
 }
 
 test "a chore's key goes back to it after an interruption" {
-  study =
-    timed([(1s, :chore(4)), (10s, :interruption), (60s, :chore(4)), (20s, :chore(4)), (3s, :stop)])
-  expect seconds(study) == [(:step(1), 4), (:chore(4), 30), (:interruption, 60)]
+  study = timed([
+    (1s, :chore(fetching)),
+    (10s, :interruption),
+    (60s, :chore(fetching)),
+    (20s, :chore(fetching)),
+    (3s, :stop),
+  ])
+  expect seconds(study) == [(:step(folding), 4), (:chore(fetching), 30), (:interruption, 60)]
 }
 
 test "one chore's key ends another chore" {
-  study = timed([(1s, :chore(4)), (30s, :chore(5)), (50s, :tap), (3s, :stop)])
-  expect seconds(study) == [(:step(1), 4), (:chore(4), 30), (:chore(5), 50)]
+  study = timed([(1s, :chore(fetching)), (30s, :chore(changing_roll)), (50s, :tap), (3s, :stop)])
+  expect seconds(study)
+    == [(:step(folding), 4), (:chore(fetching), 30), (:chore(changing_roll), 50)]
 }
 
 test "any presses share out the time as three plain stopwatches would" (
@@ -69,15 +76,20 @@ test "any presses share out the time as three plain stopwatches would" (
 
 test "a chore that's begun during an interruption goes back to the chore that was waiting" {
   study = timed([
-    (1s, :chore(4)), (10s, :interruption), (60s, :chore(5)),
+    (1s, :chore(fetching)), (10s, :interruption), (60s, :chore(changing_roll)),
     (7s, :tap), (20s, :tap), (3s, :stop),
   ])
-  expect seconds(study) == [(:step(1), 4), (:chore(4), 30), (:interruption, 60), (:chore(5), 7)]
+  expect seconds(study) == [
+    (:step(folding), 4),
+    (:chore(fetching), 30),
+    (:interruption, 60),
+    (:chore(changing_roll), 7),
+  ]
 }
 
 test "a tap stops the watch if every step has been removed" {
   var study = timed([])
   for edit task in study.job.tasks { task.is_removed = true }
   study.press(each(Press.tap, :missed_tap), 5300)
-  expect seconds(study) == [(:step(1), 3)] and study.tape.readings[0].ending == :stopped
+  expect seconds(study) == [(:step(folding), 3)] and study.tape.readings[0].ending == :stopped
 }

@@ -1,4 +1,6 @@
-import ./samples { add_cycles, add_run, day, day_and_night, fold_and_fill, night, uneven_runs }
+import ./samples {
+  add_cycles, add_run, day, day_and_night, filling, fold_and_fill, night, uneven_runs,
+}
 import ./study { Study }
 import ./tallies { tallies_of }
 
@@ -14,7 +16,7 @@ test "a worker has no normal cycle until each of their steps has a reading that 
   var study = uneven_runs(day)
   add_run(edit study, night, [(4s, :tap)])
   expect cycles(study).map(it => it.name) == ["Day"]
-  study.job.change_task(2, it => it.is_removed = true)
+  study.job.change_task(filling, it => it.is_removed = true)
   expect cycles(study).map(it => it.time()) == [75_000.0, 32_000.0]
 }
 

@@ -1,5 +1,5 @@
 import ./findings { findings_of }
-import ./samples { timed, with_paired_taps }
+import ./samples { fetching, timed, with_paired_taps }
 import ./study_file { read_study, write_study }
 
 // Most tests read what today's code writes, and so wouldn't notice a field that's renamed.
@@ -42,7 +42,7 @@ test "in a study from before taps went together, each is still marked by itself"
 }
 
 test "a trip that was saved as two readings of its chore opens as two" {
-  var study = timed([(3s, :interruption), (10s, :chore(4)), (30s, :tap), (5s, :stop)])
-  study.tape.set_chore(1, 4)
+  var study = timed([(3s, :interruption), (10s, :chore(fetching)), (30s, :tap), (5s, :stop)])
+  study.tape.set_chore(1, fetching)
   expect read_study(write_study(study)) == study and study.tape.readings.size == 3
 }

@@ -1,7 +1,7 @@
 // A slow model of taps and their marks, which knows only what the dial showed. It shares no
 // constant with the code that it checks.
 import ./reading { Activity, Centis, Mark }
-import ./samples { packing }
+import ./samples { changing_roll, fetching, packing, sweeping }
 import ./study { Press, Study }
 import ./verdicts { Judged, Verdict, judge }
 
@@ -18,8 +18,8 @@ table Key      | press: Press {
   missed       | :missed_tap
   fumble       | :fumble
   interruption | :interruption
-  first_chore  | :chore(4)
-  second_chore | :chore(5)
+  first_chore  | :chore(fetching)
+  second_chore | :chore(changing_roll)
   stop         | :stop
 }
 
@@ -125,8 +125,11 @@ fn Onlooker.check_verdicts(self) {
 }
 
 // Calls one of the latest interruptions one of the two chores, if its menu offers that.
-data Call { interruptions_ago: Int, chore: Int }
-  where 0 <= interruptions_ago < 3 and 4 <= chore <= 5
+data Call { interruptions_ago: Int, is_fetch: Bool } where 0 <= interruptions_ago < 3
+
+fn Call.chore(self) -> Int {
+  if @is_fetch { fetching } else { changing_roll }
+}
 
 test "whatever is pressed or corrected, just the sides of taps that were missed are out for it" (
   keys: List<(Gap, Key, Correction?)>,
@@ -160,7 +163,8 @@ test "whatever is pressed, an interruption can be just the chores that weren't u
     onlooker.now += 100
     onlooker.press(key.press)
     if before.readings[held].is_interruption() and key is not :fumble | :stop {
-      choices[held] = [4, 5, 6].filter(id => before.find_open(:chore(id)) is none)
+      choices[held] =
+        [fetching, changing_roll, sweeping].filter(id => before.find_open(:chore(id)) is none)
     }
 
     if is_called_a_chore and choices.keys().last() is some(at) {
@@ -191,8 +195,8 @@ test "whatever is pressed, corrected or called a chore, each trip is one reading
     interruptions = judge(onlooker.study).filter(it => it.reading.is_interruption()).reversed()
     if call is some(it)
         and interruptions.get(it.interruptions_ago) is some(called)
-        and onlooker.study.chores_for(called.position).any(chore => chore.id == it.chore) {
-      onlooker.call_it_a_chore(called.position, it.chore)
+        and onlooker.study.chores_for(called.position).any(chore => chore.id == it.chore()) {
+      onlooker.call_it_a_chore(called.position, it.chore())
     }
 
     onlooker.check_verdicts()

@@ -2,16 +2,18 @@
 import ./reading { Centis, WorkerId }
 import ./study { Press, Study }
 
-// Its steps have the ids 1 to 3, and its chores 4 and 5.
-pub fn packing() -> Study {
-  var study = Study { created: Moment.epoch() }
-  for name in ["Fold", "Fill", "Tape"] { study.job.add(name, :step) }
-  study.job.add("Fetch cartons", :chore(20))
-  study.job.add("Change roll", :chore(100))
-  study
-}
+// A task has the same id in every job here. `sweeping` is for a test that adds a third chore to
+// `packing`.
+pub const folding = 1
+pub const filling = 2
+pub const fetching = 3
+pub const taping = 4
+pub const changing_roll = 5
+pub const sweeping = 6
 
-// A shorter job. Its steps have the ids 1 and 2, and its chore 3.
+pub const day: WorkerId = 1
+pub const night: WorkerId = 2
+
 pub fn fold_and_fill() -> Study {
   var study = Study { created: Moment.epoch() }
   for name in ["Fold", "Fill"] { study.job.add(name, :step) }
@@ -19,8 +21,17 @@ pub fn fold_and_fill() -> Study {
   study
 }
 
-pub const day: WorkerId = 1
-pub const night: WorkerId = 2
+// A longer job, with three steps and two chores.
+pub fn packing() -> Study {
+  var study = fold_and_fill()
+  study.job.change_task(fetching, it => it.name = "Fetch cartons")
+  study.job.add("Tape", :step)
+  study.job.add("Change roll", :chore(100))
+  study
+}
+
+expect packing().job.steps().map(it => it.id) == [folding, filling, taping]
+expect packing().job.chores().map(it => it.id) == [fetching, changing_roll]
 
 // `fold_and_fill`, with Day at a pace of 125 and Night at 80.
 pub fn day_and_night() -> Study {
@@ -60,7 +71,7 @@ pub fn add_run(edit study: Study, worker: WorkerId, presses: [(Duration, Press)]
 pub fn after_cycles(fills: [Duration], fetches: [Duration] = []) -> Study {
   var presses = List<(Duration, Press)>()
   for fill in fills { presses.extend([(4s, :tap), (fill, :tap), (3s, :tap)]) }
-  for fetch in fetches { presses.extend([(0s, :chore(4)), (fetch, :tap)]) }
+  for fetch in fetches { presses.extend([(0s, :chore(fetching)), (fetch, :tap)]) }
   timed(presses + [(0s, Press.stop)])
 }
 
@@ -89,16 +100,19 @@ pub fn brisk_and_slow() -> Study {
 // each, more slowly.
 pub fn uneven_runs(second: WorkerId) -> Study {
   var study = day_and_night()
-  study.crew.set_task_pace(night, 2, 70)
+  study.crew.set_task_pace(night, filling, 70)
   add_run(edit study, day, [
     (4s, :tap), (8s, :tap), (4s, :tap),
-    (8s, :tap), (0s, :chore(3)), (32s, :chore(3)),
+    (8s, :tap), (0s, :chore(fetching)), (32s, :chore(fetching)),
   ])
-  add_run(edit study, second, [(10s, :tap), (10s, :tap), (0s, :chore(3)), (60s, :chore(3))])
+  add_run(edit study, second, [
+    (10s, :tap), (10s, :tap),
+    (0s, :chore(fetching)), (60s, :chore(fetching)),
+  ])
   study
 }
 
 // The chore is reading 2, and its start goes with the end of Fold, which is reading 0.
 pub fn with_paired_taps() -> Study {
-  timed([(4s, :tap), (0s, :chore(4)), (10s, :tap), (8s, :tap), (1s, :stop)])
+  timed([(4s, :tap), (0s, :chore(fetching)), (10s, :tap), (8s, :tap), (1s, :stop)])
 }

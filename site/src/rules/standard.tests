@@ -1,10 +1,11 @@
-import ./samples { packing, timed }
+import ./reading { first_worker }
+import ./samples { changing_roll, fetching, filling, packing, timed }
 import ./study { Study }
 import ./verdicts { judge }
 
 // The steps take 4, 10 and 3 seconds, and fetching cartons takes 60.
 fn one_cycle() -> Study {
-  timed([(4s, :tap), (10s, :tap), (3s, :tap), (0s, :chore(4)), (60s, :tap)])
+  timed([(4s, :tap), (10s, :tap), (3s, :tap), (0s, :chore(fetching)), (60s, :tap)])
 }
 
 fn standard(study: Study) -> Standard { standard_of(study.job, judge(study)) }
@@ -17,8 +18,8 @@ test "a chore done once per twenty pieces adds a twentieth of its time" {
 
 test "a fast worker's times are lengthened, and a task can have its own pace" {
   var study = one_cycle()
-  study.crew.set_pace(1, 120)
-  study.crew.set_task_pace(1, 2, 90)
+  study.crew.set_pace(first_worker, 120)
+  study.crew.set_task_pace(first_worker, filling, 90)
   expect standard(study).shares.map(it => it.per_piece / 1000) == [4800, 9000, 3600, 3600, 0]
 }
 
@@ -40,8 +41,8 @@ expect time_per_piece([10_000, 10_000, 30_000], 1) == 1_666_667
 // The worker fetches cartons for 10 seconds, changes the roll for 7, and fetches for 20 more.
 test "one trip is one reading, though another chore was begun and interrupted in the middle" {
   study = timed([
-    (1s, :chore(4)), (10s, :interruption), (5s, :chore(5)), (7s, :interruption), (5s, :chore(4)),
-    (20s, :chore(4)), (0s, :tap), (0s, :tap),
+    (1s, :chore(fetching)), (10s, :interruption), (5s, :chore(changing_roll)), (7s, :interruption),
+    (5s, :chore(fetching)), (20s, :chore(fetching)), (0s, :tap), (0s, :tap),
   ])
   expect standard(study).shares[3].times == [3000]
 }

@@ -1,7 +1,8 @@
 import ./example { example_study }
 import ./findings { findings_of }
 import ./order { Order }
-import ./samples { timed, with_paired_taps }
+import ./reading { first_worker }
+import ./samples { changing_roll, fetching, folding, timed, with_paired_taps }
 import ./study { Press }
 
 test "a study is read back as it was written" {
@@ -47,8 +48,10 @@ test "a file is refused if it names a worker that it lacks, or two can't be told
 }
 
 test "a file is refused if any one reading of a run is another worker's" {
-  var study =
-    timed([(4s, :tap), (1s, :chore(4)), (5s, :tap), (1s, :tap), (1s, :interruption), (1s, :stop)])
+  var study = timed([
+    (4s, :tap), (1s, :chore(fetching)), (5s, :tap),
+    (1s, :tap), (1s, :interruption), (1s, :stop),
+  ])
   study.crew.add("Night")
   text = write_study(study)
   good = `"worker":1`
@@ -65,8 +68,9 @@ test "a file is refused if any one reading of a run is another worker's" {
 // to.
 test "a file is refused if a missed end of a chore leads anywhere but back to its step" {
   text = write_study(timed([
-    (4s, :tap), (1s, :chore(4)), (5s, :interruption), (5s, :tap), (5s, :chore(5)),
-    (30s, :missed_tap), (1s, :interruption), (5s, :tap), (1s, :tap), (1s, :chore(4)),
+    (4s, :tap), (1s, :chore(fetching)), (5s, :interruption), (5s, :tap),
+    (5s, :chore(changing_roll)), (30s, :missed_tap), (1s, :interruption), (5s, :tap), (1s, :tap),
+    (1s, :chore(fetching)),
   ]))
   next = each(0..10)
   expect text.contains("[1,true]")
@@ -75,7 +79,8 @@ test "a file is refused if a missed end of a chore leads anywhere but back to it
 
 // The readings are Fold, Fill, an interruption and a chore.
 test "a file is refused if its chore breaks into anything but its own step" {
-  text = write_study(timed([(4s, :tap), (1s, :interruption), (5s, :missed_tap), (1s, :chore(4))]))
+  text =
+    write_study(timed([(4s, :tap), (1s, :interruption), (5s, :missed_tap), (1s, :chore(fetching))]))
   from = each(0..6)
   good = `"from":1,"is_missed":true`
   expect text.contains(good)
@@ -83,7 +88,7 @@ test "a file is refused if its chore breaks into anything but its own step" {
 }
 
 test "a file is refused if its chore has no step to go back to" {
-  text = json.encode(timed([(1s, :chore(4))]))
+  text = json.encode(timed([(1s, :chore(fetching))]))
   (before, some(after)) = text.cut_text(`"open"`) else panic("the step is open")
   expect read_study(text) is not none
   expect read_study("{before}\"stopped\"{after}") is none
@@ -91,7 +96,7 @@ test "a file is refused if its chore has no step to go back to" {
 
 test "a file is refused if any of its fields' names is damaged" {
   var study = timed([(4s, :fumble), (1s, :tap)])
-  study.crew.set_task_pace(1, 1, 120)
+  study.crew.set_task_pace(first_worker, folding, 120)
   study.order = Order { pieces: 5000, hourly_rate: 18.50 }
   text = write_study(study)
   expect read_study(text) is not none

@@ -1,6 +1,6 @@
 import ./crew { Pace }
 import ./reading { Reading }
-import ./samples { add_run, day_and_night }
+import ./samples { add_run, day, day_and_night, fetching }
 import ./study { Press }
 import ./study_file { read_study, write_study }
 import ./tape { runs_of }
@@ -10,7 +10,7 @@ table Key      | press: Press {
   missed       | :missed_tap
   fumble       | :fumble
   interruption | :interruption
-  chore        | :chore(3)
+  chore        | :chore(fetching)
 }
 
 // There are three workers, and three tasks.
@@ -31,7 +31,7 @@ fn Watched.time(self) -> Int { @presses().sum(it => it.0 / 10ms) }
 // The model times each run as a study of its own, and pools them by hand.
 fn counted_alone(run: Watched, task: Int) -> List<Int> {
   var study = day_and_night()
-  add_run(edit study, 1, run.presses())
+  add_run(edit study, day, run.presses())
   judge(study)
     .filter(it => it.verdict == :counted and it.reading.activity.task_id() == task)
     .map(it => Int(it.reading.time))

@@ -1,9 +1,17 @@
 import json
-import ../samples { timed }
+import ../samples { changing_roll, fetching, sweeping, timed }
 import ../study { Press, Study }
 import ../study_file { read_study }
 
-const keys: List<Press> = [:interruption, :chore(4), :chore(5), :chore(6), :tap, :stop]
+const keys: List<Press> = [
+  :interruption,
+  :chore(fetching),
+  :chore(changing_roll),
+  :chore(sweeping),
+  :tap,
+  :stop,
+]
+
 type KeyNumber = Int where 0 <= it < 6
 
 // Older studies have no `break_in`.
@@ -59,25 +67,25 @@ test "an older study's starts stay put when its interruptions are called chores 
 
 test "in an older study, an interruption that's now a left-out chore isn't taken to have waited" {
   var study = as_older(timed([
-    (1s, :chore(4)), (10s, :interruption), (5s, :tap),
+    (1s, :chore(fetching)), (10s, :interruption), (5s, :tap),
     (3s, :interruption), (5s, :tap),
   ]))
-  study.call_it_a_chore(2, 5)
+  study.call_it_a_chore(2, changing_roll)
   study.tape.mark_reading(2, :left_out)
   expect study.tape.start_of(3)?.from == 1
 }
 
 test "in an older study, a chore that was left out by hand isn't taken for one that was waiting" {
-  var study = timed([(1s, :chore(4)), (10s, :tap), (1s, :interruption), (5s, :tap)])
+  var study = timed([(1s, :chore(fetching)), (10s, :tap), (1s, :interruption), (5s, :tap)])
   study.tape.mark_reading(1, :left_out)
   expect as_older(study).tape.start_of(2)?.from == 0
 }
 
 test "in an older study, a chore that was passed over is still known to have waited once joined" {
   var study = as_older(timed([
-    (1s, :chore(4)), (10s, :interruption), (5s, :chore(5)),
-    (7s, :interruption), (5s, :chore(4)),
+    (1s, :chore(fetching)), (10s, :interruption), (5s, :chore(changing_roll)),
+    (7s, :interruption), (5s, :chore(fetching)),
   ]))
-  study.call_it_a_chore(2, 5)
+  study.call_it_a_chore(2, changing_roll)
   expect study.tape.start_of(3)?.from == 2 and study.chores_for(3).is_empty()
 }
