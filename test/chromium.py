@@ -14,6 +14,25 @@ from pathlib import Path
 SITE = Path(os.environ["SITE"])
 CHROMIUM = os.environ.get("CHROME_PATH") or shutil.which("chromium")
 
+# What any probe can call.
+STEPS = """<script>
+  const pause = () => new Promise(resume => setTimeout(resume, 200));
+
+  // Gives the page a moment to act, and then up to ten seconds to meet the condition.
+  async function until(condition) {
+    for (let tries = 0; tries < 50; tries++) {
+      await pause();
+      const result = condition();
+      if (result) return result;
+    }
+  }
+
+  const findButton = label => until(() =>
+    [...document.querySelectorAll("button, button .name")].find(it => it.textContent == label));
+
+  const click = async label => (await findButton(label)).click();
+</script>"""
+
 
 def report_from(address, probe):
     """Runs the script `probe` before the page's own, and returns the JSON that it posts."""
@@ -31,7 +50,7 @@ def report_from(address, probe):
             if self.path != address:
                 return super().do_GET()
             page = (SITE / "index.html").read_text()
-            self.reply(page.replace("<head>", "<head>" + probe))
+            self.reply(page.replace("<head>", "<head>" + STEPS + probe))
 
         def do_POST(self):
             report = json.loads(self.rfile.read(int(self.headers["Content-Length"])))

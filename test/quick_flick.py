@@ -5,20 +5,9 @@ from chromium import report_from
 # A busy page hears all of a flick before it learns that it has scrolled. These touches are made up,
 # so they never scroll it, and look just the same.
 PROBE = """<script>
-  const pause = () => new Promise(resume => setTimeout(resume, 200));
-
-  async function find(label) {
-    for (let tries = 0; tries < 50; tries++) {
-      await pause();
-      const found = [...document.querySelectorAll("button, button .name")]
-        .find(it => it.textContent == label);
-      if (found) return found;
-    }
-  }
-
   // Returns the step that's being timed afterward.
   async function flick(across, down) {
-    const target = await find("End step");
+    const target = await findButton("End step");
     const box = target.getBoundingClientRect();
     for (const [type, part] of [["touchstart", 0], ["touchmove", 1], ["touchend", 1]]) {
       const [x, y] = [box.x + across * part, box.y + box.height / 2 + down * part];
@@ -34,9 +23,7 @@ PROBE = """<script>
   addEventListener("load", async () => {
     const report = {};
     try {
-      for (const label of ["Try the example", "Stopwatch", "Start the watch"]) {
-        (await find(label)).click();
-      }
+      for (const label of ["Try the example", "Stopwatch", "Start the watch"]) await click(label);
       report.up = await flick(0, -20);
       scrollTo(0, 50);
       report.down = await flick(0, 20);

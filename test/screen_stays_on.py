@@ -26,21 +26,6 @@ PROBE = """<script>
     document.dispatchEvent(new Event("visibilitychange", { bubbles: true }));
   }
 
-  // Gives the page a moment to act, and then up to ten seconds to meet the condition.
-  async function until(condition) {
-    for (let tries = 0; tries < 50; tries++) {
-      await new Promise(resume => setTimeout(resume, 200));
-      if (condition()) return;
-    }
-  }
-
-  async function click(label) {
-    const find = () =>
-      [...document.querySelectorAll("button, button .name")].find(it => it.textContent == label);
-    await until(find);
-    find().click();
-  }
-
   const report = {};
   async function note(moment, expected) {
     await until(() => locks.size == expected);
