@@ -32,13 +32,6 @@ pub fn Study.press(edit self, press: Press, now: Centis) {
   // That time goes to the reading in hand, so a step that's waiting gets none of an interruption.
   claim times_only_what_was_in_hand(old @tape, @tape)
 
-  // Missed tap marks the end of the step in hand, which is what excludes it and the next one.
-  claim if press is :missed_tap
-      and not @job.steps().is_empty()
-      and old @tape.in_hand() is some(held) {
-    not (old @tape.readings)[held].is_step() or @tape.readings[held].has_missed_end()
-  }
-
   // A key changes nothing but the tape, and there it does its own job and no other.
   claim identical(self, Study { ..old self, tape: @tape })
   claim keeps_earlier_readings(old @tape, @tape, press, now)

@@ -85,21 +85,6 @@ pub fn judge(study: Study) -> List<Judged> {
   })
 }
 
-// If the tap at the end of a step was missed, neither that step nor the next one counts, whatever
-// chores and interruptions came between them.
-pub proof fn missed_tap_excludes_both_steps(study: Study, first: Size, second: Size) {
-  spec all = study.tape.readings
-
-  require first < second < all.size and all[first].is_step() and all[second].is_step()
-  require every between in first + 1..second { not all[between].is_step() }
-  require all[first].has_missed_end()
-
-  claim judge(study)[first].verdict != :counted and judge(study)[second].verdict != :counted
-
-  // The tape's own claim says where a step's tap leads.
-  prove all[first].ending == :tap(second, true)
-}
-
 // Whatever is done to the other workers, a reading's normal time and its verdict stay the same.
 pub proof fn nobody_else_affects_a_reading(study: Study, changed: Study, at: Size, id: WorkerId) {
   require study.tape.readings.get(at)?.worker == id

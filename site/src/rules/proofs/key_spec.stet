@@ -2,6 +2,7 @@
 import ../reading { Activity, Centis, Ending, Mark, Reading, StartTap }
 import ../study { Press, Study }
 import ../tape { Tape, no_step_follows_open_work }
+import ./outcomes { pressed }
 
 // No key changes what an earlier reading was of or whose it was, or touches one that's over. Only
 // the reading in hand can get a new mark, unless a chore's key ends one that was waiting. Only the
@@ -155,12 +156,6 @@ spec fn ends_only(before: Tape, after: Tape, held: Size, ending: Ending) -> Bool
   every at, was in before.readings {
     after.readings.get(at)?.ending == if at == held { ending } else { was.ending }
   }
-}
-
-// The study as a key leaves it. To a proof, that's none if the call panics.
-pub fn pressed(take study: Study, press: Press, now: Centis) -> Study? {
-  study.press(press, now)
-  study
 }
 
 // What the observer counts on while the watch runs, said without the moves above.
