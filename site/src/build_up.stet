@@ -1,30 +1,31 @@
 // The sum that gives the standard time, with the pace and the allowance that go into it.
 import extra/data_table { Column }
-import ./colors { Swatch }
 import ./library { change_job }
 import ./pace_fields { TaskPace, WorkerPace, pace_hint }
 import ./rules/crew { Crew }
 import ./rules/format
 import ./rules/job { Job }
-import ./rules/spread { spread_of }
 import ./rules/standard { Share, Standard }
-import ./tables { drawn, every_row, task_rows, words }
+import ./tables { drawn }
+import ./task_table { TaskTable, average_text, normal_average_text }
 
 pub view BuildUp(job: Job, crew: Crew, standard: Standard) {
-  live columns = columns_for(crew)
-  live table = data_table.table(task_rows(job), row => "{row.id}", @columns, every_row)
-
   <section class="card stack build-up">
     <h2>"From the watch to a fair time"</h2>
     <div class="sides">
       <Judgments job={job} crew={crew}/>
       <div>
-        <data_table.Table table={@table} label="Time per piece" empty="There are no steps yet.">
-          view cell(row, field) {
-            share = standard.shares.first_where(it => it.task.id == row.id) else return
+        <TaskTable
+          job={job}
+          label="Time per piece"
+          items={standard.shares}
+          task_of={it => it.task}
+          columns={columns_for(crew)}
+        >
+          view cell(share, field) {
             <ShareCell job={job} crew={crew} share={share} field={field}/>
           }
-        </data_table.Table>
+        </TaskTable>
         if standard.covers_every_step() { <Totals job={job} standard={standard}/> }
       </div>
     </div>
@@ -39,38 +40,26 @@ fn columns_for(crew: Crew) -> List<Column> {
     (drawn("average", "Average"), drawn("pace", "× Pace"))
   }
 
-  [
-    words("name", "Step or chore"),
-    first,
-    second,
-    drawn("pieces", "÷ Pieces"),
-    drawn("per_piece", "= Per piece"),
-  ]
+  [first, second, drawn("pieces", "÷ Pieces"), drawn("per_piece", "= Per piece")]
 }
 
 view ShareCell(job: Job, crew: Crew, share: Share, field: Str) {
   match field {
-    "name" => <span>
-      <Swatch job={job} activity={share.task.activity()}/>{share.task.name}
-    </span>
+    "count" => "{share.times.size}"
+    "normal" => "{normal_average_text(share)}"
+    "average" => "{average_text(share)}"
     "pace" => <TaskPace
       worker={crew.workers[0]}
       task={share.task}
       label="Pace for {share.task.name}"
     />
     "pieces" => "{job.pieces_served(share.task).with_commas()}"
-    else => "{share_figure(share, field) else "–"}"
+    else => "{per_piece_text(share)}"
   }
 }
 
-pub fn share_figure(share: Share, field: Str) -> Text? {
-  match field {
-    "count" => "{share.times.size}"
-    "average" => format.average((try spread_of(share.times)).mean)
-    "normal" => format.normal((try spread_of(share.normal_times)).mean)
-    "per_piece" if not share.times.is_empty() => format.per_piece(share.per_piece)
-    else => none
-  }
+fn per_piece_text(share: Share) -> Text {
+  if share.times.is_empty() { "–" } else { format.per_piece(share.per_piece) }
 }
 
 view Judgments(job: Job, crew: Crew) {

@@ -1,6 +1,4 @@
 // How much each task varies, and how many more readings it needs.
-import extra/data_table
-import ./colors { Swatch }
 import ./library { change_job }
 import ./progress { NeedBadge }
 import ./rules/crew { Crew }
@@ -8,11 +6,11 @@ import ./rules/findings { Evidence, Findings }
 import ./rules/format
 import ./rules/job { Job }
 import ./strip { Strip, StripLegend }
-import ./tables { drawn, every_row, task_rows, words }
+import ./tables { drawn }
+import ./task_table { TaskTable }
 
 pub view Spreads(job: Job, crew: Crew, findings: Findings) {
   live columns = [
-    words("name", "Step or chore"),
     drawn("strip", "Spread", numeric: false),
     drawn("average", "Average"),
     drawn("range", "Range"),
@@ -20,7 +18,6 @@ pub view Spreads(job: Job, crew: Crew, findings: Findings) {
     drawn("count", "Counted"),
     drawn("more", "Needs"),
   ]
-  live table = data_table.table(task_rows(job), row => "{row.id}", @columns, every_row)
 
   <section class="card stack spreads">
     <hgroup>
@@ -34,17 +31,21 @@ pub view Spreads(job: Job, crew: Crew, findings: Findings) {
         </p>
       }
     </hgroup>
-    <data_table.Table table={@table} label="Spread" empty="There are no steps yet.">
-      view cell(row, field) {
-        evidence = findings.evidence.first_where(it => it.task.id == row.id) else return
+    <TaskTable
+      job={job}
+      label="Spread"
+      items={findings.evidence}
+      task_of={it => it.task}
+      columns={@columns}
+    >
+      view cell(evidence, field) {
         match field {
-          "name" => <span><Swatch job={job} activity={evidence.task.activity()}/>{row.name}</span>
           "strip" => <Strip job={job} crew={crew} evidence={evidence} judged={findings.judged}/>
           "more" => <NeedBadge evidence={evidence}/>
           else => "{figure(evidence, field)}"
         }
       }
-    </data_table.Table>
+    </TaskTable>
     <StripLegend/>
     <Strictness job={job}/>
   </section>

@@ -1,24 +1,20 @@
 // Each worker's part in the standard, with their ratings.
-import extra/data_table
-import ./build_up { share_figure }
-import ./colors { Swatch }
 import ./pace_fields { TaskPace, WorkerPace, pace_hint }
 import ./rules/format
 import ./rules/job { Job }
 import ./rules/normal_cycle { normal_cycle_of }
 import ./rules/tallies { Tally }
-import ./tables { drawn, every_row, task_rows, words }
+import ./tables { drawn }
+import ./task_table { TaskTable, average_text, normal_average_text }
 
 pub view WorkerResults(job: Job, tally: Tally, has_hint: Bool) {
   live worker = tally.worker
   live columns = [
-    words("name", "Step or chore"),
     drawn("count", "Counted"),
     drawn("average", "Average"),
     drawn("pace", "× Pace"),
     drawn("normal", "= Normal time"),
   ]
-  live table = data_table.table(task_rows(job), row => "{row.id}", @columns, every_row)
 
   <section class="card stack tally" aria-label="{@worker.name}'s results">
     <div class="row">
@@ -39,24 +35,26 @@ pub view WorkerResults(job: Job, tally: Tally, has_hint: Bool) {
           }
         </dl>
       </div>
-      <data_table.Table
-        table={@table}
+      <TaskTable
+        job={job}
         label="{@worker.name}'s times"
-        empty="There are no steps yet."
+        items={tally.alone.shares}
+        task_of={it => it.task}
+        columns={@columns}
       >
-        view cell(row, field) {
-          share = tally.alone.shares.first_where(it => it.task.id == row.id) else return
+        view cell(share, field) {
           match field {
-            "name" => <span><Swatch job={job} activity={share.task.activity()}/>{row.name}</span>
+            "count" => "{share.times.size}"
+            "average" => "{average_text(share)}"
             "pace" => <TaskPace
               worker={@worker}
               task={share.task}
-              label="{@worker.name}'s pace for {row.name}"
+              label="{@worker.name}'s pace for {share.task.name}"
             />
-            else => "{share_figure(share, field) else "–"}"
+            else => "{normal_average_text(share)}"
           }
         }
-      </data_table.Table>
+      </TaskTable>
     </div>
   </section>
 }
