@@ -2,6 +2,7 @@
 import extra/data_table { Column }
 import ./library { change_job }
 import ./pace_fields { TaskPace, WorkerPace, pace_hint }
+import ./percent_field { PercentField }
 import ./rules/crew { Crew }
 import ./rules/format
 import ./rules/job { Job }
@@ -77,15 +78,11 @@ view Judgments(job: Job, crew: Crew) {
     }
     <label>
       "Allowance for rest"
-      <span class="input short">
-        <input
-          aria-label="Allowance for rest"
-          inputmode="numeric"
-          value={job.allowance}
-          on.change={change_job(it => it.allowance = value)}
-        />
-        <span>"%"</span>
-      </span>
+      <PercentField
+        aria-label="Allowance for rest"
+        value={job.allowance}
+        on.change={change_job(it => it.allowance = value)}
+      />
       <small>"Added to the normal time, for breaks and tiredness."</small>
     </label>
   </div>

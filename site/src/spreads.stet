@@ -1,5 +1,6 @@
 // How much each task varies, and how many more readings it needs.
 import ./library { change_job }
+import ./percent_field { PercentField }
 import ./progress { NeedBadge }
 import ./rules/crew { Crew }
 import ./rules/findings { Evidence, Findings }
@@ -72,16 +73,12 @@ view Strictness(job: Job) {
   <div class="pair">
     <label>
       "Trust a step when its margin is within"
-      <span class="input short">
-        <span>"±"</span>
-        <input
-          aria-label="Margin to trust"
-          inputmode="numeric"
-          value={job.precision}
-          on.change={change_job(it => it.precision = value)}
-        />
-        <span>"%"</span>
-      </span>
+      <PercentField
+        aria-label="Margin to trust"
+        sign="±"
+        value={job.precision}
+        on.change={change_job(it => it.precision = value)}
+      />
       <small>
         "A chore's margin is measured against the whole normal time of the pieces that share it."
       </small>
